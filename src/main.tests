@@ -1,0 +1,85 @@
+// These tests run the real server beside an empty database, on a simulated network and clock.
+import json
+import keys { FakeKeys }
+import tasks
+import server/db { Schema }
+import server/scenarios { Reply, TestClient, anonymous, as_user }
+import server/test_db
+
+with scenarios
+
+const admin_token: Str = "the admin's token for tests"
+
+// The test database accepts any client, so its password is empty.
+with Keys, KeyChecks =
+  FakeKeys.with_keys([("DATABASE_URL", "".bytes), ("ADMIN_TOKEN", admin_token.bytes)])
+
+fn with_server(scene: fn()) { test_db.run(main, database.Migrations.steps, scene) }
+
+fn with_token(name: Str, token: Str) -> TestClient {
+  as_user(name).with_header("authorization", "Bearer {token}")
+}
+
+fn admin() -> TestClient { with_token("admin", admin_token) }
+
+fn hire(name: Str, role: Role) -> TestClient {
+  body = json.object().put("name", name).put("role", role).finish()
+  id = admin().post("/accounts", body).int_at("id")
+  with_token(name, admin().post("/accounts/{id}/token", "").text_at("token"))
+}
+
+// ## Accounts
+
+test "only an admin hands out tokens, and a new token ends the last one" {
+  with_server(() => {
+    bisi = hire("bisi", :librarian)
+    expect bisi.post("/accounts/2/token", "").status() == 403
+    expect admin().post("/accounts/2/token", "").status() == 201
+    expect bisi.post("/songs", song("Jailer", "Asa")).status() == 401
+  })
+}
+
+// ## Songs
+
+fn song(title: Str, artist: Str, is_local: Bool = true, language: Str = "english") -> Text {
+  json.object()
+    .put("title", title)
+    .put("artists", [artist])
+    .put("is_local", is_local)
+    .put("language", language)
+    .finish()
+}
+
+test "a librarian records a song, and a producer can't" {
+  with_server(() => {
+    body = song("Jailer", "Aṣa")
+    expect anonymous().post("/songs", body).status() == 401
+    expect hire("tunde", :producer).post("/songs", body).status() == 403
+
+    added = hire("bisi", :librarian).post("/songs", body)
+    expect added.status() == 201 and added.text_at("artists.0") == "Aṣa"
+  })
+}
+
+test "a song needs a title, an artist and a language" {
+  with_server(() => {
+    for body in [
+      song(" ", "Asa"),
+      song("Jailer", ""),
+      song("Jailer", "Asa", language: "Yorùbá"),
+      `{"title":"Jailer","artists":[],"is_local":true,"language":"english"}`,
+    ] {
+      expect admin().post("/songs", body).status() == 400
+    }
+  })
+}
+
+test "a song is recorded once, even if two librarians spell it differently at the same time" {
+  with_server(() => {
+    librarians = [hire("bisi", :librarian), hire("emeka", :librarian)]
+    bodies = [song("Jailer", "Aṣa"), song("JAILER", "Asa")]
+    statuses = tasks.map_index(2, i => librarians[i].post("/songs", bodies[i]).status())
+    expect statuses.has(201) and statuses.has(409)
+    expect admin().post("/songs", song("Jailer", "Tems")).status() == 201
+  })
+}

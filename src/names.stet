@@ -1,0 +1,41 @@
+// The names that people type, and how to tell when two of them mean the same.
+import unicode
+
+pub type Name = Text
+  where it.char_count() <= 200 and not key(it).is_empty(),
+    "must have 1 to 200 characters, and not be blank"
+
+pub type Language = Text
+  where 2 <= it.size <= 40 and it.bytes.all(b => b is 'a'..='z' | '-'),
+    "must be 2 to 40 lower-case letters or hyphens, such as yoruba"
+
+// Returns a key that ignores case, spaces and accents, since Aṣa is often typed as Asa, and Wizkid
+// as Wiz Kid. It ignores punctuation too, unless that's all there is to the name.
+pub fn key(name: Str) -> Text {
+  var letters = "", symbols = ""
+  for c in unicode.fold_full(unicode.nfkd(name)).chars {
+    if unicode.is_default_ignorable(c) { continue }
+    if unicode.is_letter(c) or unicode.is_digit(c) {
+      letters.push_char(plain_letter(c))
+    } else if unicode.is_punctuation_or_symbol(c) {
+      symbols.push_char(c)
+    }
+  }
+
+  if letters.is_empty() { symbols } else { letters }
+}
+
+// Hausa's hooked letters aren't accented ones to Unicode, but are also typed as plain letters.
+table plain_letter(letter: Char) -> Char {
+  'ɓ'  => 'b'
+  'ɗ'  => 'd'
+  'ƙ'  => 'k'
+  'ƴ'  => 'y'
+  else => letter
+}
+
+expect key("Aṣa") == key(" ASA ") and key("Adékúnlé Gold") == key("adekunle  gold")
+expect key("D'banj") == key("D’Banj") and key("Wiz Kid") == key("Wiz\u{200b}kid")
+expect key("Ɗan Maraya") == key("Dan Maraya")
+expect key("2Baba") != key("Baba") and key("?") != key("!")
+expect key(" \t\u{a0}").is_empty()
