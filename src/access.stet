@@ -63,4 +63,5 @@ pub fn accounts_for_staff(staff: Staff<Text>) -> sql.Writable<Accounts, sql.Ever
   Accounts.whole().for_staff(staff)
 }
 
+pub fn songs() -> sql.Rows<Songs> { Songs.rows().read_only() }
 pub fn songs_to_change(_: Librarian) -> sql.Writable<Songs, sql.Everyone> { Songs.rows() }

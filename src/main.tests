@@ -83,3 +83,37 @@ test "a song is recorded once, even if two librarians spell it differently at th
     expect admin().post("/songs", song("Jailer", "Tems")).status() == 201
   })
 }
+
+fn add_song(title: Str, artist: Str, is_local: Bool = true, language: Str = "english") -> Int {
+  admin().post("/songs", song(title, artist, is_local, language)).int_at("id")
+}
+
+test "songs are listed in pages, and found by part of a title" {
+  with_server(() => {
+    for title in ["Jailer", "Fire on the Mountain", "Bibanke"] { _ = add_song(title, "Asa") }
+
+    tunde = hire("tunde", :producer)
+    next = tunde.get("/songs?limit=2").text_at("next")
+    expect tunde.get("/songs?after={next}").text_at("items.0.title") == "Bibanke"
+
+    found = tunde.get("/songs?title=mount")
+    expect found.int_at("items.size") == 1 and found.int_at("items.0.id") == 2
+    expect tunde.get("/songs/9").status() == 404 and anonymous().get("/songs").status() == 401
+  })
+}
+
+test "a correction changes only what it names, and can't make a duplicate" {
+  with_server(() => {
+    path = "/songs/{add_song("Jailor", "Asa")}"
+    _ = add_song("Bibanke", "Asa")
+    expect hire("tunde", :producer).patch(path, `{"title":"Jailer"}`).status() == 403
+    expect admin().patch(path, `{"title":"Jailer"}`).status() == 200
+    expect admin().patch(path, `{"featured":["Cobhams"]}`).status() == 200
+    expect admin().patch(path, `{"title":"bibanke"}`).status() == 409
+    expect admin().patch(path, `{"artists":[]}`).status() == 400
+
+    saved = admin().get(path)
+    expect saved.text_at("title") == "Jailer" and saved.text_at("featured.0") == "Cobhams"
+    expect admin().post("/songs", song("Jailer", "Asa")).status() == 409
+  })
+}

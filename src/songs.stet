@@ -3,14 +3,21 @@ import error
 import json { Json }
 import sha256
 import sql { Row }
-import server/db { Tx }
-import server/http { Created }
+import server/db { Page, Tx }
+import server/http { Created, SignedIn }
+import server/owned
+import server/row
 import server/row_ids { Id }
 import server/verbs { Verbs }
 import ./access { Librarian, Songs }
 import ./names { Language, Name }
 
-pub fn add_routes(edit router: http.Router<Text>) { router.change("POST /songs", add_song) }
+pub fn add_routes(edit router: http.Router<Text>) {
+  router.read("GET /songs", list_songs)
+  router.read("GET /songs/:id", show_song)
+  router.change("POST /songs", add_song)
+  router.change("PATCH /songs/:id", correct_song)
+}
 
 type Artists = List<Name> where 1 <= it.size <= 10
 pub type Featured = List<Name> where it.size <= 30
@@ -44,6 +51,19 @@ fn already_recorded() -> error.Error {
   error.conflict("these artists already have a song with that title", code: "song_exists")
 }
 
+data Filter is http.Query { title: Name? = none }
+
+fn list_songs(_: SignedIn<Text>, filter: Filter, paging: owned.Wanted<100>) -> Page<Song> {
+  var rows = access.songs()
+  if filter.title is some(part) {
+    rows = rows.where("title ilike '%' || {db.escape_like(part)} || '%'")
+  }
+
+  db.page<Song>(rows, "id", paging.page())
+}
+
+fn show_song(_: SignedIn<Text>, id: Int) -> Song { error.found(db.find<Song>(access.songs(), id)) }
+
 fn add_song(librarian: Librarian, edit tx: Tx, new: Details) -> Created<Song> {
   Created(
     tx.execute_one<Song>("""
@@ -55,4 +75,20 @@ fn add_song(librarian: Librarian, edit tx: Tx, new: Details) -> Created<Song> {
       """)
       else fail already_recorded()
   )
+}
+
+fn correct_song(librarian: Librarian, edit tx: Tx, id: Int, patch: http.Patch<Details>) -> Song {
+  songs = access.songs_to_change(librarian)
+  new = patch.applied_to(error.found(tx.one<Details>("select * from {songs} where id = {id}")))
+  identity = new.identity()
+  if tx.one<Int>("select id from {songs} where identity = {identity} and id <> {id}") is not none {
+    fail already_recorded()
+  }
+
+  row.required(tx.execute_one<Song>("""
+    update {songs}
+    set title = {new.title}, artists = {new.artists}::text[], featured = {new.featured}::text[],
+      is_local = {new.is_local}, language = {new.language}, identity = {identity}
+    where id = {id} returning *
+    """))
 }
