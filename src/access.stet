@@ -59,9 +59,24 @@ pub Songs is row_ids.Table {
   fn column() -> row_ids.Column { Songs.whole().ids_in("id") }
 }
 
+pub type Edits {}
+
+Edits is tables.Shared {
+  name = "edit"
+  fixed = ["song_id"]
+}
+
+pub Edits is row_ids.Table {
+  Key = Int
+  fn column() -> row_ids.Column { Edits.whole().ids_in("id") }
+}
+
 pub fn accounts_for_staff(staff: Staff<Text>) -> sql.Writable<Accounts, sql.Everyone> {
   Accounts.whole().for_staff(staff)
 }
 
 pub fn songs() -> sql.Rows<Songs> { Songs.rows().read_only() }
 pub fn songs_to_change(_: Librarian) -> sql.Writable<Songs, sql.Everyone> { Songs.rows() }
+
+pub fn edits() -> sql.Rows<Edits> { Edits.rows().read_only() }
+pub fn edits_to_change(_: Librarian) -> sql.Writable<Edits, sql.Everyone> { Edits.rows() }

@@ -38,5 +38,22 @@ pub Migrations is db.Schema {
           constraint song_recorded_once unique (identity))
         """,
     ),
+    db.step(
+      "create_edit",
+      """
+        create table edit (
+          id bigserial primary key,
+          song_id bigint not null references song,
+          name text not null,
+          seconds int not null check (seconds > 0),
+          fade_points int[] not null,
+          featured text[] not null,
+          suits_mornings boolean not null,
+          is_withdrawn boolean not null,
+          constraint fades_within_edit
+            check (0 < all (fade_points) and seconds >= all (fade_points)));
+        create index edit_by_song on edit (song_id, id)
+        """,
+    ),
   ]
 }

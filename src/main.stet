@@ -12,11 +12,13 @@ import server/http
 import ./access { Role }
 import ./accounts
 import ./database
+import ./edits
 import ./songs
 
 fn add_routes(edit router: http.Router<Text>) {
   accounts.add_routes(edit router)
   songs.add_routes(edit router)
+  edits.add_routes(edit router)
   router.health("/healthz", () => true)
 }
 

@@ -117,3 +117,69 @@ test "a correction changes only what it names, and can't make a duplicate" {
     expect admin().post("/songs", song("Jailer", "Asa")).status() == 409
   })
 }
+
+// ## Edits
+
+fn edit_body(seconds: Int, fade_points: [Int] = [], featured: [Str] = []) -> Text {
+  json.object()
+    .put("name", "Radio edit")
+    .put("seconds", seconds)
+    .put("fade_points", fade_points)
+    .put("featured", featured)
+    .put("suits_mornings", true)
+    .finish()
+}
+
+fn add_edit(song_id: Int, seconds: Int, fade_points: [Int] = [], featured: [Str] = []) -> Int {
+  admin().post("/songs/{song_id}/edits", edit_body(seconds, fade_points, featured)).int_at("id")
+}
+
+test "a song has its own edits, each with its fade points and guests" {
+  with_server(() => {
+    (essence, jailer) = (add_song("Essence", "Wizkid"), add_song("Jailer", "Asa"))
+    _ = add_edit(essence, 248, [180, 210])
+    _ = add_edit(jailer, 246)
+    _ = add_edit(essence, 263, featured: ["Justin Bieber"])
+
+    tunde = hire("tunde", :producer)
+    listed = tunde.get("/songs/{essence}/edits")
+    expect listed.int_at("items.size") == 2 and listed.int_at("items.0.fade_points.1") == 210
+    expect listed.text_at("items.1.featured.0") == "Justin Bieber"
+
+    expect tunde.post("/songs/{essence}/edits", edit_body(200)).status() == 403
+    expect tunde.patch("/edits/1", `{"suits_mornings":true}`).status() == 403
+    expect tunde.get("/songs/9/edits").status() == 404
+    expect admin().post("/songs/9/edits", edit_body(200)).status() == 404
+  })
+}
+
+test "an edit has to be vetted for mornings, and its fade points have to be inside it" {
+  with_server(() => {
+    song_id = add_song("Jailer", "Asa")
+    for body in [
+      `{"name":"Album","seconds":200}`,
+      edit_body(0),
+      edit_body(200, [0]),
+      edit_body(200, [201]),
+    ] {
+      expect admin().post("/songs/{song_id}/edits", body).status() == 400
+    }
+
+    path = "/edits/{add_edit(song_id, 200, [150])}"
+    expect admin().patch(path, `{"seconds":149}`).status() == 400
+    expect admin().patch(path, `{"seconds":149,"fade_points":[]}`).int_at("seconds") == 149
+  })
+}
+
+test "two corrections to an edit at the same time are both kept" {
+  with_server(() => {
+    path = "/edits/{add_edit(add_song("Jailer", "Asa"), 200)}"
+    librarians = [hire("bisi", :librarian), hire("emeka", :librarian)]
+    bodies = [`{"suits_mornings":false}`, `{"fade_points":[150]}`]
+    expect tasks.map_index(2, i => librarians[i].patch(path, bodies[i]).status()) == [200, 200]
+
+    saved = admin().get("/songs/1/edits")
+    expect saved.json_at("items.0.suits_mornings") == "false"
+    expect saved.json_at("items.0.fade_points") == "[150]"
+  })
+}
