@@ -5,7 +5,7 @@ import json { Json }
 import keys
 import sql { Row }
 import server/auth
-import server/http { Staff }
+import server/http { SignedIn, Staff }
 import server/row_ids { Id }
 import server/tables
 import server/verbs
@@ -71,6 +71,9 @@ pub Edits is row_ids.Table {
   fn column() -> row_ids.Column { Edits.whole().ids_in("id") }
 }
 
+pub type Plays {}
+Plays is tables.Shared { name = "play" }
+
 pub fn accounts_for_staff(staff: Staff<Text>) -> sql.Writable<Accounts, sql.Everyone> {
   Accounts.whole().for_staff(staff)
 }
@@ -80,3 +83,6 @@ pub fn songs_to_change(_: Librarian) -> sql.Writable<Songs, sql.Everyone> { Song
 
 pub fn edits() -> sql.Rows<Edits> { Edits.rows().read_only() }
 pub fn edits_to_change(_: Librarian) -> sql.Writable<Edits, sql.Everyone> { Edits.rows() }
+
+pub fn plays() -> sql.Rows<Plays> { Plays.rows().read_only() }
+pub fn plays_to_change(_: SignedIn<Text>) -> sql.Writable<Plays, sql.Everyone> { Plays.rows() }

@@ -55,5 +55,17 @@ pub Migrations is db.Schema {
         create index edit_by_song on edit (song_id, id)
         """,
     ),
+    db.step(
+      "create_play",
+      """
+        create table play (
+          id bigserial primary key,
+          edit_id bigint not null references edit,
+          starts_at timestamptz not null,
+          seconds int not null check (seconds > 0),
+          constraint play_logged_once unique (edit_id, starts_at));
+        create index play_by_time on play (starts_at, id)
+        """,
+    ),
   ]
 }

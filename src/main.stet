@@ -13,12 +13,14 @@ import ./access { Role }
 import ./accounts
 import ./database
 import ./edits
+import ./plays
 import ./songs
 
 fn add_routes(edit router: http.Router<Text>) {
   accounts.add_routes(edit router)
   songs.add_routes(edit router)
   edits.add_routes(edit router)
+  plays.add_routes(edit router)
   router.health("/healthz", () => true)
 }
 
