@@ -74,6 +74,9 @@ pub Edits is row_ids.Table {
 pub type Plays {}
 Plays is tables.Shared { name = "play" }
 
+pub type Policies {}
+Policies is tables.Shared { name = "policy" }
+
 pub fn accounts_for_staff(staff: Staff<Text>) -> sql.Writable<Accounts, sql.Everyone> {
   Accounts.whole().for_staff(staff)
 }
@@ -86,3 +89,6 @@ pub fn edits_to_change(_: Librarian) -> sql.Writable<Edits, sql.Everyone> { Edit
 
 pub fn plays() -> sql.Rows<Plays> { Plays.rows().read_only() }
 pub fn plays_to_change(_: SignedIn<Text>) -> sql.Writable<Plays, sql.Everyone> { Plays.rows() }
+
+pub fn policy() -> sql.Rows<Policies> { Policies.rows().read_only() }
+pub fn policy_to_change(_: Staff<Text>) -> sql.Writable<Policies, sql.Everyone> { Policies.rows() }

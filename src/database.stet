@@ -67,5 +67,19 @@ pub Migrations is db.Schema {
         create index play_by_time on play (starts_at, id)
         """,
     ),
+    db.step(
+      "create_policy",
+      """
+        create table policy (
+          is_only_row boolean primary key default true check (is_only_row),
+          artist_spacing_minutes int not null default 60,
+          song_spacing_minutes int not null default 180,
+          overlap_seconds int not null default 3,
+          target_window_minutes int not null default 180,
+          local_percent int not null default 70,
+          language_percents jsonb not null default '\{}');
+        insert into policy default values
+        """,
+    ),
   ]
 }

@@ -14,6 +14,7 @@ import ./accounts
 import ./database
 import ./edits
 import ./plays
+import ./policy
 import ./songs
 
 fn add_routes(edit router: http.Router<Text>) {
@@ -21,6 +22,7 @@ fn add_routes(edit router: http.Router<Text>) {
   songs.add_routes(edit router)
   edits.add_routes(edit router)
   plays.add_routes(edit router)
+  policy.add_routes(edit router)
   router.health("/healthz", () => true)
 }
 

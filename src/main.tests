@@ -241,3 +241,42 @@ test "a retry with the same key gets the first reply, even if that was lost" {
     expect admin().get("/plays").int_at("items.size") == 1
   })
 }
+
+// ## The policy
+
+fn policy_body(local_percent: Int, languages: [(Text, Int)] = []) -> Text {
+  json.object()
+    .put("artist_spacing_minutes", 30)
+    .put("song_spacing_minutes", 120)
+    .put("overlap_seconds", 2)
+    .put("target_window_minutes", 60)
+    .put("local_percent", local_percent)
+    .put("language_percents", Map.of(languages, target => target))
+    .finish()
+}
+
+test "only an admin replaces the policy, and anyone who is signed in reads it" {
+  with_server(() => {
+    bisi = hire("bisi", :librarian)
+    expect bisi.get("/policy").int_at("local_percent") == 70
+    expect bisi.put("/policy", policy_body(0)).status() == 403
+
+    for body in [policy_body(50, [("hausa", 100)]), policy_body(80, [("igbo", 25)])] {
+      expect admin().put("/policy", body).status() == 204
+      expect bisi.get("/policy").body == body
+    }
+  })
+}
+
+test "targets that can't be met are refused" {
+  with_server(() => {
+    for body in [
+      policy_body(101),
+      policy_body(50, [("hausa", -1)]),
+      policy_body(50, [("Hausa", 10)]),
+      policy_body(50, [("hausa", 50), ("igbo", 51)]),
+    ] {
+      expect admin().put("/policy", body).status() == 400
+    }
+  })
+}

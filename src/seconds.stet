@@ -3,6 +3,9 @@
 // How long an edit, a play or a gap lasts.
 pub type Length = Int where 1 <= it <= 7200
 
+// How long one song plays over the end of the one before.
+pub type Overlap = Int where 0 <= it <= 60
+
 // A time of day and its date, as the API reads it.
 pub type Time = Moment where is_time(it), "must be a whole second in the years 1970 to 8999"
 
