@@ -1,0 +1,137 @@
+// What may go on air in a gap. The search proposes cuts, and only `approve` can make them a Fill.
+// Times are in seconds from the start of the gap.
+import ./seconds { Length, Overlap }
+
+pub const max_songs = 4
+
+// An edit of a song. Its performers are the song's artists and everyone who is featured on the song
+// or on this edit, each as a `names.key`.
+pub data Track {
+  edit_id: Int,
+  song_id: Int,
+  performers: List<Text>,
+  seconds: Length,
+  fade_points: List<Length>,
+  suits_mornings: Bool,
+}
+
+// A play in the log, which may be before, during or after the gap.
+pub data Play { song_id: Int, performers: List<Text>, starts: Int, seconds: Length }
+
+pub data Gap {
+  seconds: Length,
+  overlap: Overlap,
+  artist_spacing: Size,
+  song_spacing: Size,
+  log: List<Play>,
+}
+
+// A track that's played for this many seconds.
+pub data Cut { track: Track, seconds: Length }
+
+pub data Slot { track: Track, starts: Int, seconds: Length }
+
+pub type Fill { pub readonly slots: List<Slot> }
+
+// Returns the cuts with their start times, or none if playing them in this order breaks a rule.
+pub fn approve(cuts: [Cut], gap: Gap) -> Fill? {
+  claim if result is some(fill) { fits_exactly(fill.slots, gap) }
+  claim if result is some(fill) { fades_where_permitted(fill.slots) }
+  claim if result is some(fill) { spaces_artists(fill.slots, gap) }
+  claim if result is some(fill) { spaces_songs(fill.slots, gap) }
+  claim if result is some(fill) {
+    every slot in fill.slots { slot.track.suits_mornings }
+  }
+
+  if not (1 <= cuts.size <= max_songs) { return none }
+
+  slots = lay_out(cuts, gap.overlap)
+  if slots[slots.size - 1].ends() != gap.seconds { return none }
+
+  for at, slot in slots {
+    neighbors = (if at > 0 { 1 } else { 0 }) + (if at < slots.size - 1 { 1 } else { 0 })
+    if slot.seconds <= neighbors * gap.overlap or not slot.is_playable() { return none }
+    if gap.log.any(play => slot.is_too_near(play, gap)) { return none }
+    if slots[..at].any(earlier => earlier.track.repeats(slot.track)) { return none }
+  }
+
+  Fill { slots }
+}
+
+fn lay_out(cuts: [Cut], overlap: Overlap) -> List<Slot> {
+  var slots = List<Slot>()
+  for cut in cuts {
+    starts = if slots.last() is some(before) { before.ends() - overlap } else { 0 }
+    slots.push(Slot { track: cut.track, starts, seconds: cut.seconds })
+  }
+
+  slots
+}
+
+fn Slot.ends(self) -> Int { @starts + @seconds }
+
+fn Slot.is_playable(self) -> Bool {
+  @track.suits_mornings and (@seconds == @track.seconds or @track.fade_points.has(@seconds))
+}
+
+fn Slot.is_too_near(self, play: Play, gap: Gap) -> Bool {
+  apart = max(@starts - (play.starts + play.seconds), play.starts - @ends())
+  if apart < gap.song_spacing and play.song_id == @track.song_id { return true }
+  apart < gap.artist_spacing and @track.performers.any(name => play.performers.has(name))
+}
+
+fn Track.repeats(self, other: Track) -> Bool {
+  @song_id == other.song_id or @performers.any(name => other.performers.has(name))
+}
+
+// ## What's promised
+// These are written from the listener's side, and call none of the code above.
+
+spec fn is_on_air(starts: Int, seconds: Int, second: Int) -> Bool {
+  starts <= second < starts + seconds
+}
+
+pub spec fn fits_exactly(slots: [Slot], gap: Gap) -> Bool {
+  1 <= slots.size <= 4
+    and slots.sum(slot => slot.seconds) - (slots.size - 1) * gap.overlap == gap.seconds
+    // There's music in every second of the gap, and none over the interview or the bulletin.
+    and every second: Int {
+      (0 <= second < gap.seconds)
+        == any slot in slots { is_on_air(slot.starts, slot.seconds, second) }
+    }
+}
+
+pub spec fn fades_where_permitted(slots: [Slot]) -> Bool {
+  every slot in slots {
+    slot.seconds == slot.track.seconds or slot.track.fade_points.has(slot.seconds)
+  }
+}
+
+// Between any second of the slot and any second of the play, at least `spacing` others go by.
+spec fn keeps_apart(slot: Slot, play: Play, spacing: Int) -> Bool {
+  every ours in slot.starts..slot.starts + slot.seconds {
+    every theirs in play.starts..play.starts + play.seconds {
+      ours - theirs > spacing or theirs - ours > spacing
+    }
+  }
+}
+
+pub spec fn spaces_artists(slots: [Slot], gap: Gap) -> Bool {
+  every at, slot in slots {
+    every name in slot.track.performers {
+      (every earlier in slots[..at] { not earlier.track.performers.has(name) })
+        and every play in gap.log {
+          if play.performers.has(name) { keeps_apart(slot, play, gap.artist_spacing) }
+        }
+    }
+  }
+}
+
+pub spec fn spaces_songs(slots: [Slot], gap: Gap) -> Bool {
+  every at, slot in slots {
+    (every earlier in slots[..at] { earlier.track.song_id != slot.track.song_id })
+      and every play in gap.log {
+        if play.song_id == slot.track.song_id { keeps_apart(slot, play, gap.song_spacing) }
+      }
+  }
+}
