@@ -9,6 +9,7 @@ import server/verbs { Verbs }
 import ./access
 import ./names { Language }
 import ./seconds { Overlap }
+import ./targets { Percent }
 
 pub fn add_routes(edit router: http.Router<Text>) {
   router.query("GET /policy", show_policy)
@@ -17,7 +18,6 @@ pub fn add_routes(edit router: http.Router<Text>) {
 
 // Up to a week.
 pub type Minutes = Int where 0 <= it <= 10_080
-pub type Percent = Int where 0 <= it <= 100
 pub type LanguagePercents = Map<Language, Percent> where it.size <= 10
 
 pub data Policy is Json, Row {
