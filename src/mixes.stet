@@ -1,0 +1,67 @@
+// A mix says how many songs to take from each shelf, in no order. A shelf's songs are all alike to
+// the targets, so mixes can be ranked before any song is chosen.
+import bitset { BitSet }
+import ./rules { max_songs }
+import ./seconds { Length }
+
+// A shelf that a mix's first song may come from, and the index of the mix that's then left.
+pub data Split { shelf: Size, rest: Size }
+
+pub data Mix {
+  shelves: List<Size>,  // One for each song, sorted.
+  splits: List<Split>,
+
+  // What its songs' lengths could add up to, if no other rule applied. A mix of `max_songs` is
+  // never the rest of another, so this is left empty for those, which are most of them.
+  totals: BitSet,
+}
+
+// Returns every mix of up to `max_songs`, smallest first, beginning with the empty one. `lengths`
+// has those that are on each shelf, and totals above `longest` may be left out.
+pub fn all(lengths: [List<Length>], longest: Size) -> List<Mix> {
+  var mixes: List<Mix> = [Mix { shelves: [], splits: [], totals: BitSet.of([0]) }]
+  var indexes = Map<List<Size>, Size>(), next = 0
+  while next < mixes.size and mixes[next].shelves.size < max_songs {
+    smaller = mixes[next]
+    indexes[smaller.shelves] = next
+    next += 1
+
+    for shelf in (smaller.shelves.last() else 0)..lengths.size {
+      shelves = smaller.shelves + [shelf]
+      totals = if shelves.size < max_songs {
+        sums(smaller.totals, lengths[shelf], longest)
+      } else {
+        BitSet()
+      }
+
+      mixes.push(Mix { shelves, splits: [], totals })
+    }
+  }
+
+  for edit mix in mixes {
+    for at, shelf in mix.shelves {
+      if mix.shelves[..at].has(shelf) { continue }
+      rest = indexes.get(mix.shelves[..at] + mix.shelves[at + 1..])
+        else panic("a smaller mix is missing")
+      mix.splits.push(Split { shelf, rest })
+    }
+  }
+
+  mixes
+}
+
+// Adds each length to each total, by shifting 64 totals at a time.
+fn sums(totals: BitSet, lengths: [Length], longest: Size) -> BitSet {
+  last_word = longest / 64
+  var words = List.filled(last_word + 2, u64(0))
+  for length in lengths {
+    (skip, shift) = (length / 64, length % 64)
+    for at, word in totals.key() {
+      if at + skip > last_word { break }
+      words[at + skip] |= word <<% u64(shift)
+      if shift > 0 { words[at + skip + 1] |= word >> (64 - shift) }
+    }
+  }
+
+  BitSet.of_words(words)
+}
