@@ -1,0 +1,89 @@
+// The library, arranged for the search of one gap. Times are in seconds from the start of the gap.
+import ./mixes { Mix }
+import ./rules { Gap, Track, max_songs }
+import ./seconds { Length }
+import ./targets { Kind }
+
+pub data Item { track: Track, kind: Kind }
+
+// A number that stands for a song or a performer. A fill has each at most once.
+pub type Mark = Size
+type Marked = song(Int) | performer(Text)
+
+// The items of one kind, by each length that they can be played for.
+pub data Shelf { kind: Kind, items_by_length: Map<Length, List<Size>> = Map() }
+
+type Span { from: Int, to: Int }
+
+pub type Stock {
+  pub readonly gap: Gap,
+  pub readonly shelves: List<Shelf>,
+  pub readonly mixes: List<Mix>,
+  pub readonly marks: List<List<Mark>>,  // For each item: its performers, and then its song.
+  off_air: List<List<Span>>,             // For each mark: when the log rules it out.
+}
+
+// Items are known by their index in `library`, and the shelves keep them in that order.
+pub fn Stock.of(library: [Item], gap: Gap) -> Stock {
+  var numbers = Map<Marked, Mark>(), marks = List<List<Mark>>()
+  for item in library {
+    var own = List<Mark>()
+    for marked in marked_by(item.track.song_id, item.track.performers) {
+      unused = numbers.size
+      own.push(numbers.get_or_insert(marked, unused))
+    }
+
+    marks.push(own)
+  }
+
+  shelves = shelve(library, gap)
+  lengths = shelves.map(shelf => shelf.items_by_length.keys())
+  Stock {
+    gap,
+    shelves,
+    mixes: mixes.all(lengths, gap.seconds + (max_songs - 1) * gap.overlap),
+    marks,
+    off_air: off_air_spans(numbers, gap),
+  }
+}
+
+fn marked_by(song_id: Int, performers: [Text]) -> List<Marked> {
+  performers.map(name => Marked.performer(name)) + [Marked.song(song_id)]
+}
+
+fn shelve(library: [Item], gap: Gap) -> List<Shelf> {
+  var shelves = Map<Kind, Shelf>()
+  for index, item in library {
+    if not item.track.suits_mornings { continue }
+    for length in Set.of([item.track.seconds] + item.track.fade_points) {
+      if length > gap.seconds { continue }
+      edit shelf = shelves.get_or_insert_by(item.kind, () => Shelf { kind: item.kind })
+      shelf.items_by_length.get_or_insert(length, []).push(index)
+    }
+  }
+
+  shelves.values()
+}
+
+fn off_air_spans(numbers: Map<Marked, Mark>, gap: Gap) -> List<List<Span>> {
+  var spans = List.filled(numbers.size, List<Span>())
+  for play in gap.log {
+    for marked in marked_by(play.song_id, play.performers) {
+      mark = numbers.get(marked) else continue
+      spacing = match marked {
+        :song(_) => gap.song_spacing
+        :performer(_) => gap.artist_spacing
+      }
+
+      span = Span { from: play.starts - spacing, to: play.starts + play.seconds + spacing }
+      if span.from < gap.seconds and span.to > 0 { spans[mark].push(span) }
+    }
+  }
+
+  spans
+}
+
+// Whether the log lets this item be on air from `starts` until `ends`.
+pub fn Stock.is_clear(self, item: Size, starts: Int, ends: Int) -> Bool {
+  @marks[item].all(mark => @off_air[mark].all(span => ends <= span.from or span.to <= starts))
+}
