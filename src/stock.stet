@@ -87,3 +87,7 @@ fn off_air_spans(numbers: Map<Marked, Mark>, gap: Gap) -> List<List<Span>> {
 pub fn Stock.is_clear(self, item: Size, starts: Int, ends: Int) -> Bool {
   @marks[item].all(mark => @off_air[mark].all(span => ends <= span.from or span.to <= starts))
 }
+
+pub fn Stock.song_mark(self, item: Size) -> Mark {
+  @marks[item].last() else panic("an item's marks end with its song")
+}

@@ -1,0 +1,161 @@
+import random
+import ./rules { Play, Track }
+import ./targets { Percent, Subject }
+
+// ## A plain model
+// It tries every sequence, and calls none of the program's code.
+
+type World { library: List<Item>, gap: Gap, wanted: List<(Subject, Percent)>, recent: List<Kind> }
+
+fn World.allows(self, picks: [Pick]) -> Bool {
+  var starts = 0
+  for at, pick in picks {
+    track = @library[pick.item].track
+    ends = starts + pick.seconds
+    alone_from = if at == 0 { starts } else { starts + @gap.overlap }
+    alone_to = if at == picks.size - 1 { ends } else { ends - @gap.overlap }
+    if alone_from >= alone_to or not track.suits_mornings { return false }
+
+    for earlier in picks[..at] {
+      other = @library[earlier.item].track
+      if other.song_id == track.song_id { return false }
+      if other.performers.any(name => track.performers.has(name)) { return false }
+    }
+
+    for play in @gap.log {
+      var spacings = List<Int>()
+      if play.song_id == track.song_id { spacings.push(@gap.song_spacing) }
+      if play.performers.any(name => track.performers.has(name)) {
+        spacings.push(@gap.artist_spacing)
+      }
+
+      for spacing in spacings {
+        is_after = starts >= play.starts + play.seconds + spacing
+        if not is_after and ends + spacing > play.starts { return false }
+      }
+    }
+
+    starts = ends - @gap.overlap
+  }
+
+  true
+}
+
+fn World.shortfall(self, picks: [Pick]) -> Int {
+  kinds = @recent + picks.map(pick => @library[pick.item].kind)
+  var missing = 0
+  for (subject, percent) in @wanted {
+    count = match subject {
+      :local => kinds.count(kind => kind.is_local)
+      :language(name) => kinds.count(kind => kind.language == some(name))
+    }
+
+    missing += max(0, 100 * percent * kinds.size - 10_000 * count)
+  }
+
+  (missing + kinds.size - 1) / kinds.size
+}
+
+// Adds the shortfall of each set of songs that fits, among the sequences that begin with `picks`.
+fn World.try_all(self, picks: [Pick], edit fits: Map<List<Int>, Int>) {
+  length = picks.sum(pick => pick.seconds) - max(picks.size - 1, 0) * @gap.overlap
+  if length == @gap.seconds and @allows(picks) {
+    fits[picks.map(pick => @library[pick.item].track.song_id).sorted()] = @shortfall(picks)
+  }
+
+  if picks.size == 4 or length >= @gap.seconds { return }
+  for item, entry in @library {
+    if picks.any(pick => pick.item == item) { continue }
+    for seconds in entry.track.fade_points + [entry.track.seconds] {
+      @try_all(picks + [Pick { item, seconds }], edit fits)
+    }
+  }
+}
+
+// ## Small worlds
+// Few lengths and few performers, so that many sequences fit and many clash.
+
+fn some_kind(edit rng: random.Rng) -> Kind {
+  languages: List<Text?> = [none, "hausa", "igbo"]
+  Kind { is_local: rng.below(2) == 0, language: languages[rng.below(3)] }
+}
+
+fn some_performers(edit rng: random.Rng) -> List<Text> {
+  List.filled_by(1 + rng.below(4) / 3, _ => "artist {rng.below(9)}")
+}
+
+fn some_world(seed: u64) -> World {
+  var rng = random.new(seed), library = List<Item>()
+  for song_id in 0..2 + rng.below(6) {
+    (kind, artists) = (some_kind(edit rng), some_performers(edit rng))
+    for guests in 0..1 + rng.below(4) / 3 {
+      seconds = 2 + rng.below(8)
+      track = Track {
+        edit_id: library.size,
+        song_id,
+        performers: artists + List.filled_by(guests, _ => "artist {rng.below(9)}"),
+        seconds,
+        fade_points: List.filled_by(rng.below(2), _ => Length(1 + rng.below(seconds))),
+        suits_mornings: rng.below(10) > 0,
+      }
+
+      library.push(Item { track, kind })
+    }
+  }
+
+  log = List.filled_by(rng.below(4), _ => {
+    performers = some_performers(edit rng)
+    Play {
+      song_id: rng.below(8),
+      performers,
+      starts: rng.below(50) - 15,
+      seconds: 1 + rng.below(5),
+    }
+  })
+
+  gap = Gap {
+    seconds: 1 + rng.below(22),
+    overlap: rng.below(3),
+    artist_spacing: rng.below(10),
+    song_spacing: rng.below(15),
+    log,
+  }
+
+  wanted: List<(Subject, Percent)> = [
+    (:local, rng.below(101)),
+    (:language("hausa"), rng.below(50)),
+    (:language("igbo"), rng.below(50)),
+  ]
+  World { library, gap, wanted, recent: List.filled_by(rng.below(5), _ => some_kind(edit rng)) }
+}
+
+// Returns the number of songs in each suggestion.
+fn compare_with_model(world: World, wanted: Size) -> List<Size> {
+  var fits = Map<List<Int>, Int>()
+  world.try_all([], edit fits)
+  ranks = fits.map((songs, shortfall) => (shortfall, songs.size)).sorted()
+
+  found = best(world.library, world.gap, Standing.of(world.wanted, world.recent), wanted)
+  expect found.map(each => (each.shortfall, each.fill.slots.size)) == ranks.first_items(wanted)
+  for suggestion in found {
+    songs = suggestion.fill.slots.map(slot => slot.track.song_id).sorted()
+    expect fits.swap_remove(songs) == some(suggestion.shortfall)
+  }
+
+  found.map(each => each.fill.slots.size)
+}
+
+test "the search finds what trying every sequence does" (seed: u64, wanted: u8) {
+  _ = compare_with_model(some_world(seed), wanted)
+}
+
+test "it does so in 2,000 fixed worlds, which have fills of every size" {
+  set_time_limit(120s)
+  var counts = Map<Size, Int>()
+  for seed in 0..2000 {
+    wanted = if seed % 2 == 0 { 100 } else { 3 }
+    for size in compare_with_model(some_world(u64(seed)), wanted) { counts.increment(size) }
+  }
+
+  expect [1, 2, 3, 4].all(size => (counts.get(size) else 0) >= 100)
+}
