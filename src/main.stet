@@ -13,6 +13,7 @@ import ./access { Role }
 import ./accounts
 import ./database
 import ./edits
+import ./fills
 import ./plays
 import ./policy
 import ./songs
@@ -23,6 +24,7 @@ fn add_routes(edit router: http.Router<Text>) {
   edits.add_routes(edit router)
   plays.add_routes(edit router)
   policy.add_routes(edit router)
+  fills.add_routes(edit router)
   router.health("/healthz", () => true)
 }
 

@@ -1,7 +1,9 @@
 // The station counts time in whole seconds.
 
+pub const max_length = 7200
+
 // How long an edit, a play or a gap lasts.
-pub type Length = Int where 1 <= it <= 7200
+pub type Length = Int where 1 <= it <= max_length
 
 // How long one song plays over the end of the one before.
 pub type Overlap = Int where 0 <= it <= 60

@@ -1,0 +1,209 @@
+// The producer's question: what fits the gap before the bulletin? Asking changes nothing.
+import json { Json }
+import sql { Row }
+import server/db { Tx }
+import server/http { SignedIn }
+import server/verbs { Verbs }
+import ./access
+import ./names
+import ./policy { Policy }
+import ./rules { Gap, Play, Slot, Track }
+import ./search { Suggestion }
+import ./seconds { Length, Overlap, Time, max_length }
+import ./stock { Item }
+import ./targets { Kind, Percent, Standing, Subject }
+
+pub fn add_routes(edit router: http.Router<Text>) { router.read("GET /fills", find_fills) }
+
+type Limit = Int where 1 <= it <= 50
+
+data Question is http.Query {
+  seconds: Length,
+  bulletin_at: Time? = none,  // If it's left out, the gap starts now.
+  overlap_seconds: Overlap? = none,
+  limit: Limit = 5,
+}
+
+fn find_fills(_: SignedIn<Text>, request: http.Request, question: Question) -> Answer {
+  starts_at = match question.bulletin_at {
+    some(bulletin_at) => bulletin_at - Duration.from_seconds(question.seconds)
+    none => Clock.now().round_up(1s)
+  }
+
+  station = db.snapshot(tx => load_station(edit tx, starts_at, question.seconds))
+  request.compute(() => answer(station, question, starts_at))
+}
+
+// ## What's read from the database
+
+data Credits is Row { song_id: Int, performers: List<Text>, is_local: Bool, language: Text }
+
+data EditRow is Row {
+  edit_id: Int,
+  title: Text,
+  edit_name: Text,
+  seconds: Length,
+  fade_points: List<Length>,
+  suits_mornings: Bool,
+  credits: Credits,
+}
+
+data PlayRow is Row { starts_at: Moment, seconds: Length, credits: Credits }
+
+type Station { policy: Policy, edits: List<EditRow>, plays: List<PlayRow> }
+
+const credit_columns: Sql = """
+  edit.song_id, song.artists || song.featured || edit.featured as performers,
+  song.is_local, song.language
+  """
+
+fn load_station(edit tx: Tx, starts_at: Moment, gap_seconds: Length) -> Station {
+  policy = policy.load(edit tx)
+
+  // The search tries these in order, so the songs that have rested longest get their turn.
+  edits = tx.all<EditRow>("""
+    select edit.id as edit_id, song.title, edit.name as edit_name, edit.seconds, edit.fade_points,
+      edit.suits_mornings, {credit_columns}
+    from {access.edits()} join {access.songs()} on song.id = edit.song_id
+    where not edit.is_withdrawn
+    order by
+      max((select max(play.starts_at) from {access.plays()} where play.edit_id = edit.id))
+        over (partition by edit.song_id) nulls first,
+      edit.id
+    """)
+
+  // Spacing runs from the end of a play, so look further back by the longest that one can be.
+  spacing = 1m * max(policy.artist_spacing_minutes, policy.song_spacing_minutes)
+  from = starts_at - max(spacing + 1s * max_length, 1m * policy.target_window_minutes)
+  to = starts_at + 1s * gap_seconds + spacing
+  plays = tx.all<PlayRow>("""
+    select play.starts_at, play.seconds, {credit_columns}
+    from {access.plays()}
+    join {access.edits()} on edit.id = play.edit_id
+    join {access.songs()} on song.id = edit.song_id
+    where play.starts_at between {from} and {to}
+    """)
+
+  Station { policy, edits, plays }
+}
+
+// ## What the search is given
+
+fn Credits.performer_keys(self) -> List<Text> { @performers.map(name => names.key(name)) }
+
+fn Station.kind_of(self, credits: Credits) -> Kind {
+  has_target = @policy.language_percents.value.any((language, _) => language == credits.language)
+  Kind { is_local: credits.is_local, language: if has_target { credits.language } else { none } }
+}
+
+fn Station.library(self) -> List<Item> {
+  @edits.map(row => {
+    track = Track {
+      edit_id: row.edit_id,
+      song_id: row.credits.song_id,
+      performers: row.credits.performer_keys(),
+      seconds: row.seconds,
+      fade_points: row.fade_points,
+      suits_mornings: row.suits_mornings,
+    }
+
+    Item { track, kind: @kind_of(row.credits) }
+  })
+}
+
+fn Station.gap(self, question: Question, starts_at: Moment) -> Gap {
+  Gap {
+    seconds: question.seconds,
+    overlap: question.overlap_seconds else @policy.overlap_seconds,
+    artist_spacing: 60 * @policy.artist_spacing_minutes,
+    song_spacing: 60 * @policy.song_spacing_minutes,
+    log: @plays.map(row => Play {
+      song_id: row.credits.song_id,
+      performers: row.credits.performer_keys(),
+      starts: (row.starts_at - starts_at).seconds(),
+      seconds: row.seconds,
+    }),
+  }
+}
+
+fn Station.standing(self, starts_at: Moment) -> Standing {
+  var wanted: List<(Subject, Percent)> = [(:local, @policy.local_percent)]
+  for language, percent in @policy.language_percents.value {
+    wanted.push((:language(language), percent))
+  }
+
+  from = starts_at - 1m * @policy.target_window_minutes
+  recent = @plays.filter(row => from <= row.starts_at < starts_at)
+  Standing.of(wanted, recent.map(row => @kind_of(row.credits)))
+}
+
+// ## The answer
+
+data Answer is Json {
+  starts_at: Moment,
+  bulletin_at: Moment,
+  overlap_seconds: Int,
+  fills: List<FillView>,
+}
+
+type Points = Decimal(2)
+
+// The counts are of the target window's plays and this fill together.
+data FillView is Json { shortfall: Points, counts: Counts, songs: List<SongView> }
+
+data Counts { songs: Int, local: Int = 0, languages: Map<Text, Int> = Map() }
+
+data SongView {
+  song_id: Int,
+  edit_id: Int,
+  title: Text,
+  edit_name: Text,
+  performers: List<Text>,
+  starts_at: Moment,
+  seconds: Int,
+  is_faded: Bool,
+}
+
+fn answer(station: Station, question: Question, starts_at: Moment) -> Answer {
+  (gap, standing) = (station.gap(question, starts_at), station.standing(starts_at))
+  fills = search.best(station.library(), gap, standing, question.limit).map(suggestion => FillView {
+    shortfall: Points.units(suggestion.shortfall),
+    counts: counts_after(standing, suggestion),
+    songs: suggestion.fill.slots.map(slot => station.song_view(slot, starts_at)),
+  })
+
+  Answer {
+    starts_at,
+    bulletin_at: starts_at + 1s * gap.seconds,
+    overlap_seconds: gap.overlap,
+    fills,
+  }
+}
+
+fn counts_after(standing: Standing, suggestion: Suggestion) -> Counts {
+  var counts = Counts { songs: standing.played + suggestion.kinds.size }
+  for target in standing.targets {
+    count = target.count_after(suggestion.kinds)
+    match target.subject {
+      :local => counts.local = count
+      :language(language) => counts.languages[language] = count
+    }
+  }
+
+  counts
+}
+
+fn Station.song_view(self, slot: Slot, gap_starts_at: Moment) -> SongView {
+  row = @edits.first_where(row => row.edit_id == slot.track.edit_id)
+    else panic("a track comes from one of the edits")
+  SongView {
+    song_id: row.credits.song_id,
+    edit_id: row.edit_id,
+    title: row.title,
+    edit_name: row.edit_name,
+    performers: row.credits.performers,
+    starts_at: gap_starts_at + 1s * slot.starts,
+    seconds: slot.seconds,
+    is_faded: slot.seconds < row.seconds,
+  }
+}
