@@ -144,6 +144,7 @@ data Answer is Json {
   bulletin_at: Moment,
   overlap_seconds: Int,
   fills: List<FillView>,
+  is_complete: Bool,
 }
 
 type Points = Decimal(2)
@@ -166,7 +167,8 @@ data SongView {
 
 fn answer(station: Station, question: Question, starts_at: Moment) -> Answer {
   (gap, standing) = (station.gap(question, starts_at), station.standing(starts_at))
-  fills = search.best(station.library(), gap, standing, question.limit).map(suggestion => FillView {
+  outcome = search.best(station.library(), gap, standing, question.limit)
+  fills = outcome.suggestions.map(suggestion => FillView {
     shortfall: Points.units(suggestion.shortfall),
     counts: counts_after(standing, suggestion),
     songs: suggestion.fill.slots.map(slot => station.song_view(slot, starts_at)),
@@ -177,6 +179,7 @@ fn answer(station: Station, question: Question, starts_at: Moment) -> Answer {
     bulletin_at: starts_at + 1s * gap.seconds,
     overlap_seconds: gap.overlap,
     fills,
+    is_complete: outcome.is_complete,
   }
 }
 

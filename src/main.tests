@@ -312,7 +312,7 @@ test "a producer is told what to play, when, and where to fade it" {
         `"starts_at":"2027-03-01T06:52:57.000Z","seconds":246,"is_faded":false},`,
         `{"song_id":2,"edit_id":2,"title":"Essence","edit_name":"Radio edit",`,
         `"performers":["Wizkid","Tems"],`,
-        `"starts_at":"2027-03-01T06:57:00.000Z","seconds":180,"is_faded":true}]}]}`,
+        `"starts_at":"2027-03-01T06:57:00.000Z","seconds":180,"is_faded":true}]}],"is_complete":true}`,
       ].join("")
 
     expect offered(ask(422)) == [] and offered(ask(424)) == []

@@ -8,22 +8,43 @@ import ./targets { Kind, Standing }
 
 pub data Suggestion { fill: Fill, kinds: List<Kind>, shortfall: Int }
 
-// Returns up to `wanted` fills, each of a different set of songs. The smallest shortfall comes
-// first, and then the fewest songs.
-pub fn best(library: [Item], gap: Gap, standing: Standing, wanted: Size) -> List<Suggestion> {
+// If it isn't complete, the search gave up early. What it had found is still the best there is, but
+// there may be more.
+pub data Outcome { suggestions: List<Suggestion>, is_complete: Bool }
+
+// Effort is counted, and not timed, so that a question always gets the same answer. Looking at one
+// length costs 1, and all of this takes a few seconds.
+const usual_effort = 500_000_000
+const effort_to_look_up = 20
+const effort_to_remember = 1000  // This is high in order to limit the memory too.
+
+// Finds up to `wanted` fills, each of a different set of songs. The smallest shortfall comes first,
+// and then the fewest songs.
+pub fn best(
+  library: [Item],
+  gap: Gap,
+  standing: Standing,
+  wanted: Size,
+  effort: Size = usual_effort,
+) -> Outcome {
   stock = Stock.of(library, gap)
-  var search = Search { wanted }
+  var search = Search { wanted, effort_left: effort }, is_complete = true
   for mix in ranked_mixes(stock, standing) {
     if search.has_enough() { break }
-    search.list_fills(stock, Rest { mix, starts: 0 }, [])
+    search.list_fills(stock, Rest { mix, starts: 0 }, []) catch OutOfEffort(_) {
+      is_complete = search.has_enough()
+      break
+    }
   }
 
-  search.found.map((_, picks) => {
+  suggestions = search.found.map((_, picks) => {
     cuts = picks.map(pick => Cut { track: library[pick.item].track, seconds: pick.seconds })
     fill = rules.approve(cuts, gap) else panic("the search proposed a fill that breaks a rule")
     kinds = picks.map(pick => library[pick.item].kind)
     Suggestion { fill, kinds, shortfall: standing.shortfall(kinds) }
   })
+
+  Outcome { suggestions, is_complete }
 }
 
 // The mixes begin with the empty one and go up in size, so a lower index breaks a tie.
@@ -67,12 +88,27 @@ fn steps(stock: Stock, rest: Rest) -> List<Step> {
 
 type Search {
   wanted: Size,
+  effort_left: Size,
   found: Map<List<Mark>, List<Pick>> = Map(),  // By their songs' marks, in the order found.
   listed: Set<(Rest, List<Mark>)> = Set(),
   endings: Map<(Rest, List<Mark>), List<Pick>?> = Map(),  // What `find_ending` has answered.
 }
 
 fn Search.has_enough(self) -> Bool { @found.size >= @wanted }
+
+type OutOfEffort {}
+
+fn Search.spend(edit self, effort: Size) {
+  @effort_left = Size.of(@effort_left - effort) else fail OutOfEffort {}
+}
+
+// Pays for a call of `steps`, and for remembering what came of it.
+fn Search.pay_to_visit(edit self, stock: Stock, rest: Rest) {
+  @spend(effort_to_remember)
+  for split in stock.mixes[rest.mix].splits {
+    @spend(stock.shelves[split.shelf].items_by_length.size)
+  }
+}
 
 // Adds the fills that begin with `picks` and go on with `rest`.
 fn Search.list_fills(edit self, stock: Stock, rest: Rest, picks: [Pick]) {
@@ -82,6 +118,7 @@ fn Search.list_fills(edit self, stock: Stock, rest: Rest, picks: [Pick]) {
   taken = picks.flat_map(pick => stock.marks[pick.item]).sorted()
   if not @listed.add((rest, taken)) { return }
 
+  @pay_to_visit(stock, rest)
   for step in steps(stock, rest) {
     if @ending(stock, step.then, taken) is none { continue }
     for item in step.items {
@@ -106,6 +143,7 @@ fn Search.ending(edit self, stock: Stock, rest: Rest, taken: [Mark]) -> List<Pic
 
   var avoided = List<Mark>()
   loop {
+    @spend(effort_to_look_up)
     key = (rest, copy avoided)
     if not @endings.has(key) {
       answer = @find_ending(stock, rest, avoided)
@@ -130,6 +168,7 @@ fn first_clash(stock: Stock, picks: [Pick], taken: [Mark]) -> Mark? {
 }
 
 fn Search.find_ending(edit self, stock: Stock, rest: Rest, taken: [Mark]) -> List<Pick>? {
+  @pay_to_visit(stock, rest)
   for step in steps(stock, rest) {
     if @ending(stock, step.then, taken) is none { continue }
     for item in step.items {
@@ -150,6 +189,7 @@ fn Search.ending_after(
   item: Size,
   taken: [Mark],
 ) -> List<Pick>? {
+  @spend(effort_to_look_up)
   marks = stock.marks[item]
   if marks.any(mark => taken.has(mark)) { return none }
   if not stock.is_clear(item, rest.starts, rest.starts + step.seconds) { return none }

@@ -135,7 +135,9 @@ fn compare_with_model(world: World, wanted: Size) -> List<Size> {
   world.try_all([], edit fits)
   ranks = fits.map((songs, shortfall) => (shortfall, songs.size)).sorted()
 
-  found = best(world.library, world.gap, Standing.of(world.wanted, world.recent), wanted)
+  outcome = best(world.library, world.gap, Standing.of(world.wanted, world.recent), wanted)
+  found = outcome.suggestions
+  expect outcome.is_complete
   expect found.map(each => (each.shortfall, each.fill.slots.size)) == ranks.first_items(wanted)
   for suggestion in found {
     songs = suggestion.fill.slots.map(slot => slot.track.song_id).sorted()
@@ -158,4 +160,23 @@ test "it does so in 2,000 fixed worlds, which have fills of every size" {
   }
 
   expect [1, 2, 3, 4].all(size => (counts.get(size) else 0) >= 100)
+}
+
+test "a search that gives up says so, and what it has found is still the best" {
+  var partial_answers = 0
+  for seed in 0..200 {
+    world = some_world(u64(seed))
+    standing = Standing.of(world.wanted, world.recent)
+    all = best(world.library, world.gap, standing, 10).suggestions
+    for effort in [0, 3000, 10_000, 30_000, 100_000] {
+      outcome = best(world.library, world.gap, standing, 10, effort)
+      expect outcome.suggestions == all.first_items(outcome.suggestions.size)
+      if outcome.suggestions.size < all.size {
+        expect not outcome.is_complete
+        if not outcome.suggestions.is_empty() { partial_answers += 1 }
+      }
+    }
+  }
+
+  expect partial_answers >= 10
 }
