@@ -51,7 +51,9 @@ pub fn best(
 fn ranked_mixes(stock: Stock, standing: Standing) -> List<Size> {
   var ranked = List<(Int, Size)>()
   for index in 1..stock.mixes.size {
-    kinds = stock.mixes[index].shelves.map(shelf => stock.shelves[shelf].kind)
+    mix = stock.mixes[index]
+    if not stock.has_artists_for(mix) { continue }
+    kinds = mix.shelves.map(shelf => stock.shelves[shelf].kind)
     ranked.push((standing.shortfall(kinds), index))
   }
 

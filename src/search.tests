@@ -180,3 +180,38 @@ test "a search that gives up says so, and what it has found is still the best" {
 
   expect partial_answers >= 10
 }
+
+// Returns a library whose lengths are like those of real songs.
+fn real_library(edit rng: random.Rng, songs: Size, artists: Size) -> List<Item> {
+  List.filled_by(songs, song_id => {
+    seconds = 150 + rng.below(270)
+    track = Track {
+      edit_id: song_id,
+      song_id,
+      performers: ["artist {song_id % artists}"],
+      seconds,
+      fade_points: List.filled_by(3, _ => Length(seconds - rng.below(100))),
+      suits_mornings: true,
+    }
+
+    Item { track, kind: some_kind(edit rng) }
+  })
+}
+
+fn gap_of(seconds: Length) -> Gap {
+  Gap { seconds, overlap: 3, artist_spacing: 3600, song_spacing: 3600, log: [] }
+}
+
+test "a library of few artists is searched in full, even if more songs would rank higher" {
+  var rng = random.new(1)
+  standing = Standing.of([(:local, 100)], [Kind { is_local: false, language: none }])
+  for artists in 1..=5 {
+    library = real_library(edit rng, 600, artists)
+    outcome = best(library, gap_of(400), standing, 5, effort: 1_000_000)
+
+    // With one artist, a fill is one song.
+    singles = library.count(item => item.track.seconds == 400 or item.track.fade_points.has(400))
+    expect outcome.is_complete
+    expect outcome.suggestions.size == if artists == 1 { singles } else { 5 }
+  }
+}

@@ -10,8 +10,12 @@ pub data Item { track: Track, kind: Kind }
 pub type Mark = Size
 type Marked = song(Int) | performer(Text)
 
-// The items of one kind, by each length that they can be played for.
-pub data Shelf { kind: Kind, items_by_length: Map<Length, List<Size>> = Map() }
+// The items of one kind.
+pub data Shelf {
+  kind: Kind,
+  items_by_length: Map<Length, List<Size>> = Map(),  // By each length that they can be played for.
+  leads: List<Mark> = [],  // Their different first marks, up to as many as a fill could need.
+}
 
 type Span { from: Int, to: Int }
 
@@ -36,7 +40,7 @@ pub fn Stock.of(library: [Item], gap: Gap) -> Stock {
     marks.push(own)
   }
 
-  shelves = shelve(library, gap)
+  shelves = shelve(library, marks, gap)
   lengths = shelves.map(shelf => shelf.items_by_length.keys())
   Stock {
     gap,
@@ -51,7 +55,7 @@ fn marked_by(song_id: Int, performers: [Text]) -> List<Marked> {
   performers.map(name => Marked.performer(name)) + [Marked.song(song_id)]
 }
 
-fn shelve(library: [Item], gap: Gap) -> List<Shelf> {
+fn shelve(library: [Item], marks: [List<Mark>], gap: Gap) -> List<Shelf> {
   var shelves = Map<Kind, Shelf>()
   for index, item in library {
     if not item.track.suits_mornings { continue }
@@ -59,6 +63,7 @@ fn shelve(library: [Item], gap: Gap) -> List<Shelf> {
       if length > gap.seconds { continue }
       edit shelf = shelves.get_or_insert_by(item.kind, () => Shelf { kind: item.kind })
       shelf.items_by_length.get_or_insert(length, []).push(index)
+      if shelf.leads.size < max_songs { shelf.leads.push_unique(marks[index][0]) }
     }
   }
 
@@ -90,4 +95,9 @@ pub fn Stock.is_clear(self, item: Size, starts: Int, ends: Int) -> Bool {
 
 pub fn Stock.song_mark(self, item: Size) -> Mark {
   @marks[item].last() else panic("an item's marks end with its song")
+}
+
+// Each song needs an artist of its own. The search would find that out too, but only slowly.
+pub fn Stock.has_artists_for(self, mix: Mix) -> Bool {
+  Set.of(mix.shelves.flat_map(shelf => @shelves[shelf].leads)).size >= mix.shelves.size
 }
