@@ -1,6 +1,7 @@
 import random
 import ./rules { Play, Track }
 import ./targets { Percent, Subject }
+import ./seconds
 
 // ## A plain model
 // It tries every sequence, and calls none of the program's code.
@@ -95,7 +96,7 @@ fn some_world(seed: u64) -> World {
         song_id,
         performers: artists + List.filled_by(guests, _ => "artist {rng.below(9)}"),
         seconds,
-        fade_points: List.filled_by(rng.below(2), _ => Length(1 + rng.below(seconds))),
+        fade_points: List.filled_by(rng.below(2), _ => seconds.Length(1 + rng.below(seconds))),
         suits_mornings: rng.below(10) > 0,
       }
 
@@ -190,7 +191,7 @@ fn real_library(edit rng: random.Rng, songs: Size, artists: Size) -> List<Item> 
       song_id,
       performers: ["artist {song_id % artists}"],
       seconds,
-      fade_points: List.filled_by(3, _ => Length(seconds - rng.below(100))),
+      fade_points: List.filled_by(3, _ => seconds.Length(seconds - rng.below(100))),
       suits_mornings: true,
     }
 
@@ -198,7 +199,7 @@ fn real_library(edit rng: random.Rng, songs: Size, artists: Size) -> List<Item> 
   })
 }
 
-fn gap_of(seconds: Length) -> Gap {
+fn gap_of(seconds: seconds.Length) -> Gap {
   Gap { seconds, overlap: 3, artist_spacing: 3600, song_spacing: 3600, log: [] }
 }
 

@@ -1,0 +1,121 @@
+// Finds one way to play a mix from some point in the gap until the bulletin, or shows that there's
+// none. It remembers its answers, so the search can ask before every step that it takes.
+import ./seconds { Length }
+import ./stock { Mark, Stock }
+
+pub data Pick { item: Size, seconds: Length }
+
+// What's left to do: play this mix from `starts` until the bulletin.
+pub data Rest { mix: Size, starts: Int }
+
+// A way to begin a Rest: play one of `items` for `seconds`, which leaves `then`.
+pub data Step { items: [Size], seconds: Length, then: Rest }
+
+// Returns the steps after which the other songs' lengths could add up to the time that's left.
+pub fn steps(stock: Stock, rest: Rest) -> List<Step> {
+  (gap, mix) = (stock.gap, stock.mixes[rest.mix])
+  total = gap.seconds - rest.starts + (mix.shelves.size - 1) * gap.overlap
+  neighbors = (if rest.starts > 0 { 1 } else { 0 }) + (if mix.shelves.size > 1 { 1 } else { 0 })
+
+  var found = List<Step>()
+  for split in mix.splits {
+    totals = stock.mixes[split.rest].totals
+    for seconds, items in stock.shelves[split.shelf].items_by_length {
+      if seconds > neighbors * gap.overlap and totals.has(total - seconds) {
+        then = Rest { mix: split.rest, starts: rest.starts + seconds - gap.overlap }
+        found.push(Step { items, seconds, then })
+      }
+    }
+  }
+
+  found
+}
+
+// Effort is counted, and not timed, so that a question always gets the same answer. Looking at one
+// length costs 1.
+const effort_to_look_up = 20
+const effort_to_remember = 1000  // This is high in order to limit the memory too.
+
+// Each Finder is for one Stock.
+pub type Finder {
+  effort_left: Size,
+  endings: Map<(Rest, List<Mark>), List<Pick>?> = Map(),  // What `find_ending` has answered.
+}
+
+pub fn Finder.new(effort: Size) -> Finder { Finder { effort_left: effort } }
+
+pub type OutOfEffort {}
+
+fn Finder.spend(edit self, effort: Size) {
+  @effort_left = Size.of(@effort_left - effort) else fail OutOfEffort {}
+}
+
+// Pays for a call of `steps`, and for remembering what came of it.
+pub fn Finder.pay_to_visit(edit self, stock: Stock, rest: Rest) {
+  @spend(effort_to_remember)
+  for split in stock.mixes[rest.mix].splits {
+    @spend(stock.shelves[split.shelf].items_by_length.size)
+  }
+}
+
+// Returns a way to play `rest` without any of the `taken` marks, or none if there isn't one.
+//
+// There are too many values of `taken` to remember an answer for each. But an ending that was found
+// for a few of them seldom has the others, so this only rules out a mark once it gets in the way.
+pub fn Finder.ending(edit self, stock: Stock, rest: Rest, taken: [Mark]) -> List<Pick>? {
+  if stock.mixes[rest.mix].shelves.is_empty() { return List<Pick>() }
+
+  var avoided = List<Mark>()
+  loop {
+    @spend(effort_to_look_up)
+    key = (rest, copy avoided)
+    if not @endings.has(key) {
+      answer = @find_ending(stock, rest, avoided)
+      @endings[key] = answer
+    }
+
+    picks = try (@endings.get(key) else panic("it was just added"))
+    clash = first_clash(stock, picks, taken) else return picks
+    avoided.push(clash)
+    avoided.sort()
+  }
+}
+
+fn first_clash(stock: Stock, picks: [Pick], taken: [Mark]) -> Mark? {
+  for pick in picks {
+    for mark in stock.marks[pick.item] {
+      if taken.has(mark) { return mark }
+    }
+  }
+
+  none
+}
+
+fn Finder.find_ending(edit self, stock: Stock, rest: Rest, taken: [Mark]) -> List<Pick>? {
+  @pay_to_visit(stock, rest)
+  for step in steps(stock, rest) {
+    if @ending(stock, step.then, taken) is none { continue }
+    for item in step.items {
+      ending = @ending_after(stock, rest, step, item, taken) else continue
+      return [Pick { item, seconds: step.seconds }] + ending
+    }
+  }
+
+  none
+}
+
+// Returns what could follow if `rest` began with this item, or none if it can't begin that way.
+pub fn Finder.ending_after(
+  edit self,
+  stock: Stock,
+  rest: Rest,
+  step: Step,
+  item: Size,
+  taken: [Mark],
+) -> List<Pick>? {
+  @spend(effort_to_look_up)
+  marks = stock.marks[item]
+  if marks.any(mark => taken.has(mark)) { return none }
+  if not stock.is_clear(item, rest.starts, rest.starts + step.seconds) { return none }
+  @ending(stock, step.then, taken + marks)
+}
