@@ -13,7 +13,10 @@ import ./seconds { Length, Overlap, Time, max_length }
 import ./stock { Item }
 import ./targets { Kind, Percent, Standing, Subject }
 
-pub fn add_routes(edit router: http.Router<Text>) { router.read("GET /fills", find_fills) }
+pub fn add_routes(edit router: http.Router<Text>) {
+  // A hard search can take a few seconds.
+  router.with(http.Options { slow: :finish }, group => group.read("GET /fills", find_fills))
+}
 
 type Limit = Int where 1 <= it <= 50
 

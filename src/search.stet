@@ -14,6 +14,7 @@ pub data Outcome { suggestions: List<Suggestion>, is_complete: Bool }
 
 // This takes a Finder a few seconds.
 const usual_effort = 500_000_000
+const effort_for_variety = 10_000_000
 
 // Finds up to `wanted` fills, each of a different set of songs. The smallest shortfall comes first,
 // and then the fewest songs.
@@ -27,6 +28,7 @@ pub fn best(
   stock = Stock.of(library, gap)
   var search = Search { wanted, finder: Finder(effort) }, is_complete = true
   for mix in ranked_mixes(stock, standing) {
+    search.add_varied_fills(stock, mix)
     if search.has_enough() { break }
     search.list_fills(stock, Rest { mix, starts: 0 }, []) catch OutOfEffort(_) {
       is_complete = search.has_enough()
@@ -60,11 +62,26 @@ fn ranked_mixes(stock: Stock, standing: Standing) -> List<Size> {
 type Search {
   wanted: Size,
   finder: Finder,
+  variety_finder: Finder = Finder(effort_for_variety),
   found: Map<List<Mark>, List<Pick>> = Map(),  // By their songs' marks, in the order found.
   listed: Set<(Rest, List<Mark>)> = Set(),
 }
 
 fn Search.has_enough(self) -> Bool { @found.size >= @wanted }
+
+// A mix's fills all rank the same. Those with songs that haven't been offered yet go first, so that
+// a producer who doesn't want one song isn't shown it in every fill. Avoiding many songs is slow,
+// so this has a small allowance of its own. `list_fills` finds whatever it leaves.
+fn Search.add_varied_fills(edit self, stock: Stock, mix: Size) {
+  while not @has_enough() {
+    offered = @found.keys().flat_map(songs => songs)
+    ending = @variety_finder.ending(stock, Rest { mix, starts: 0 }, offered) catch OutOfEffort(_) {
+      return
+    }
+
+    @add(stock, ending else return)
+  }
+}
 
 // Adds the fills that begin with `picks` and go on with `rest`.
 fn Search.list_fills(edit self, stock: Stock, rest: Rest, picks: [Pick]) {

@@ -1,7 +1,7 @@
 import random
 import ./rules { Play, Track }
 import ./targets { Percent, Subject }
-import ./seconds
+import ./seconds { Length }
 
 // ## A plain model
 // It tries every sequence, and calls none of the program's code.
@@ -96,7 +96,7 @@ fn some_world(seed: u64) -> World {
         song_id,
         performers: artists + List.filled_by(guests, _ => "artist {rng.below(9)}"),
         seconds,
-        fade_points: List.filled_by(rng.below(2), _ => seconds.Length(1 + rng.below(seconds))),
+        fade_points: List.filled_by(rng.below(2), _ => Length(1 + rng.below(seconds))),
         suits_mornings: rng.below(10) > 0,
       }
 
@@ -191,7 +191,7 @@ fn real_library(edit rng: random.Rng, songs: Size, artists: Size) -> List<Item> 
       song_id,
       performers: ["artist {song_id % artists}"],
       seconds,
-      fade_points: List.filled_by(3, _ => seconds.Length(seconds - rng.below(100))),
+      fade_points: List.filled_by(3, _ => Length(seconds - rng.below(100))),
       suits_mornings: true,
     }
 
@@ -199,7 +199,7 @@ fn real_library(edit rng: random.Rng, songs: Size, artists: Size) -> List<Item> 
   })
 }
 
-fn gap_of(seconds: seconds.Length) -> Gap {
+fn gap_of(seconds: Length) -> Gap {
   Gap { seconds, overlap: 3, artist_spacing: 3600, song_spacing: 3600, log: [] }
 }
 
@@ -215,4 +215,11 @@ test "a library of few artists is searched in full, even if more songs would ran
     expect outcome.is_complete
     expect outcome.suggestions.size == if artists == 1 { singles } else { 5 }
   }
+}
+
+test "equally good fills have different songs, where the library allows it" {
+  var rng = random.new(1)
+  found = best(real_library(edit rng, 600, 100), gap_of(900), Standing.of([], []), 5).suggestions
+  songs = found.flat_map(each => each.fill.slots.map(slot => slot.track.song_id))
+  expect songs.size == 5 * 3 and Set.of(songs).size == songs.size
 }
