@@ -2,6 +2,7 @@
 import json
 import keys { FakeKeys }
 import tasks
+import server/access_test { Customer }
 import server/db { Schema }
 import server/scenarios { Reply, TestClient, anonymous, as_user, kill, start }
 import server/test_db
@@ -431,4 +432,27 @@ test "between equal songs, the one that has rested longest comes first" {
     _ = log_play(admin(), edits[1], "2027-02-10T06:00:00Z", 200)
     expect offered(ask(200)) == [[edits[2]], [edits[1]], [edits[0]]]
   })
+}
+
+// ## Access
+
+fn set_up_team(name: Str) -> Customer {
+  (librarian, producer) = (hire("{name} librarian", :librarian), hire("{name} producer", :producer))
+  song_id = librarian.post("/songs", song(name, name)).int_at("id")
+  edit_id = librarian.post("/songs/{song_id}/edits", edit_body(200)).int_at("id")
+  _ = log_play(producer, edit_id, "2027-02-01T06:00:00Z", 200)
+  _ = producer.get("/fills?seconds=200")
+  _ = admin().put("/policy", policy_body(70, [("hausa", 10), ("igbo", 10)]))
+  Customer {
+    people: [librarian, producer],
+    staff: [admin()],
+    staff_only: ["/accounts/*", "PUT /policy"],
+    refused: [(producer, "POST PUT PATCH DELETE /* except /plays/*")],
+  }
+}
+
+// Everyone shares the station's data, so this is about roles. It finds each route by itself.
+test "each route refuses strangers, and the roles that may not use it" {
+  set_time_limit(5m)
+  access_test.run(with_server, set_up_team, [:shared("/*")])
 }
