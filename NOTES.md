@@ -12,4 +12,20 @@
 3. Nobody is heard again too soon, even if they were only featured.
 4. A song isn't heard again too soon, even in another edit.
 5. An edit that's marked unsuitable for mornings is never offered.
-6. The sequences that best meet the targets come first, and we're never told that nothing fits when something does.
+6. The sequences that best meet the targets come first, and we're never told that nothing fits when something does. A search that gives up says so.
+
+## Other rules
+- Spacing runs from the end of one play to the start of the next. Plays that are logged ahead count too, and each song is judged at its own place in the gap.
+- A fill never has a performer or a song twice, however short the spacing is.
+- A guest on one edit is only spaced for that edit. A guest on the song is spaced for all of them.
+- Every song in a fill is heard by itself for at least a second.
+- A set of songs is offered once, in one order and with one choice of edits and fades.
+- Among fills that rank the same, the search favors songs that it hasn't offered yet and those that have rested longest, but doesn't promise to.
+- Asking for fills reserves and logs nothing. The producer logs what's played.
+- The log takes plays that break the rules or overlap each other. It refuses one that's longer than its edit, or that has the same edit and start as another.
+- Songs and edits are never deleted. A withdrawn edit isn't offered, and its plays still count. A correction applies to past plays too.
+- Names are the same if they differ only in case, accents, Hausa's hooks, spaces or punctuation. The same title by the same artists is one song, and is refused a second time.
+- A language is any 2 to 40 lower-case letters or hyphens, and has to be spelled in a target as it is on the songs. The languages' targets can't add up to over 100%.
+- A shortfall is rounded up to a hundredth of a point, and ranked as it's shown.
+- Times are whole seconds, in the years 1970 to 8999, and replies give them in UTC.
+- Sizes: two hours for an edit or a gap, a minute for an overlap, a week for a spacing or the window, 10 languages with targets, 200 characters in a name, 10 artists and 30 guests on a song, and 30 guests and 30 fade points on an edit.

@@ -1,6 +1,7 @@
 // Songs Before the News finds a few songs that fill the gap before a bulletin. Any number of copies
 // can share the database. database.stet has the tables, and access.stet says who may do what.
-// NOTES.md lists what must always hold.
+// fills.stet answers the producer, with what search.stet proposes and rules.stet approves. NOTES.md
+// lists what must always hold.
 
 import cores
 import keys
