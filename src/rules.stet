@@ -43,6 +43,13 @@ pub fn approve(cuts: [Cut], gap: Gap) -> Fill? {
     every slot in fill.slots { slot.track.suits_mornings }
   }
 
+  // The rules can't be met by swapping a track or moving its fade.
+  claim if result is some(fill) {
+    fill.slots.size == cuts.size and every at, slot in fill.slots {
+      slot.track == cuts[at].track and slot.seconds == cuts[at].seconds
+    }
+  }
+
   if not (1 <= cuts.size <= max_songs) { return none }
 
   slots = lay_out(cuts, gap.overlap)
