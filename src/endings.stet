@@ -70,6 +70,7 @@ pub fn Finder.ending(edit self, stock: Stock, rest: Rest, taken: [Mark]) -> List
     @spend(effort_to_look_up)
     key = (rest, copy avoided)
     if not @endings.has(key) {
+      // allow(may-not-terminate): each level has one song fewer to find, and there are at most four.
       answer = @find_ending(stock, rest, avoided)
       @endings[key] = answer
     }

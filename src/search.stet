@@ -97,6 +97,8 @@ fn Search.list_fills(edit self, stock: Stock, rest: Rest, picks: [Pick]) {
     for item in step.items {
       if @has_enough() { return }
       if @finder.ending_after(stock, rest, step, item, taken) is none { continue }
+
+      // allow(may-not-terminate): each level has one song fewer to find, and there are at most four.
       @list_fills(stock, step.then, picks + [Pick { item, seconds: step.seconds }])
     }
   }
