@@ -1,0 +1,157 @@
+// These tests ask the real server, so they cover what's read from the database too.
+import keys
+import server/scenarios { Reply, anonymous }
+import ./scenes { add_edit, add_song, admin, hire, log_play, policy_body, with_server }
+
+with scenarios
+with Keys, keys.KeyChecks = scenes.fake_keys()
+
+fn ask(seconds: Int, more: Str = "") -> Reply {
+  admin().get("/fills?seconds={seconds}&bulletin_at=2027-03-01T07:00:00Z{more}")
+}
+
+// Returns each fill's edits, in the order that they'd be played.
+fn offered(reply: Reply) -> List<List<Int>> {
+  List.filled_by(reply.int_at("fills.size"), fill => {
+    List.filled_by(reply.int_at("fills.{fill}.songs.size"), song => {
+      reply.int_at("fills.{fill}.songs.{song}.edit_id")
+    })
+  })
+}
+
+test "a producer is told what to play, when, and where to fade it" {
+  with_server(() => {
+    _ = add_edit(add_song("Jailer", "Aṣa"), 246)
+    _ = add_edit(add_song("Essence", "Wizkid"), 248, [180, 210], ["Tems"])
+
+    reply =
+      hire("tunde", :producer).get("/fills?seconds=423&bulletin_at=2027-03-01T08:00:00%2B01:00")
+    expect reply.body
+      == [
+        `{"starts_at":"2027-03-01T06:52:57.000Z","bulletin_at":"2027-03-01T07:00:00.000Z",`,
+        `"overlap_seconds":3,"fills":[{"shortfall":0.00,`,
+        `"counts":{"songs":2,"local":2,"languages":{}},"songs":[`,
+        `{"song_id":1,"edit_id":1,"title":"Jailer","edit_name":"Radio edit","performers":["Aṣa"],`,
+        `"starts_at":"2027-03-01T06:52:57.000Z","seconds":246,"is_faded":false},`,
+        `{"song_id":2,"edit_id":2,"title":"Essence","edit_name":"Radio edit",`,
+        `"performers":["Wizkid","Tems"],`,
+        `"starts_at":"2027-03-01T06:57:00.000Z","seconds":180,"is_faded":true}]}],"is_complete":true}`,
+      ].join("")
+
+    expect offered(ask(422)) == [] and offered(ask(424)) == []
+    expect offered(ask(426, "&overlap_seconds=0")) == [[1, 2]]
+    expect admin().get("/plays").int_at("items.size") == 0
+  })
+}
+
+test "a gap starts now unless the bulletin's time is given, and has to make sense" {
+  with_server(() => {
+    expect admin().get("/fills?seconds=200").text_at("starts_at").starts_with("2027-03-01T09:00:")
+    expect anonymous().get("/fills?seconds=200").status() == 401
+    for reply in [ask(0), ask(7201), ask(200, "&limit=0"), ask(200, "&overlap_seconds=-1")] {
+      expect reply.status() == 400
+    }
+  })
+}
+
+test "an edit that's unsuitable or withdrawn isn't offered, but the song's other edits are" {
+  with_server(() => {
+    song_id = add_song("Soapy", "Naira Marley")
+    (explicit, clean) = (add_edit(song_id, 200), add_edit(song_id, 200))
+    _ = admin().patch("/edits/{explicit}", `{"suits_mornings":false}`)
+    expect offered(ask(200)) == [[clean]]
+
+    _ = admin().patch("/edits/{clean}", `{"is_withdrawn":true}`)
+    expect offered(ask(200)) == []
+    expect offered(admin().get("/fills?seconds=200&bulletin_at=2027-03-01T22:00:00Z")) == []
+  })
+}
+
+test "spacing covers the guests on a song and on an edit, however they're spelled" {
+  with_server(() => {
+    essence = add_song("Essence", "Wizkid")
+    _ = admin().patch("/songs/{essence}", `{"featured":["Tems"]}`)
+    (original, remix) = (add_edit(essence, 248), add_edit(essence, 263, featured: ["Aṣa"]))
+    free_mind = add_edit(add_song("Free Mind", "TEMS"), 200)
+    jailer = add_edit(add_song("Jailer", "Asa"), 200)
+
+    cases: List<(Int, Int, List<Int>)> = [
+      (original, 200, [jailer]),
+      (remix, 200, []),
+      (free_mind, 248, []),
+      (jailer, 248, [original]),
+      (jailer, 263, []),
+    ]
+    for (played, seconds, expected) in cases {
+      id = log_play(admin(), played, "2027-03-01T06:30:00Z", 100).int_at("id")
+      expect offered(ask(seconds)).flat_map(fill => fill) == expected
+      _ = admin().delete("/plays/{id}")
+    }
+  })
+}
+
+test "a song's edits share one history, even a withdrawn one, and spacing is to the second" {
+  with_server(() => {
+    _ = admin().put("/policy", policy_body(0))
+    song_id = add_song("Zombie", "Fela Kuti")
+    (long, short) = (add_edit(song_id, 7200), add_edit(song_id, 60))
+    _ = admin().patch("/edits/{long}", `{"is_withdrawn":true,"suits_mornings":false}`)
+
+    // The gap is from 06:59 to 07:00, and a song rests for two hours.
+    for (time, is_clear) in [
+      ("02:59:00", true),
+      ("02:59:01", false),
+      ("08:59:59", false),
+      ("09:00:00", true),
+    ] {
+      id = log_play(admin(), long, "2027-03-01T{time}Z", 7200).int_at("id")
+      expect offered(ask(60)).has([short]) == is_clear
+      _ = admin().delete("/plays/{id}")
+    }
+  })
+}
+
+test "an artist who becomes clear during the gap is played later in it" {
+  with_server(() => {
+    jailer = add_edit(add_song("Jailer", "Asa"), 200)
+    calm_down = add_edit(add_song("Calm Down", "Rema"), 103)
+    bibanke = add_edit(add_song("Bibanke", "Asa"), 240)
+
+    // This ends an hour before 06:56:40, which is when the second song would start.
+    _ = log_play(admin(), bibanke, "2027-03-01T05:52:40Z", 240)
+    expect offered(ask(300)) == [[calm_down, jailer]]
+    expect offered(ask(299, "&overlap_seconds=4")) == [[calm_down, jailer]]
+    expect offered(admin().get("/fills?seconds=300&bulletin_at=2027-03-01T06:59:59Z")) == []
+  })
+}
+
+test "fills are ranked by what the recent plays have left short" {
+  with_server(() => {
+    _ = admin().put("/policy", policy_body(50, [("hausa", 50), ("igbo", 25)]))
+    foreign = add_edit(add_song("Hello", "Adele", is_local: false), 200)
+    english = add_edit(add_song("Jailer", "Asa"), 200)
+    igbo = add_edit(add_song("Ada Ada", "Flavour", language: "igbo"), 200)
+    hausa = add_edit(add_song("Jaruma", "Hamisu Breaker", language: "hausa"), 200)
+    other = add_edit(add_song("Mariya", "Umar M Shareef", language: "hausa"), 100)
+
+    // The window is the hour before 06:56:40.
+    _ = log_play(admin(), other, "2027-03-01T05:56:39Z", 100)
+    expect offered(ask(200)) == [[hausa], [igbo], [english], [foreign]]
+
+    _ = log_play(admin(), other, "2027-03-01T05:56:40Z", 100)
+    reply = ask(200, "&limit=1")
+    expect offered(reply) == [[igbo]] and reply.json_at("fills.0.shortfall") == "0.00"
+    expect reply.json_at("fills.0.counts")
+      == `{"songs":2,"local":2,"languages":{"igbo":1,"hausa":1}}`
+    expect ask(200).json_at("fills.1.shortfall") == "25.00"
+  })
+}
+
+test "between equal songs, the one that has rested longest comes first" {
+  with_server(() => {
+    edits = ["Asa", "Rema", "Tems"].map(artist => add_edit(add_song("A song", artist), 200))
+    _ = log_play(admin(), add_edit(1, 100), "2027-02-20T06:00:00Z", 100)
+    _ = log_play(admin(), edits[1], "2027-02-10T06:00:00Z", 200)
+    expect offered(ask(200)) == [[edits[2]], [edits[1]], [edits[0]]]
+  })
+}
