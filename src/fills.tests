@@ -1,13 +1,16 @@
 // These tests ask the real server, so they cover what's read from the database too.
 import keys
+import time
 import server/scenarios { Reply, anonymous }
 import ./scenes { add_edit, add_song, admin, hire, log_play, policy_body, with_server }
 
 with scenarios
 with Keys, keys.KeyChecks = scenes.fake_keys()
 
+const news_time: Moment = time.parse("2027-03-01T07:00:00Z") else panic("it's a valid time")
+
 fn ask(seconds: Int, more: Str = "") -> Reply {
-  admin().get("/fills?seconds={seconds}&bulletin_at=2027-03-01T07:00:00Z{more}")
+  admin().get("/fills?seconds={seconds}&bulletin_at={news_time}{more}")
 }
 
 // Returns each fill's edits, in the order that they'd be played.
@@ -17,6 +20,29 @@ fn offered(reply: Reply) -> List<List<Int>> {
       reply.int_at("fills.{fill}.songs.{song}.edit_id")
     })
   })
+}
+
+// These are in minutes.
+fn set_policy(artist_spacing: Int = 0, song_spacing: Int = 0, window: Int = 0) {
+  policy = Policy {
+    artist_spacing_minutes: artist_spacing,
+    song_spacing_minutes: song_spacing,
+    overlap_seconds: 3,
+    target_window_minutes: window,
+    local_percent: 100,
+    language_percents: json.AsText(Map()),
+  }
+
+  expect admin().put("/policy", json.encode(policy)).status() == 204
+}
+
+// Asks about a gap of a minute, while the log has a play that starts this long after the gap does.
+fn ask_with_play(edit_id: Int, starts: Duration, seconds: Int) -> Reply {
+  starts_at = news_time - 60s + starts
+  id = log_play(admin(), edit_id, "{starts_at}", seconds).int_at("id")
+  reply = ask(60)
+  expect admin().delete("/plays/{id}").status() == 204
+  reply
 }
 
 test "a producer is told what to play, when, and where to fade it" {
@@ -111,6 +137,52 @@ test "a song's edits share one history, even a withdrawn one, and spacing is to 
   })
 }
 
+test "either spacing may be the longer, and reaches the longest play on both sides of the gap" {
+  with_server(() => {
+    zombie = add_song("Zombie", "Fela Kuti")
+    (short, same_song) = (add_edit(zombie, 60), add_edit(zombie, 7200))
+    same_artist = add_edit(add_song("Lady", "Fela Kuti"), 7200)
+
+    for (artist_spacing, song_spacing, played, rest) in [
+      (10_080, 1, same_artist, 10_080m),
+      (10_080, 1, same_song, 10_080m),
+      (1, 10_080, same_artist, 1m),
+      (1, 10_080, same_song, 10_080m),
+      (0, 0, same_artist, 0m),
+    ] {
+      set_policy(artist_spacing, song_spacing)
+      (earliest, latest) = (-rest - 7200s, 60s + rest)
+      expect offered(ask_with_play(played, earliest, 7200)) == [[short]]
+      expect offered(ask_with_play(played, earliest + 1s, 7200)) == []
+      expect offered(ask_with_play(played, latest - 1s, 7200)) == []
+      expect offered(ask_with_play(played, latest, 7200)) == [[short]]
+    }
+  })
+}
+
+test "a correction to a song's or an edit's performers applies to plays that are already logged" {
+  with_server(() => {
+    free_mind = add_edit(add_song("Free Mind", "Tems"), 60)
+    essence = add_song("Essence", "Wizkid")
+    (played, unplayed) = (add_edit(essence, 248), add_edit(essence, 263))
+    _ = log_play(admin(), played, "2027-03-01T06:30:00Z", 248)
+    expect offered(ask(60)) == [[free_mind]]
+
+    for (path, correction, is_clear) in [
+      ("/songs/{essence}", `{"artists":["Wizkid","Tems"]}`, false),
+      ("/songs/{essence}", `{"artists":["Wizkid"]}`, true),
+      ("/songs/{essence}", `{"featured":["Tems"]}`, false),
+      ("/songs/{essence}", `{"featured":[]}`, true),
+      ("/edits/{played}", `{"featured":["Tems"]}`, false),
+      ("/edits/{played}", `{"featured":[]}`, true),
+      ("/edits/{unplayed}", `{"featured":["Tems"]}`, true),
+    ] {
+      expect admin().patch(path, correction).status() == 200
+      expect offered(ask(60)).has([free_mind]) == is_clear
+    }
+  })
+}
+
 test "an artist who becomes clear during the gap is played later in it" {
   with_server(() => {
     jailer = add_edit(add_song("Jailer", "Asa"), 200)
@@ -144,6 +216,45 @@ test "fills are ranked by what the recent plays have left short" {
     expect reply.json_at("fills.0.counts")
       == `{"songs":2,"local":2,"languages":{"igbo":1,"hausa":1}}`
     expect ask(200).json_at("fills.1.shortfall") == "25.00"
+  })
+}
+
+test "the targets count the plays from the window's start until just before the gap's" {
+  with_server(() => {
+    _ = add_edit(add_song("Jailer", "Asa"), 60)
+    foreign = add_edit(add_song("Hello", "Adele", is_local: false), 200)
+
+    // The window reaches much further back than the spacing, then much less far, and then is empty.
+    for (spacing, window) in [(1, 10_080), (10_080, 1), (60, 0)] {
+      set_policy(spacing, spacing, window)
+      for (starts, is_counted) in [
+        (-1m * window - 1s, false),
+        (-1m * window, window > 0),
+        (-1s, window > 0),
+        (0s, false),
+        (30s, false),
+        (90s, false),
+      ] {
+        reply = ask_with_play(foreign, starts, 200)
+        expect reply.int_at("fills.0.counts.songs") == if is_counted { 2 } else { 1 }
+        expect reply.json_at("fills.0.shortfall") == if is_counted { "50.00" } else { "0.00" }
+      }
+    }
+  })
+}
+
+test "the targets count a play as its song is now recorded, even if the edit is withdrawn" {
+  with_server(() => {
+    _ = admin().put("/policy", policy_body(50, [("hausa", 50)]))
+    _ = add_edit(add_song("Hello", "Adele", is_local: false), 60)
+    jaruma = add_song("Jaruma", "Hamisu Breaker", is_local: false)
+    played = add_edit(jaruma, 200)
+    _ = log_play(admin(), played, "2027-03-01T06:30:00Z", 200)
+    expect ask(60).json_at("fills.0.counts") == `{"songs":2,"local":0,"languages":{"hausa":0}}`
+
+    _ = admin().patch("/songs/{jaruma}", `{"is_local":true,"language":"hausa"}`)
+    expect admin().patch("/edits/{played}", `{"is_withdrawn":true}`).status() == 200
+    expect ask(60).json_at("fills.0.counts") == `{"songs":2,"local":1,"languages":{"hausa":1}}`
   })
 }
 
