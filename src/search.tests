@@ -1,77 +1,8 @@
 import random
+import ./model { World }
 import ./rules { Play, Track }
 import ./targets { Percent, Subject }
 import ./seconds { Length }
-
-// ## A plain model
-// It tries every sequence, and calls none of the program's code.
-
-type World { library: List<Item>, gap: Gap, wanted: List<(Subject, Percent)>, recent: List<Kind> }
-
-fn World.allows(self, picks: [Pick]) -> Bool {
-  var starts = 0
-  for at, pick in picks {
-    track = @library[pick.item].track
-    ends = starts + pick.seconds
-    alone_from = if at == 0 { starts } else { starts + @gap.overlap }
-    alone_to = if at == picks.size - 1 { ends } else { ends - @gap.overlap }
-    if alone_from >= alone_to or not track.suits_mornings { return false }
-
-    for earlier in picks[..at] {
-      other = @library[earlier.item].track
-      if other.song_id == track.song_id { return false }
-      if other.performers.any(name => track.performers.has(name)) { return false }
-    }
-
-    for play in @gap.log {
-      var spacings = List<Int>()
-      if play.song_id == track.song_id { spacings.push(@gap.song_spacing) }
-      if play.performers.any(name => track.performers.has(name)) {
-        spacings.push(@gap.artist_spacing)
-      }
-
-      for spacing in spacings {
-        is_after = starts >= play.starts + play.seconds + spacing
-        if not is_after and ends + spacing > play.starts { return false }
-      }
-    }
-
-    starts = ends - @gap.overlap
-  }
-
-  true
-}
-
-fn World.shortfall(self, picks: [Pick]) -> Int {
-  kinds = @recent + picks.map(pick => @library[pick.item].kind)
-  var missing = 0
-  for (subject, percent) in @wanted {
-    count = match subject {
-      :local => kinds.count(kind => kind.is_local)
-      :language(name) => kinds.count(kind => kind.language == some(name))
-    }
-
-    missing += max(0, 100 * percent * kinds.size - 10_000 * count)
-  }
-
-  (missing + kinds.size - 1) / kinds.size
-}
-
-// Adds the shortfall of each set of songs that fits, among the sequences that begin with `picks`.
-fn World.try_all(self, picks: [Pick], edit fits: Map<List<Int>, Int>) {
-  length = picks.sum(pick => pick.seconds) - max(picks.size - 1, 0) * @gap.overlap
-  if length == @gap.seconds and @allows(picks) {
-    fits[picks.map(pick => @library[pick.item].track.song_id).sorted()] = @shortfall(picks)
-  }
-
-  if picks.size == 4 or length >= @gap.seconds { return }
-  for item, entry in @library {
-    if picks.any(pick => pick.item == item) { continue }
-    for seconds in entry.track.fade_points + [entry.track.seconds] {
-      @try_all(picks + [Pick { item, seconds }], edit fits)
-    }
-  }
-}
 
 // ## Small worlds
 // Few lengths and few performers, so that many sequences fit and many clash.
@@ -132,8 +63,7 @@ fn some_world(seed: u64) -> World {
 
 // Returns the number of songs in each suggestion.
 fn compare_with_model(world: World, wanted: Size) -> List<Size> {
-  var fits = Map<List<Int>, Int>()
-  world.try_all([], edit fits)
+  var fits = world.fits()
   ranks = fits.map((songs, shortfall) => (shortfall, songs.size)).sorted()
 
   outcome = best(world.library, world.gap, Standing.of(world.wanted, world.recent), wanted)

@@ -1,0 +1,347 @@
+// Makes random stations through the real server's routes, and compares its answers with trying
+// every sequence. The model is given the whole log, and knows performers by number and not by name.
+import json { Json }
+import keys
+import random { Rng }
+import server/scenarios
+import ./endings { Pick }
+import ./model { World }
+import ./rules { Gap, Play, Track }
+import ./scenes { admin, log_play, with_server }
+import ./seconds { Length }
+import ./stock { Item }
+import ./targets { Kind, Percent, Subject }
+
+with scenarios
+with Keys, keys.KeyChecks = scenes.fake_keys()
+
+// ## What the server has been told
+
+// Each row is one performer.
+const spellings: List<List<Text>> = [
+  ["Aṣa", "ASA"],
+  ["Wizkid", "Wiz Kid"],
+  ["D'banj", "D’Banj"],
+  ["Ɗan Maraya", "dan maraya"],
+  ["Adékúnlé Gold", "Adekunle Gold"],
+  ["Tems"],
+  ["Rema"],
+  ["Simi"],
+  ["Flavour"],
+  ["Fela Kuti"],
+  ["Femi Kuti"],
+  ["2Baba"],
+  ["Davido"],
+  ["Olamide"],
+  ["Phyno"],
+  ["Teni"],
+]
+
+const languages: List<Text> = ["english", "hausa", "igbo"]
+const gap_starts_at = Moment.from_seconds(1_800_000_000)
+
+// Lengths and overlaps are multiples of this, so that many sequences fit.
+const beat = 30
+
+type Song { artists: List<Int>, featured: List<Int>, is_local: Bool, language: Text }
+
+type Edit {
+  song_id: Int,
+  seconds: Int,
+  fade_points: List<Int>,
+  featured: List<Int>,
+  suits_mornings: Bool,
+  is_withdrawn: Bool,
+}
+
+type Logged { edit_id: Int, starts: Int, seconds: Int }
+
+data Policy is Json {
+  artist_spacing_minutes: Int,
+  song_spacing_minutes: Int,
+  overlap_seconds: Int,
+  target_window_minutes: Int,
+  local_percent: Int,
+  language_percents: Map<Text, Int>,
+}
+
+type Station {
+  policy: Policy,
+  songs: Map<Int, Song> = Map(),
+  edits: Map<Int, Edit> = Map(),
+  plays: Map<Int, Logged> = Map(),
+}
+
+fn one_of<T: Copy>(edit rng: Rng, choices: [T]) -> T { choices[rng.below(choices.size)] }
+
+fn some_performers(edit rng: Rng, at_least: Size = 0) -> List<Int> {
+  List.filled_by(at_least + rng.below(5) / 4, _ => rng.below(spellings.size))
+}
+
+fn spell(edit rng: Rng, performers: [Int]) -> List<Text> {
+  performers.map(performer => one_of(edit rng, spellings[performer]))
+}
+
+fn put_policy(edit rng: Rng) -> Policy {
+  minutes = [0, 1, 3, 200, 500, 10_080]
+  policy = Policy {
+    artist_spacing_minutes: one_of(edit rng, minutes),
+    song_spacing_minutes: one_of(edit rng, minutes),
+    overlap_seconds: beat * rng.below(2),
+    target_window_minutes: one_of(edit rng, minutes),
+    local_percent: rng.below(101),
+    language_percents: Map.of(rng.sample(languages, rng.below(3)), name => (name, rng.below(51))),
+  }
+
+  expect admin().put("/policy", json.encode(policy)).status() == 204
+  policy
+}
+
+// Records a new song, or corrects every field of the one with this id.
+fn Station.save_song(edit self, edit rng: Rng, id: Int) {
+  song = Song {
+    artists: some_performers(edit rng, at_least: 1),
+    featured: some_performers(edit rng),
+    is_local: rng.chance(0.5),
+    language: one_of(edit rng, languages),
+  }
+
+  body = json.object()
+    .put("title", "Song {id}")
+    .put("artists", spell(edit rng, song.artists))
+    .put("featured", spell(edit rng, song.featured))
+    .put("is_local", song.is_local)
+    .put("language", song.language)
+    .finish()
+  reply = if @songs.has(id) {
+    admin().patch("/songs/{id}", body)
+  } else {
+    admin().post("/songs", body)
+  }
+
+  expect reply.int_at("id") == id
+  @songs[id] = song
+}
+
+// Records a new edit of the song, or corrects every field of the one with this id.
+fn Station.save_edit(edit self, edit rng: Rng, id: Int, song_id: Int) {
+  beats = if rng.chance(0.1) { 7200 / beat } else { rng.between(2, 6) }
+  details = Edit {
+    song_id,
+    seconds: beat * beats,
+    fade_points: List.filled_by(rng.below(3), _ => beat * rng.between(1, min(beats, 6))),
+    featured: some_performers(edit rng),
+    suits_mornings: rng.chance(0.9),
+    is_withdrawn: rng.chance(0.1),
+  }
+
+  body = json.object()
+    .put("name", "Edit {id}")
+    .put("seconds", details.seconds)
+    .put("fade_points", details.fade_points)
+    .put("featured", spell(edit rng, details.featured))
+    .put("suits_mornings", details.suits_mornings)
+    .put("is_withdrawn", details.is_withdrawn)
+    .finish()
+  reply = if @edits.has(id) {
+    admin().patch("/edits/{id}", body)
+  } else {
+    admin().post("/songs/{song_id}/edits", body)
+  }
+
+  expect reply.int_at("id") == id
+  @edits[id] = details
+}
+
+// Logs a play within a second of where it could start or stop mattering.
+fn Station.add_play(edit self, edit rng: Rng) {
+  edit_id = one_of(edit rng, @edits.keys())
+  seconds = one_of(edit rng, [beat, @edits[edit_id].seconds])
+  spacing = 60 * one_of(edit rng, [@policy.artist_spacing_minutes, @policy.song_spacing_minutes])
+  cue = beat * rng.below(8)
+  edges = [cue - spacing - seconds, cue + spacing, -60 * @policy.target_window_minutes, 0]
+  starts = one_of(edit rng, edges) + rng.between(-1, 1)
+
+  reply = log_play(admin(), edit_id, "{gap_starts_at + 1s * starts}", seconds)
+  if @plays.any((_, play) => play.edit_id == edit_id and play.starts == starts) {
+    expect reply.status() == 409
+  } else {
+    @plays[reply.int_at("id")] = Logged { edit_id, starts, seconds }
+  }
+}
+
+// The log is kept short, since a long one would rule out all of so small a library.
+fn Station.replace_log(edit self, edit rng: Rng) {
+  for id, _ in @plays { expect admin().delete("/plays/{id}").status() == 204 }
+  @plays.clear()
+  for _ in 0..rng.between(1, 3) { @add_play(edit rng) }
+}
+
+fn Station.new(edit rng: Rng) -> Station {
+  var station = Station { policy: put_policy(edit rng) }
+  for id in 1..=7 {
+    station.save_song(edit rng, id)
+    station.save_edit(edit rng, id, song_id: id)
+  }
+
+  for id in 8..=9 { station.save_edit(edit rng, id, song_id: id - 7) }
+
+  station
+}
+
+type Change = correct_song | correct_edit | replace_log | replace_policy
+
+fn Station.change(edit self, edit rng: Rng) {
+  change = if rng.chance(0.4) { Change.replace_log } else { one_of(edit rng, Change.all) }
+  match change {
+    :correct_song => {
+      id = one_of(edit rng, @songs.keys())
+      @save_song(edit rng, id)
+    }
+    :correct_edit => {
+      id = one_of(edit rng, @edits.keys())
+      @save_edit(edit rng, id, @edits[id].song_id)
+    }
+    :replace_log => @replace_log(edit rng)
+    :replace_policy => @policy = put_policy(edit rng)
+  }
+}
+
+// ## What the model is given
+
+fn Station.item(self, edit_id: Int) -> Item {
+  details = @edits[edit_id]
+  song = @songs[details.song_id]
+  track = Track {
+    edit_id,
+    song_id: details.song_id,
+    performers: (song.artists + song.featured + details.featured).map(number => "{number}"),
+    seconds: details.seconds,
+    fade_points: details.fade_points.map(point => Length(point)),
+    suits_mornings: details.suits_mornings,
+  }
+
+  Item { track, kind: Kind { is_local: song.is_local, language: song.language } }
+}
+
+fn Station.world(self, seconds: Int, overlap: Int?) -> World {
+  var log = List<Play>(), recent = List<Kind>()
+  for _, play in @plays {
+    Item { track, kind } = @item(play.edit_id)
+    log.push(Play {
+      song_id: track.song_id,
+      performers: track.performers,
+      starts: play.starts,
+      seconds: play.seconds,
+    })
+
+    if -60 * @policy.target_window_minutes <= play.starts < 0 { recent.push(kind) }
+  }
+
+  gap = Gap {
+    seconds,
+    overlap: overlap else @policy.overlap_seconds,
+    artist_spacing: 60 * @policy.artist_spacing_minutes,
+    song_spacing: 60 * @policy.song_spacing_minutes,
+    log,
+  }
+
+  var wanted: List<(Subject, Percent)> = [(:local, @policy.local_percent)]
+  for name, percent in @policy.language_percents { wanted.push((:language(name), percent)) }
+
+  library = @edits.keys().filter(id => not @edits[id].is_withdrawn).map(id => @item(id))
+  World { library, gap, wanted, recent }
+}
+
+// ## The comparison
+
+data Answer is Json { fills: List<Offer>, is_complete: Bool }
+data Offer { shortfall: Points, counts: Counts, songs: List<Cue> }
+type Points = Decimal(2)
+data Counts { songs: Int, local: Int, languages: Map<Text, Int> }
+
+data Cue {
+  song_id: Int,
+  edit_id: Int,
+  title: Text,
+  edit_name: Text,
+  starts_at: Moment,
+  seconds: Int,
+  is_faded: Bool,
+}
+
+fn Station.check_offer(self, world: World, offer: Offer) {
+  var picks = List<Pick>(), starts = 0
+  for cue in offer.songs {
+    item = world.library.find_where(item => item.track.edit_id == cue.edit_id)
+      else panic("a withdrawn edit was offered")
+    track = world.library[item].track
+    expect cue.song_id == track.song_id and cue.title == "Song {track.song_id}"
+    expect cue.edit_name == "Edit {cue.edit_id}"
+    expect cue.starts_at == gap_starts_at + 1s * starts
+    expect cue.is_faded == (cue.seconds != track.seconds)
+    expect not cue.is_faded or track.fade_points.has(cue.seconds)
+    picks.push(Pick { item, seconds: cue.seconds })
+    starts += cue.seconds - world.gap.overlap
+  }
+
+  expect starts + world.gap.overlap == world.gap.seconds
+  expect world.allows(picks)
+  expect offer.shortfall.units == world.shortfall(picks)
+
+  kinds = world.recent + picks.map(pick => world.library[pick.item].kind)
+  expect offer.counts == Counts {
+    songs: kinds.size,
+    local: kinds.count(kind => kind.is_local),
+    languages: Map.of(@policy.language_percents.keys(), name => {
+      (name, kinds.count(kind => kind.language == some(name)))
+    }),
+  }
+}
+
+// Asks about a random gap, and returns the number of songs in each fill.
+fn Station.compare_with_model(self, edit rng: Rng) -> List<Size> {
+  (seconds, limit) = (beat * rng.between(1, 12), one_of(edit rng, [1, 3, 50]))
+  overlap: Int? = if rng.chance(0.3) { beat * rng.below(3) } else { none }
+  var path = "/fills?seconds={seconds}&limit={limit}&bulletin_at={gap_starts_at + 1s * seconds}"
+  if overlap is some(chosen) { path += "&overlap_seconds={chosen}" }
+  answer = json.decode<Answer>(admin().get(path).body)
+
+  world = @world(seconds, overlap)
+  var fits = world.fits()
+  ranks = fits.map((songs, shortfall) => (shortfall, songs.size)).sorted()
+  expect answer.is_complete
+  expect answer.fills.map(offer => (offer.shortfall.units, offer.songs.size))
+    == ranks.first_items(limit)
+  for offer in answer.fills {
+    @check_offer(world, offer)
+    expect fits.swap_remove(offer.songs.map(cue => cue.song_id).sorted()) is not none
+  }
+
+  answer.fills.map(offer => offer.songs.size)
+}
+
+// Compares the answers after each of a station's changes, and returns the size of each fill.
+fn try_station(seed: u64, changes: Size) -> List<Size> {
+  var rng = random.new(seed), sizes = List<Size>()
+  var station = Station(edit rng)
+  for _ in 0..changes {
+    station.change(edit rng)
+    sizes += station.compare_with_model(edit rng)
+  }
+
+  sizes
+}
+
+test "the server offers what trying every sequence does" (seed: u64) {
+  set_time_limit(120s)
+  with_server(() => { _ = try_station(seed, changes: 15) })
+}
+
+test "it does so through 400 changes to one station, which has fills of every size" {
+  set_time_limit(120s)
+  with_server(() => {
+    sizes = try_station(1, changes: 400)
+    for songs in 1..=4 { expect sizes.count(size => size == songs) >= 20 }
+  })
+}
