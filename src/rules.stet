@@ -1,5 +1,7 @@
 // What may go on air in a gap. The search proposes cuts, and only `approve` can make them a Fill.
 // Times are in seconds from the start of the gap.
+part proofs/rules
+
 import ./seconds { Length, Overlap }
 
 pub const max_songs = 4
@@ -36,6 +38,8 @@ pub type Fill { pub readonly slots: List<Slot> }
 // Returns the cuts with their start times, or none if playing them in this order breaks a rule.
 pub fn approve(cuts: [Cut], gap: Gap) -> Fill? {
   claim if result is some(fill) { fits_exactly(fill.slots, gap) }
+  claim if result is some(fill) { follows_cues(fill.slots, gap.overlap) }
+  claim if result is some(fill) { each_is_heard_alone(fill.slots) }
   claim if result is some(fill) { fades_where_permitted(fill.slots) }
   claim if result is some(fill) { spaces_artists(fill.slots, gap) }
   claim if result is some(fill) { spaces_songs(fill.slots, gap) }
@@ -44,20 +48,15 @@ pub fn approve(cuts: [Cut], gap: Gap) -> Fill? {
   }
 
   // The rules can't be met by swapping a track or moving its fade.
-  claim if result is some(fill) {
-    fill.slots.size == cuts.size and every at, slot in fill.slots {
-      slot.track == cuts[at].track and slot.seconds == cuts[at].seconds
-    }
-  }
+  claim if result is some(fill) { plays_cuts(fill.slots, cuts) }
 
   if not (1 <= cuts.size <= max_songs) { return none }
 
   slots = lay_out(cuts, gap.overlap)
-  if slots[slots.size - 1].ends() != gap.seconds { return none }
+  if not is_timed_right(slots, gap) { return none }
 
   for at, slot in slots {
-    neighbors = (if at > 0 { 1 } else { 0 }) + (if at < slots.size - 1 { 1 } else { 0 })
-    if slot.seconds <= neighbors * gap.overlap or not slot.is_playable() { return none }
+    if not slot.is_playable() { return none }
     if gap.log.any(play => slot.is_too_near(play, gap)) { return none }
     if slots[..at].any(earlier => earlier.track.repeats(slot.track)) { return none }
   }
@@ -66,6 +65,8 @@ pub fn approve(cuts: [Cut], gap: Gap) -> Fill? {
 }
 
 fn lay_out(cuts: [Cut], overlap: Overlap) -> List<Slot> {
+  claim plays_cuts(result, cuts) and follows_cues(result, overlap)
+
   var slots = List<Slot>()
   for cut in cuts {
     starts = if slots.last() is some(before) { before.ends() - overlap } else { 0 }
@@ -73,6 +74,22 @@ fn lay_out(cuts: [Cut], overlap: Overlap) -> List<Slot> {
   }
 
   slots
+}
+
+fn is_timed_right(slots: [Slot], gap: Gap) -> Bool {
+  require 1 <= slots.size <= max_songs
+  proved require follows_cues(slots, gap.overlap)
+  claim if result { fits_exactly(slots, gap) }
+  claim if result { each_is_heard_alone(slots) }
+
+  for at, slot in slots {
+    fade_in = if at > 0 { gap.overlap } else { 0 }
+    fade_out = if at < slots.size - 1 { gap.overlap } else { 0 }
+    if slot.seconds <= fade_in + fade_out { return false }
+  }
+
+  proof timing_suffices(slots, gap)
+  slots[slots.size - 1].ends() == gap.seconds
 }
 
 fn Slot.ends(self) -> Int { @starts + @seconds }
@@ -106,6 +123,31 @@ pub spec fn fits_exactly(slots: [Slot], gap: Gap) -> Bool {
       (0 <= second < gap.seconds)
         == any slot in slots { is_on_air(slot.starts, slot.seconds, second) }
     }
+}
+
+// The first song starts with the gap, and each other one overlap before the last one ends.
+pub spec fn follows_cues(slots: [Slot], overlap: Int) -> Bool {
+  every at, slot in slots {
+    slot.starts == if at == 0 { 0 } else { slots[at - 1].starts + slots[at - 1].seconds - overlap }
+  }
+}
+
+spec fn is_alone(slots: [Slot], at: Int, second: Int) -> Bool {
+  every other, slot in slots {
+    is_on_air(slot.starts, slot.seconds, second) == (other == at)
+  }
+}
+
+pub spec fn each_is_heard_alone(slots: [Slot]) -> Bool {
+  every at in 0..slots.size {
+    any second: Int { is_alone(slots, at, second) }
+  }
+}
+
+pub spec fn plays_cuts(slots: [Slot], cuts: [Cut]) -> Bool {
+  slots.size == cuts.size and every at, slot in slots {
+    slot.track == cuts[at].track and slot.seconds == cuts[at].seconds
+  }
 }
 
 pub spec fn fades_where_permitted(slots: [Slot]) -> Bool {
