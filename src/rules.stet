@@ -37,31 +37,28 @@ pub type Fill { pub readonly slots: List<Slot> }
 
 // Returns the cuts with their start times, or none if playing them in this order breaks a rule.
 pub fn approve(cuts: [Cut], gap: Gap) -> Fill? {
-  claim if result is some(fill) { fits_exactly(fill.slots, gap) }
-  claim if result is some(fill) { follows_cues(fill.slots, gap.overlap) }
-  claim if result is some(fill) { each_is_heard_alone(fill.slots) }
-  claim if result is some(fill) { fades_where_permitted(fill.slots) }
-  claim if result is some(fill) { spaces_artists(fill.slots, gap) }
-  claim if result is some(fill) { spaces_songs(fill.slots, gap) }
-  claim if result is some(fill) {
-    every slot in fill.slots { slot.track.suits_mornings }
-  }
+  claim if result is some(fill) { keeps_rules(fill.slots, gap) }
 
   // The rules can't be met by swapping a track or moving its fade.
   claim if result is some(fill) { plays_cuts(fill.slots, cuts) }
 
+  // Nothing that could go on air is refused.
+  claim every lawful: List<Slot> {
+    if plays_cuts(lawful, cuts) and keeps_rules(lawful, gap) { result is not none }
+  }
+
+  claim never panics
+
   if not (1 <= cuts.size <= max_songs) { return none }
 
   slots = lay_out(cuts, gap.overlap)
-  if not is_timed_right(slots, gap) { return none }
-
-  for at, slot in slots {
-    if not slot.is_playable() { return none }
-    if gap.log.any(play => slot.is_too_near(play, gap)) { return none }
-    if slots[..at].any(earlier => earlier.track.repeats(slot.track)) { return none }
+  prove every lawful: List<Slot> {
+    if plays_cuts(lawful, cuts) and follows_cues(lawful, gap.overlap) { lawful == slots }
+  } by {
+    cues_are_unique(lawful, slots, cuts, gap.overlap)
   }
 
-  Fill { slots }
+  if is_timed_right(slots, gap) and are_permitted(slots, gap) { Fill { slots } } else { none }
 }
 
 fn lay_out(cuts: [Cut], overlap: Overlap) -> List<Slot> {
@@ -79,9 +76,9 @@ fn lay_out(cuts: [Cut], overlap: Overlap) -> List<Slot> {
 fn is_timed_right(slots: [Slot], gap: Gap) -> Bool {
   require 1 <= slots.size <= max_songs
   proved require follows_cues(slots, gap.overlap)
-  claim if result { fits_exactly(slots, gap) }
-  claim if result { each_is_heard_alone(slots) }
+  claim result == (fits_exactly(slots, gap) and each_is_heard_alone(slots))
 
+  proof timing_is_needed(slots, gap)
   for at, slot in slots {
     fade_in = if at > 0 { gap.overlap } else { 0 }
     fade_out = if at < slots.size - 1 { gap.overlap } else { 0 }
@@ -92,6 +89,22 @@ fn is_timed_right(slots: [Slot], gap: Gap) -> Bool {
   slots[slots.size - 1].ends() == gap.seconds
 }
 
+fn are_permitted(slots: [Slot], gap: Gap) -> Bool {
+  claim result
+    == (fades_where_permitted(slots)
+      and suits_mornings(slots)
+      and spaces_artists(slots, gap)
+      and spaces_songs(slots, gap))
+
+  for at, slot in slots {
+    if not slot.is_playable() { return false }
+    if gap.log.any(play => slot.is_too_near(play, gap)) { return false }
+    if slots[..at].any(earlier => earlier.track.repeats(slot.track)) { return false }
+  }
+
+  true
+}
+
 fn Slot.ends(self) -> Int { @starts + @seconds }
 
 fn Slot.is_playable(self) -> Bool {
@@ -99,9 +112,15 @@ fn Slot.is_playable(self) -> Bool {
 }
 
 fn Slot.is_too_near(self, play: Play, gap: Gap) -> Bool {
-  apart = max(@starts - (play.starts + play.seconds), play.starts - @ends())
-  if apart < gap.song_spacing and play.song_id == @track.song_id { return true }
-  apart < gap.artist_spacing and @track.performers.any(name => play.performers.has(name))
+  if @is_within(play, gap.song_spacing) and play.song_id == @track.song_id { return true }
+  @is_within(play, gap.artist_spacing) and @track.performers.any(name => play.performers.has(name))
+}
+
+fn Slot.is_within(self, play: Play, spacing: Size) -> Bool {
+  claim result == not keeps_apart(self, play, spacing)
+
+  proof apart_by_their_ends(self, play, spacing)
+  @starts - spacing - play.seconds < play.starts < @ends() + spacing
 }
 
 fn Track.repeats(self, other: Track) -> Bool {
@@ -110,6 +129,16 @@ fn Track.repeats(self, other: Track) -> Bool {
 
 // ## What's promised
 // These are written from the listener's side, and call none of the code above.
+
+pub spec fn keeps_rules(slots: [Slot], gap: Gap) -> Bool {
+  fits_exactly(slots, gap)
+    and follows_cues(slots, gap.overlap)
+    and each_is_heard_alone(slots)
+    and fades_where_permitted(slots)
+    and suits_mornings(slots)
+    and spaces_artists(slots, gap)
+    and spaces_songs(slots, gap)
+}
 
 spec fn is_on_air(starts: Int, seconds: Int, second: Int) -> Bool {
   starts <= second < starts + seconds
@@ -156,12 +185,18 @@ pub spec fn fades_where_permitted(slots: [Slot]) -> Bool {
   }
 }
 
+pub spec fn suits_mornings(slots: [Slot]) -> Bool {
+  every slot in slots { slot.track.suits_mornings }
+}
+
+spec fn are_apart(ours: Int, theirs: Int, spacing: Int) -> Bool {
+  ours - theirs > spacing or theirs - ours > spacing
+}
+
 // Between any second of the slot and any second of the play, at least `spacing` others go by.
 spec fn keeps_apart(slot: Slot, play: Play, spacing: Int) -> Bool {
   every ours in slot.starts..slot.starts + slot.seconds {
-    every theirs in play.starts..play.starts + play.seconds {
-      ours - theirs > spacing or theirs - ours > spacing
-    }
+    every theirs in play.starts..play.starts + play.seconds { are_apart(ours, theirs, spacing) }
   }
 }
 

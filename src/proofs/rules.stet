@@ -30,3 +30,49 @@ proof fn timing_suffices(slots: [Slot], gap: Gap) {
     cases slots.size
   }
 }
+
+proof fn timing_is_needed(slots: [Slot], gap: Gap) {
+  require 1 <= slots.size <= 4, follows_cues(slots, gap.overlap)
+  claim if fits_exactly(slots, gap) and each_is_heard_alone(slots) {
+    outlast_overlaps(slots, gap.overlap)
+      and slots[slots.size - 1].starts + slots[slots.size - 1].seconds == gap.seconds
+  }
+
+  if not fits_exactly(slots, gap) or not each_is_heard_alone(slots) { return }
+  prove every slot in slots {
+    is_on_air(slot.starts, slot.seconds, slot.starts) and slot.starts >= 0
+  }
+
+  prove every slot in slots {
+    is_on_air(slot.starts, slot.seconds, slot.starts + slot.seconds - 1)
+      and slot.starts + slot.seconds <= gap.seconds
+  }
+
+  prove any slot in slots { is_on_air(slot.starts, slot.seconds, gap.seconds - 1) }
+  prove outlast_overlaps(slots, gap.overlap) by { cases slots.size }
+  prove slots[slots.size - 1].starts + slots[slots.size - 1].seconds == gap.seconds by {
+    cases slots.size
+  }
+}
+
+proof fn cues_are_unique(a: [Slot], b: [Slot], cuts: [Cut], overlap: Int) {
+  require plays_cuts(a, cuts),
+    follows_cues(a, overlap),
+    plays_cuts(b, cuts),
+    follows_cues(b, overlap)
+  claim a == b
+
+  prove every at in 0..a.size { a[at].starts == b[at].starts }
+}
+
+proof fn apart_by_their_ends(slot: Slot, play: Play, spacing: Int) {
+  require spacing >= 0
+  claim keeps_apart(slot, play, spacing)
+    == (play.starts + play.seconds + spacing <= slot.starts
+      or slot.starts + slot.seconds + spacing <= play.starts)
+
+  // These are the two seconds that are nearest each other.
+  ours = max(slot.starts, min(play.starts, slot.starts + slot.seconds - 1))
+  theirs = max(play.starts, min(ours, play.starts + play.seconds - 1))
+  prove if keeps_apart(slot, play, spacing) { are_apart(ours, theirs, spacing) }
+}
