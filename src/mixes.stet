@@ -19,14 +19,39 @@ pub data Mix {
 // Returns every mix of up to `max_songs`, smallest first, beginning with the empty one. `lengths`
 // has those that are on each shelf, and totals above `longest` may be left out.
 pub fn all(lengths: [List<Length>], longest: Size) -> List<Mix> {
+  claim count_down(result)
+
+  var mixes = without_splits(lengths, longest)
+  add_splits(edit mixes)
+  mixes
+}
+
+// Each split leaves one song fewer, until the empty mix, which takes no time.
+pub spec fn count_down(mixes: [Mix]) -> Bool {
+  every index, mix in mixes {
+    mix.shelves.size <= max_songs
+      and mix.shelves.is_empty() == (index == 0)
+      and (index > 0 or every total: Int { mix.totals.has(total) == (total == 0) })
+      and every split in mix.splits {
+        split.rest < mixes.size and mixes[split.rest].shelves.size == mix.shelves.size - 1
+      }
+  }
+}
+
+fn without_splits(lengths: [List<Length>], longest: Size) -> List<Mix> {
+  claim count_down(result)
+
   var mixes: List<Mix> = [Mix { shelves: [], splits: [], totals: BitSet.of([0]) }]
-  var indexes = Map<List<Size>, Size>(), next = 0
+  var next = 0
   while next < mixes.size and mixes[next].shelves.size < max_songs {
+    invariant count_down(mixes) and mixes.size > 0
+
     smaller = mixes[next]
-    indexes[smaller.shelves] = next
     next += 1
 
     for shelf in (smaller.shelves.last() else 0)..lengths.size {
+      invariant count_down(mixes) and mixes.size > 0
+
       shelves = smaller.shelves + [shelf]
       totals = if shelves.size < max_songs {
         sums(smaller.totals, lengths[shelf], longest)
@@ -38,16 +63,35 @@ pub fn all(lengths: [List<Length>], longest: Size) -> List<Mix> {
     }
   }
 
-  for edit mix in mixes {
-    for at, shelf in mix.shelves {
-      if mix.shelves[..at].has(shelf) { continue }
-      rest = indexes.get(mix.shelves[..at] + mix.shelves[at + 1..])
-        else panic("a smaller mix is missing")
-      mix.splits.push(Split { shelf, rest })
-    }
-  }
-
   mixes
+}
+
+fn add_splits(edit mixes: List<Mix>) {
+  proved require count_down(mixes)
+  claim count_down(mixes)
+
+  var indexes = Map<List<Size>, Size>()
+  for index in 0..mixes.size {
+    invariant count_down(mixes)
+    invariant every key, earlier in indexes {
+      earlier < mixes.size and mixes[earlier].shelves.size == key.size
+    }
+
+    shelves = mixes[index].shelves
+    var splits = List<Split>()
+    for at, shelf in shelves {
+      invariant every split in splits {
+        split.rest < mixes.size and mixes[split.rest].shelves.size == shelves.size - 1
+      }
+
+      if shelves[..at].has(shelf) { continue }
+      rest = indexes.get(shelves[..at] + shelves[at + 1..]) else panic("a smaller mix is missing")
+      splits.push(Split { shelf, rest })
+    }
+
+    indexes[shelves] = index
+    mixes[index].splits = splits
+  }
 }
 
 // Adds each length to each total, by shifting 64 totals at a time.

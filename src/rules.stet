@@ -194,7 +194,7 @@ spec fn are_apart(ours: Int, theirs: Int, spacing: Int) -> Bool {
 }
 
 // Between any second of the slot and any second of the play, at least `spacing` others go by.
-spec fn keeps_apart(slot: Slot, play: Play, spacing: Int) -> Bool {
+pub spec fn keeps_apart(slot: Slot, play: Play, spacing: Int) -> Bool {
   every ours in slot.starts..slot.starts + slot.seconds {
     every theirs in play.starts..play.starts + play.seconds { are_apart(ours, theirs, spacing) }
   }

@@ -1,6 +1,8 @@
 // The library, arranged for the search of one gap. Times are in seconds from the start of the gap.
-import ./mixes { Mix }
-import ./rules { Gap, Track, max_songs }
+part proofs/stock
+
+import ./mixes { Mix, count_down }
+import ./rules { Gap, Play, Slot, Track, max_songs }
 import ./seconds { Length }
 import ./targets { Kind }
 
@@ -25,19 +27,25 @@ pub type Stock {
   pub readonly mixes: List<Mix>,
   pub readonly marks: List<List<Mark>>,  // For each item: its performers, and then its song.
   off_air: List<List<Span>>,             // For each mark: when the log rules it out.
+  pub readonly library: ProofOnly<List<Item>>,
+  numbers: ProofOnly<Map<Marked, Mark>>,
 }
+  claim count_down(@mixes)
+  claim every shelf in @shelves { is_all_playable(shelf, @library) }
+  claim @marks.size == @library.size
+  claim every index, item in @library { has_every_mark(@marks[index], item.track, @numbers) }
+  claim every play in @gap.log { has_every_span(@off_air, play, @numbers, @gap) }
 
 // Items are known by their index in `library`, and the shelves keep them in that order.
 pub fn Stock.of(library: [Item], gap: Gap) -> Stock {
   var numbers = Map<Marked, Mark>(), marks = List<List<Mark>>()
-  for item in library {
-    var own = List<Mark>()
-    for marked in marked_by(item.track.song_id, item.track.performers) {
-      unused = numbers.size
-      own.push(numbers.get_or_insert(marked, unused))
+  for index, item in library {
+    invariant marks.size == index
+    invariant every earlier in 0..index {
+      has_every_mark(marks[earlier], library[earlier].track, numbers)
     }
 
-    marks.push(own)
+    marks.push(marks_of(item.track, edit numbers))
   }
 
   shelves = shelve(library, marks, gap)
@@ -48,18 +56,47 @@ pub fn Stock.of(library: [Item], gap: Gap) -> Stock {
     mixes: mixes.all(lengths, gap.seconds + (max_songs - 1) * gap.overlap),
     marks,
     off_air: off_air_spans(numbers, gap),
+    library: proof_only(library),
+    numbers: proof_only(numbers),
   }
 }
 
+// Gives a number to each of the track's marks that's new.
+fn marks_of(track: Track, edit numbers: Map<Marked, Mark>) -> List<Mark> {
+  claim has_every_mark(result, track, numbers)
+  claim every marked, mark in old numbers { numbers.get(marked) == some(mark) }
+
+  var marks = List<Mark>()
+  all_marked = marked_by(track.song_id, track.performers)
+  for at, marked in all_marked {
+    invariant every known, mark in old numbers { numbers.get(known) == some(mark) }
+    invariant every done in all_marked[..at] { has_mark(marks, done, numbers) }
+
+    unused = numbers.size
+    marks.push(numbers.get_or_insert(marked, unused))
+  }
+
+  marks
+}
+
 fn marked_by(song_id: Int, performers: [Text]) -> List<Marked> {
+  claim result.has(:song(song_id))
+  claim every name in performers { result.has(:performer(name)) }
+
   performers.map(name => Marked.performer(name)) + [Marked.song(song_id)]
 }
 
 fn shelve(library: [Item], marks: [List<Mark>], gap: Gap) -> List<Shelf> {
+  claim every shelf in result { is_all_playable(shelf, library) }
+
   var shelves = Map<Kind, Shelf>()
   for index, item in library {
+    invariant every _, each in shelves { is_all_playable(each, library) }
+
     if not item.track.suits_mornings { continue }
     for length in Set.of([item.track.seconds] + item.track.fade_points) {
+      invariant every _, each in shelves { is_all_playable(each, library) }
+
       if length > gap.seconds { continue }
       edit shelf = shelves.get_or_insert_by(item.kind, () => Shelf { kind: item.kind })
       shelf.items_by_length.get_or_insert(length, []).push(index)
@@ -71,25 +108,42 @@ fn shelve(library: [Item], marks: [List<Mark>], gap: Gap) -> List<Shelf> {
 }
 
 fn off_air_spans(numbers: Map<Marked, Mark>, gap: Gap) -> List<List<Span>> {
-  var spans = List.filled(numbers.size, List<Span>())
-  for play in gap.log {
-    for marked in marked_by(play.song_id, play.performers) {
-      mark = numbers.get(marked) else continue
-      spacing = match marked {
-        :song(_) => gap.song_spacing
-        :performer(_) => gap.artist_spacing
-      }
+  claim every play in gap.log { has_every_span(result, play, numbers, gap) }
 
-      span = Span { from: play.starts - spacing, to: play.starts + play.seconds + spacing }
-      if span.from < gap.seconds and span.to > 0 { spans[mark].push(span) }
-    }
+  var spans = List.filled(numbers.size, List<Span>())
+  for at, play in gap.log {
+    invariant every done in gap.log[..at] { has_every_span(spans, done, numbers, gap) }
+
+    add_spans(edit spans, play, numbers, gap)
   }
 
   spans
 }
 
+fn add_spans(edit spans: List<List<Span>>, play: Play, numbers: Map<Marked, Mark>, gap: Gap) {
+  claim has_every_span(spans, play, numbers, gap)
+  claim keeps_spans(spans, old spans)
+
+  all_marked = marked_by(play.song_id, play.performers)
+  for at, marked in all_marked {
+    invariant keeps_spans(spans, old spans)
+    invariant every done in all_marked[..at] { has_span(spans, play, done, numbers, gap) }
+
+    mark = numbers.get(marked) else continue
+    spacing = match marked {
+      :song(_) => gap.song_spacing
+      :performer(_) => gap.artist_spacing
+    }
+
+    span = Span { from: play.starts - spacing, to: play.starts + play.seconds + spacing }
+    if span.from < gap.seconds and span.to > 0 { spans[mark].push(span) }
+  }
+}
+
 // Whether the log lets this item be on air from `starts` until `ends`.
 pub fn Stock.is_clear(self, item: Size, starts: Int, ends: Int) -> Bool {
+  claim if result { @avoids_spans(item, starts, ends) }
+
   @marks[item].all(mark => @off_air[mark].all(span => ends <= span.from or span.to <= starts))
 }
 

@@ -1,0 +1,88 @@
+// Shows that a Stock's shelves, marks and spans rule out all that the rules do.
+part of stock
+
+pub spec fn is_playable(library: [Item], item: Int, seconds: Length) -> Bool {
+  entry = library.get(item) else return false
+  entry.track.suits_mornings
+    and (seconds == entry.track.seconds or entry.track.fade_points.has(seconds))
+}
+
+pub spec fn is_all_playable(shelf: Shelf, library: [Item]) -> Bool {
+  every seconds, items in shelf.items_by_length {
+    every item in items { is_playable(library, item, seconds) }
+  }
+}
+
+spec fn has_mark(marks: [Mark], marked: Marked, numbers: Map<Marked, Mark>) -> Bool {
+  numbers.get(marked) is some(mark) and marks.has(mark)
+}
+
+spec fn has_every_mark(marks: [Mark], track: Track, numbers: Map<Marked, Mark>) -> Bool {
+  has_mark(marks, :song(track.song_id), numbers)
+    and every name in track.performers { has_mark(marks, :performer(name), numbers) }
+}
+
+// Whether the time that the play rules out for this song or performer is recorded, if it reaches
+// the gap.
+spec fn has_span(
+  spans: [List<Span>],
+  play: Play,
+  marked: Marked,
+  numbers: Map<Marked, Mark>,
+  gap: Gap,
+) -> Bool {
+  mark = numbers.get(marked) else return true
+  spacing = if marked is :song(_) { gap.song_spacing } else { gap.artist_spacing }
+  (from, to) = (play.starts - spacing, play.starts + play.seconds + spacing)
+  if from >= gap.seconds or to <= 0 { return true }
+  mark < spans.size and any span in spans[mark] { span.from == from and span.to == to }
+}
+
+spec fn has_every_span(
+  spans: [List<Span>],
+  play: Play,
+  numbers: Map<Marked, Mark>,
+  gap: Gap,
+) -> Bool {
+  has_span(spans, play, :song(play.song_id), numbers, gap)
+    and every name in play.performers { has_span(spans, play, :performer(name), numbers, gap) }
+}
+
+spec fn keeps_spans(spans: [List<Span>], before: [List<Span>]) -> Bool {
+  spans.size == before.size and every mark, kept in before {
+    every span in kept { spans[mark].has(span) }
+  }
+}
+
+pub spec fn Stock.share_no_mark(self, a: Size, b: Size) -> Bool {
+  a < @marks.size and b < @marks.size and every mark in @marks[a] { not @marks[b].has(mark) }
+}
+
+pub proof fn marks_tell_tracks_apart(stock: Stock, a: Size, b: Size) {
+  require stock.share_no_mark(a, b)
+  claim stock.library[a].track.song_id != stock.library[b].track.song_id
+  claim every name in stock.library[a].track.performers {
+    not stock.library[b].track.performers.has(name)
+  }
+}
+
+pub spec fn Stock.avoids_spans(self, item: Size, starts: Int, ends: Int) -> Bool {
+  item < @marks.size and every mark in @marks[item] {
+    mark >= @off_air.size or every span in @off_air[mark] { ends <= span.from or span.to <= starts }
+  }
+}
+
+pub proof fn spans_keep_spacing(stock: Stock, item: Size, slot: Slot) {
+  require stock.avoids_spans(item, slot.starts, slot.starts + slot.seconds)
+  require slot.track == stock.library[item].track
+  require 0 <= slot.starts, slot.starts + slot.seconds <= stock.gap.seconds
+  claim every play in stock.gap.log {
+    if play.song_id == slot.track.song_id { rules.keeps_apart(slot, play, stock.gap.song_spacing) }
+  }
+
+  claim every play in stock.gap.log {
+    every name in slot.track.performers {
+      if play.performers.has(name) { rules.keeps_apart(slot, play, stock.gap.artist_spacing) }
+    }
+  }
+}
