@@ -1,9 +1,12 @@
 // Finds one way to play a mix from some point in the gap until the bulletin, or shows that there's
 // none. It remembers its answers, so the search can ask before every step that it takes.
-import ./seconds { Length }
-import ./stock { Mark, Stock }
+part proofs/endings
 
-pub data Pick { item: Size, seconds: Length }
+import ./rules { Slot }
+import ./seconds { Length }
+import ./stock { Mark, Stock, is_playable, marks_tell_tracks_apart, spans_keep_spacing }
+
+pub data Pick { item: Size, starts: Int, seconds: Length }
 
 // What's left to do: play this mix from `starts` until the bulletin.
 pub data Rest { mix: Size, starts: Int }
@@ -13,14 +16,20 @@ pub data Step { items: [Size], seconds: Length, then: Rest }
 
 // Returns the steps after which the other songs' lengths could add up to the time that's left.
 pub fn steps(stock: Stock, rest: Rest) -> List<Step> {
+  claim every step in result { is_step(stock, rest, step) }
+
   (gap, mix) = (stock.gap, stock.mixes[rest.mix])
   total = gap.seconds - rest.starts + (mix.shelves.size - 1) * gap.overlap
   neighbors = (if rest.starts > 0 { 1 } else { 0 }) + (if mix.shelves.size > 1 { 1 } else { 0 })
 
   var found = List<Step>()
   for split in mix.splits {
+    invariant every step in found { is_step(stock, rest, step) }
+
     totals = stock.mixes[split.rest].totals
     for seconds, items in stock.shelves[split.shelf].items_by_length {
+      invariant every step in found { is_step(stock, rest, step) }
+
       if seconds > neighbors * gap.overlap and totals.has(total - seconds) {
         then = Rest { mix: split.rest, starts: rest.starts + seconds - gap.overlap }
         found.push(Step { items, seconds, then })
@@ -42,7 +51,11 @@ pub type Finder {
   endings: Map<(Rest, List<Mark>), List<Pick>?> = Map(),  // What `find_ending` has answered.
 }
 
-pub fn Finder.new(effort: Size) -> Finder { Finder { effort_left: effort } }
+pub fn Finder.new(effort: Size) -> Finder {
+  claim every stock: Stock { result.is_for(stock) }
+
+  Finder { effort_left: effort }
+}
 
 pub type OutOfEffort {}
 
@@ -63,10 +76,18 @@ pub fn Finder.pay_to_visit(edit self, stock: Stock, rest: Rest) {
 // There are too many values of `taken` to remember an answer for each. But an ending that was found
 // for a few of them seldom has the others, so this only rules out a mark once it gets in the way.
 pub fn Finder.ending(edit self, stock: Stock, rest: Rest, taken: [Mark]) -> List<Pick>? {
+  proved require @is_for(stock)
+  claim @is_for(stock)
+  claim if succeeds and result is some(found) {
+    is_ending(stock, rest, found) and avoids(stock, found, taken)
+  }
+
   if stock.mixes[rest.mix].shelves.is_empty() { return List<Pick>() }
 
   var avoided = List<Mark>()
   loop {
+    invariant @is_for(stock)
+
     @spend(effort_to_look_up)
     key = (rest, copy avoided)
     if not @endings.has(key) {
@@ -83,6 +104,8 @@ pub fn Finder.ending(edit self, stock: Stock, rest: Rest, taken: [Mark]) -> List
 }
 
 fn first_clash(stock: Stock, picks: [Pick], taken: [Mark]) -> Mark? {
+  claim if result is none { avoids(stock, picks, taken) }
+
   for pick in picks {
     for mark in stock.marks[pick.item] {
       if taken.has(mark) { return mark }
@@ -93,12 +116,24 @@ fn first_clash(stock: Stock, picks: [Pick], taken: [Mark]) -> Mark? {
 }
 
 fn Finder.find_ending(edit self, stock: Stock, rest: Rest, taken: [Mark]) -> List<Pick>? {
+  proved require @is_for(stock)
+  claim @is_for(stock)
+  claim if succeeds and result is some(found) {
+    is_ending(stock, rest, found) and avoids(stock, found, taken)
+  }
+
   @pay_to_visit(stock, rest)
   for step in steps(stock, rest) {
+    invariant @is_for(stock)
+
     if @ending(stock, step.then, taken) is none { continue }
     for item in step.items {
+      invariant @is_for(stock)
+
       ending = @ending_after(stock, rest, step, item, taken) else continue
-      return [Pick { item, seconds: step.seconds }] + ending
+      pick = Pick { item, starts: rest.starts, seconds: step.seconds }
+      proof prepend(stock, rest, step, pick, ending)
+      return [pick] + ending
     }
   }
 
@@ -114,6 +149,16 @@ pub fn Finder.ending_after(
   item: Size,
   taken: [Mark],
 ) -> List<Pick>? {
+  proved require @is_for(stock)
+  claim @is_for(stock)
+  claim if succeeds and result is some(found) {
+    is_free(stock, item, taken)
+      and stock.avoids_spans(item, rest.starts, rest.starts + step.seconds)
+      and is_ending(stock, step.then, found)
+      and avoids(stock, found, taken)
+      and avoids(stock, found, stock.marks[item])
+  }
+
   @spend(effort_to_look_up)
   marks = stock.marks[item]
   if marks.any(mark => taken.has(mark)) { return none }

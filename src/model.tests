@@ -1,8 +1,9 @@
 // A plain model of the search. It tries every sequence, and calls none of the program's code.
-import ./endings { Pick }
 import ./rules { Gap }
 import ./stock { Item }
 import ./targets { Kind, Percent, Subject }
+
+pub data Pick { item: Size, seconds: Int }
 
 pub data World {
   library: List<Item>,

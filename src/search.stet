@@ -1,8 +1,8 @@
 // Finds the best fills for a gap. It takes the mixes from best to worst, and lists each one's fills
 // until it has enough. It only takes a step that's known to lead to a fill, so it never wanders
 // through the billions of sequences that a real library has.
-import ./endings { Finder, OutOfEffort, Pick, Rest }
-import ./rules { Cut, Fill, Gap }
+import ./endings { Finder, OutOfEffort, Pick, Rest, is_beginning, is_fill }
+import ./rules { Cut, Fill, Gap, Slot }
 import ./stock { Item, Mark, Stock }
 import ./targets { Kind, Standing }
 
@@ -25,9 +25,13 @@ pub fn best(
   wanted: Size,
   effort: Size = usual_effort,
 ) -> Outcome {
+  claim every suggestion in result.suggestions { is_right(suggestion, library, gap, standing) }
+
   stock = Stock.of(library, gap)
   var search = Search { wanted, finder: Finder(effort) }, is_complete = true
   for mix in ranked_mixes(stock, standing) {
+    invariant search.is_for(stock)
+
     search.add_varied_fills(stock, mix)
     if search.has_enough() { break }
     search.list_fills(stock, Rest { mix, starts: 0 }, []) catch OutOfEffort(_) {
@@ -36,18 +40,58 @@ pub fn best(
     }
   }
 
-  suggestions = search.found.map((_, picks) => {
-    cuts = picks.map(pick => Cut { track: library[pick.item].track, seconds: pick.seconds })
-    fill = rules.approve(cuts, gap) else panic("the search proposed a fill that breaks a rule")
-    kinds = picks.map(pick => library[pick.item].kind)
-    Suggestion { fill, kinds, shortfall: standing.shortfall(kinds) }
+  suggestions = search.found.values().map(picks => suggest(picks, library, stock, standing))
+  Outcome { suggestions, is_complete }
+}
+
+// Whether it keeps the rules with the library's own tracks, and has their kinds and their
+// shortfall.
+pub spec fn is_right(
+  suggestion: Suggestion,
+  library: [Item],
+  gap: Gap,
+  standing: Standing,
+) -> Bool {
+  (slots, kinds) = (suggestion.fill.slots, suggestion.kinds)
+  rules.keeps_rules(slots, gap)
+    and targets.is_shortfall(suggestion.shortfall, standing, kinds)
+    and kinds.size == slots.size
+    and every at, slot in slots {
+      any item in library { item.track == slot.track and item.kind == kinds[at] }
+    }
+}
+
+fn suggest(picks: [Pick], library: [Item], stock: Stock, standing: Standing) -> Suggestion {
+  proved require stock.library == library, is_fill(stock, picks)
+  claim is_right(result, library, stock.gap, standing)
+
+  cuts = picks.map(pick => Cut { track: library[pick.item].track, seconds: pick.seconds })
+  spec slots = picks.map(pick => Slot {
+    track: library[pick.item].track,
+    starts: pick.starts,
+    seconds: pick.seconds,
   })
 
-  Outcome { suggestions, is_complete }
+  proof endings.a_fill_keeps_the_rules(stock, picks, slots)
+  prove rules.plays_cuts(slots, cuts)
+
+  fill = rules.approve(cuts, stock.gap) else never_refused()
+  kinds = picks.map(pick => library[pick.item].kind)
+  Suggestion { fill, kinds, shortfall: standing.shortfall(kinds) }
+}
+
+// A refusal would leave the producer with no answer, so a caller has to prove that it can't get
+// here.
+fn never_refused() -> never {
+  proved require false
+
+  panic("the search proposed a fill that breaks a rule")
 }
 
 // The mixes begin with the empty one and go up in size, so a lower index breaks a tie.
 fn ranked_mixes(stock: Stock, standing: Standing) -> List<Size> {
+  claim every index in result { 0 < index < stock.mixes.size }
+
   var ranked = List<(Int, Size)>()
   for index in 1..stock.mixes.size {
     mix = stock.mixes[index]
@@ -67,13 +111,24 @@ type Search {
   listed: Set<(Rest, List<Mark>)> = Set(),
 }
 
+spec fn Search.is_for(self, stock: Stock) -> Bool {
+  @finder.is_for(stock)
+    and @variety_finder.is_for(stock)
+    and every _, picks in @found { is_fill(stock, picks) }
+}
+
 fn Search.has_enough(self) -> Bool { @found.size >= @wanted }
 
 // A mix's fills all rank the same. Those with songs that haven't been offered yet go first, so that
 // a producer who doesn't want one song isn't shown it in every fill. Avoiding many songs is slow,
 // so this has a small allowance of its own. `list_fills` finds whatever it leaves.
 fn Search.add_varied_fills(edit self, stock: Stock, mix: Size) {
+  proved require @is_for(stock), 0 < mix < stock.mixes.size
+  claim @is_for(stock)
+
   while not @has_enough() {
+    invariant @is_for(stock)
+
     offered = @found.keys().flat_map(songs => songs)
     ending = @variety_finder.ending(stock, Rest { mix, starts: 0 }, offered) catch OutOfEffort(_) {
       return
@@ -85,26 +140,43 @@ fn Search.add_varied_fills(edit self, stock: Stock, mix: Size) {
 
 // Adds the fills that begin with `picks` and go on with `rest`.
 fn Search.list_fills(edit self, stock: Stock, rest: Rest, picks: [Pick]) {
+  proved require @is_for(stock), is_beginning(stock, picks, rest)
+  claim @is_for(stock)
+
   if stock.mixes[rest.mix].shelves.is_empty() { return @add(stock, picks) }
 
   // Other orders and fades of the same songs often get to the same point.
   taken = picks.flat_map(pick => stock.marks[pick.item]).sorted()
+  prove every earlier in picks {
+    every mark in stock.marks[earlier.item] { taken.has(mark) }
+  }
+
   if not @listed.add((rest, taken)) { return }
 
   @finder.pay_to_visit(stock, rest)
   for step in endings.steps(stock, rest) {
+    invariant @is_for(stock)
+
     if @finder.ending(stock, step.then, taken) is none { continue }
     for item in step.items {
+      invariant @is_for(stock)
+
       if @has_enough() { return }
       if @finder.ending_after(stock, rest, step, item, taken) is none { continue }
 
+      pick = Pick { item, starts: rest.starts, seconds: step.seconds }
+      proof endings.append(stock, rest, step, picks, pick)
+
       // allow(may-not-terminate): each level has one song fewer to find, and there are at most four.
-      @list_fills(stock, step.then, picks + [Pick { item, seconds: step.seconds }])
+      @list_fills(stock, step.then, picks + [pick])
     }
   }
 }
 
 fn Search.add(edit self, stock: Stock, picks: [Pick]) {
+  proved require @is_for(stock), is_fill(stock, picks)
+  claim @is_for(stock)
+
   songs = picks.map(pick => stock.song_mark(pick.item)).sorted()
   if not @found.has(songs) { @found[songs] = picks }
 }

@@ -4,8 +4,7 @@ import json { Json }
 import keys
 import random { Rng }
 import server/scenarios
-import ./endings { Pick }
-import ./model { World }
+import ./model { Pick, World }
 import ./rules { Gap, Play, Track }
 import ./scenes { admin, log_play, with_server }
 import ./seconds { Length }

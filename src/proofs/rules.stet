@@ -1,7 +1,7 @@
 // Ties the sums that `approve` checks to what a listener hears.
 part of rules
 
-spec fn outlast_overlaps(slots: [Slot], overlap: Int) -> Bool {
+pub spec fn outlast_overlaps(slots: [Slot], overlap: Int) -> Bool {
   every at, slot in slots {
     slot.seconds
       > (if at > 0 { overlap } else { 0 }) + (if at < slots.size - 1 { overlap } else { 0 })
@@ -13,7 +13,7 @@ spec fn first_second_alone(slots: [Slot], at: Int, overlap: Int) -> Int {
   if 0 < at < slots.size { slots[at].starts + overlap } else { 0 }
 }
 
-proof fn timing_suffices(slots: [Slot], gap: Gap) {
+pub proof fn timing_suffices(slots: [Slot], gap: Gap) {
   require 1 <= slots.size <= 4,
     follows_cues(slots, gap.overlap),
     outlast_overlaps(slots, gap.overlap)
