@@ -1,4 +1,6 @@
 // The producer's question: what fits the gap before the bulletin? Asking changes nothing.
+part proofs/fills
+
 import json { Json }
 import sql { Row }
 import server/db { Tx }
@@ -75,10 +77,7 @@ fn load_station(edit tx: Tx, starts_at: Moment, gap_seconds: Length) -> Station 
       edit.id
     """)
 
-  // Spacing runs from the end of a play, so look further back by the longest that one can be.
-  spacing = 1m * max(policy.artist_spacing_minutes, policy.song_spacing_minutes)
-  from = starts_at - max(spacing + 1s * max_length, 1m * policy.target_window_minutes)
-  to = starts_at + 1s * gap_seconds + spacing
+  (from, to) = times_that_matter(policy, starts_at, gap_seconds)
   plays = tx.all<PlayRow>("""
     select play.starts_at, play.seconds, {credit_columns}
     from {access.plays()}
@@ -90,11 +89,30 @@ fn load_station(edit tx: Tx, starts_at: Moment, gap_seconds: Length) -> Station 
   Station { policy, edits, plays }
 }
 
+// Returns the earliest and the latest start of a play that could change the answer.
+fn times_that_matter(policy: Policy, starts_at: Moment, gap_seconds: Length) -> (Moment, Moment) {
+  claim every play: PlayRow {
+    if not (result.0 <= play.starts_at <= result.1) {
+      is_spaced(play, starts_at, gap_seconds, policy.artist_spacing_minutes)
+        and is_spaced(play, starts_at, gap_seconds, policy.song_spacing_minutes)
+        and not is_recent(play, starts_at, policy)
+    }
+  }
+
+  // Spacing runs from the end of a play, so look further back by the longest that one can be.
+  spacing = 1m * max(policy.artist_spacing_minutes, policy.song_spacing_minutes)
+  from = starts_at - max(spacing + 1s * max_length, 1m * policy.target_window_minutes)
+  to = starts_at + 1s * gap_seconds + spacing
+  (from, to)
+}
+
 // ## What the search is given
 
 fn Credits.performer_keys(self) -> List<Text> { @performers.map(name => names.key(name)) }
 
 fn Station.kind_of(self, credits: Credits) -> Kind {
+  claim is_kind_of(result, credits, @policy)
+
   has_target = @policy.language_percents.value.any((language, _) => language == credits.language)
   Kind { is_local: credits.is_local, language: if has_target { credits.language } else { none } }
 }
@@ -130,6 +148,9 @@ fn Station.gap(self, question: Question, starts_at: Moment) -> Gap {
 }
 
 fn Station.standing(self, starts_at: Moment) -> Standing {
+  claim counts_recent_plays(result, self, starts_at)
+  claim has_the_targets(result, @policy)
+
   var wanted: List<(Subject, Percent)> = [(:local, @policy.local_percent)]
   for language, percent in @policy.language_percents.value {
     wanted.push((:language(language), percent))
@@ -137,7 +158,17 @@ fn Station.standing(self, starts_at: Moment) -> Standing {
 
   from = starts_at - 1m * @policy.target_window_minutes
   recent = @plays.filter(row => from <= row.starts_at < starts_at)
-  Standing.of(wanted, recent.map(row => @kind_of(row.credits)))
+  prove recent == @plays.filter(play => is_recent(play, starts_at, @policy))
+  kinds = recent.map(row => @kind_of(row.credits))
+  standing = Standing.of(wanted, kinds)
+  prove has_the_targets(standing, @policy)
+  prove every target in standing.targets {
+    target.played == recent.count(play => counts_toward(play.credits, target.subject))
+  } by {
+    kinds_count_as_plays(kinds, recent, target.subject, @policy)
+  }
+
+  standing
 }
 
 // ## The answer
@@ -211,5 +242,61 @@ fn Station.song_view(self, slot: Slot, gap_starts_at: Moment) -> SongView {
     starts_at: gap_starts_at + 1s * slot.starts,
     seconds: slot.seconds,
     is_faded: slot.seconds < row.seconds,
+  }
+}
+
+// ## What's promised
+// These are about the rows and the clock, and call none of the code above.
+
+const micros_per_second = 1_000_000
+
+spec fn micros_after(moment: Moment, seconds: Int) -> Int {
+  moment.micros() + seconds * micros_per_second
+}
+
+// Whether at least these minutes lie between the play and what's on air from `starts_at`.
+spec fn is_spaced(play: PlayRow, starts_at: Moment, seconds: Int, minutes: Int) -> Bool {
+  micros_after(play.starts_at, play.seconds + 60 * minutes) <= starts_at.micros()
+    or micros_after(starts_at, seconds + 60 * minutes) <= play.starts_at.micros()
+}
+
+// Whether it starts in the targets' window, which ends as the gap starts.
+spec fn is_recent(play: PlayRow, gap_starts_at: Moment, policy: Policy) -> Bool {
+  play.starts_at.micros()
+    < gap_starts_at.micros()
+    <= micros_after(play.starts_at, 60 * policy.target_window_minutes)
+}
+
+spec fn counts_toward(credits: Credits, subject: Subject) -> Bool {
+  match subject {
+    :local => credits.is_local
+    :language(name) => credits.language == name
+  }
+}
+
+spec fn is_kind_of(kind: Kind, credits: Credits, policy: Policy) -> Bool {
+  kind.is_local == credits.is_local and match kind.language {
+    some(name) => name == credits.language
+    none => not policy.language_percents.value.any((name, _) => name == credits.language)
+  }
+}
+
+spec fn counts_recent_plays(standing: Standing, station: Station, starts_at: Moment) -> Bool {
+  recent = station.plays.filter(play => is_recent(play, starts_at, station.policy))
+  standing.played == recent.size and every target in standing.targets {
+    target.played == recent.count(play => counts_toward(play.credits, target.subject))
+  }
+}
+
+spec fn has_the_targets(standing: Standing, policy: Policy) -> Bool {
+  languages = policy.language_percents.value.entry_list()
+  standing.targets.size == 1 + languages.size and every at, target in standing.targets {
+    if at == 0 {
+      target.subject is :local and target.percent == policy.local_percent
+    } else {
+      target.subject is :language(name)
+        and name == languages[at - 1].key
+        and target.percent == languages[at - 1].value
+    }
   }
 }
