@@ -11,7 +11,7 @@ import ./names
 import ./policy { Policy }
 import ./rules { Gap, Play, Slot, Track }
 import ./search { Suggestion }
-import ./seconds { Length, Overlap, Time, max_length }
+import ./seconds { Length, Overlap, Time, max_length, start_of_year_9000 }
 import ./stock { Item }
 import ./targets { Kind, Percent, Standing, Subject }
 
@@ -108,7 +108,11 @@ fn times_that_matter(policy: Policy, starts_at: Moment, gap_seconds: Length) -> 
 
 // ## What the search is given
 
-fn Credits.performer_keys(self) -> List<Text> { @performers.map(name => names.key(name)) }
+fn Credits.performer_keys(self) -> List<Text> {
+  claim are_keys_of(result, @performers)
+
+  @performers.map(name => names.key(name))
+}
 
 fn Station.kind_of(self, credits: Credits) -> Kind {
   claim is_kind_of(result, credits, @policy)
@@ -118,6 +122,8 @@ fn Station.kind_of(self, credits: Credits) -> Kind {
 }
 
 fn Station.library(self) -> List<Item> {
+  claim is_library_of(result, self)
+
   @edits.map(row => {
     track = Track {
       edit_id: row.edit_id,
@@ -133,6 +139,10 @@ fn Station.library(self) -> List<Item> {
 }
 
 fn Station.gap(self, question: Question, starts_at: Moment) -> Gap {
+  claim result.seconds == question.seconds
+  claim result.overlap == (question.overlap_seconds else @policy.overlap_seconds)
+  claim if is_well_formed(self, starts_at) { is_gap_of(result, self, starts_at) }
+
   Gap {
     seconds: question.seconds,
     overlap: question.overlap_seconds else @policy.overlap_seconds,
@@ -200,13 +210,31 @@ data SongView {
 }
 
 fn answer(station: Station, question: Question, starts_at: Moment) -> Answer {
+  claim result.starts_at == starts_at
+  claim result.overlap_seconds == (question.overlap_seconds else station.policy.overlap_seconds)
+  claim if is_well_formed(station, starts_at) {
+    result.bulletin_at.micros() == micros_after(starts_at, question.seconds)
+      and every fill in result.fills {
+        can_go_on_air(fill.songs, station, starts_at, question.seconds, result.overlap_seconds)
+      }
+  }
+
   (gap, standing) = (station.gap(question, starts_at), station.standing(starts_at))
-  outcome = search.best(station.library(), gap, standing, question.limit)
+  library = station.library()
+  outcome = search.best(library, gap, standing, question.limit)
   fills = outcome.suggestions.map(suggestion => FillView {
     shortfall: Points.units(suggestion.shortfall),
     counts: counts_after(standing, suggestion),
     songs: suggestion.fill.slots.map(slot => station.song_view(slot, starts_at)),
   })
+
+  prove every at, fill in fills {
+    if is_well_formed(station, starts_at) {
+      can_go_on_air(fill.songs, station, starts_at, gap.seconds, gap.overlap)
+    }
+  } by {
+    views_keep_the_rules(fill.songs, outcome.suggestions[at].fill.slots, station, gap, starts_at)
+  }
 
   Answer {
     starts_at,
@@ -231,6 +259,8 @@ fn counts_after(standing: Standing, suggestion: Suggestion) -> Counts {
 }
 
 fn Station.song_view(self, slot: Slot, gap_starts_at: Moment) -> SongView {
+  claim if is_well_formed(self, gap_starts_at) { shows(result, slot, self, gap_starts_at) }
+
   row = @edits.first_where(row => row.edit_id == slot.track.edit_id)
     else panic("a track comes from one of the edits")
   SongView {
@@ -258,6 +288,79 @@ spec fn micros_after(moment: Moment, seconds: Int) -> Int {
 spec fn is_spaced(play: PlayRow, starts_at: Moment, seconds: Int, minutes: Int) -> Bool {
   micros_after(play.starts_at, play.seconds + 60 * minutes) <= starts_at.micros()
     or micros_after(starts_at, seconds + 60 * minutes) <= play.starts_at.micros()
+}
+
+// What the proof takes from the database and the clock: no edit comes twice, and times are whole
+// seconds.
+spec fn is_well_formed(station: Station, starts_at: Moment) -> Bool {
+  station.edits.all_distinct(row => row.edit_id)
+    and starts_at.micros() < start_of_year_9000 * micros_per_second
+    and starts_at.micros() % micros_per_second == 0
+    and every play in station.plays { play.starts_at.micros() % micros_per_second == 0 }
+}
+
+spec fn can_go_on_air(
+  songs: [SongView],
+  station: Station,
+  starts_at: Moment,
+  gap_seconds: Int,
+  overlap: Int,
+) -> Bool {
+  is_cued(songs, starts_at, gap_seconds, overlap) and every at, song in songs {
+    (any row in station.edits { is_permitted_cut(song, row) })
+      and (every earlier in songs[..at] { are_unrelated(song, earlier) })
+      and every play in station.plays { has_rested(song, play, station.policy) }
+  }
+}
+
+// The music starts with the gap and ends with it, and each song starts one overlap before the last
+// one ends.
+spec fn is_cued(songs: [SongView], starts_at: Moment, gap_seconds: Int, overlap: Int) -> Bool {
+  1 <= songs.size <= 4 and songs[0].starts_at == starts_at and every at, song in songs {
+    micros_after(song.starts_at, song.seconds) == match songs.get(at + 1) {
+      some(next) => micros_after(next.starts_at, overlap)
+      none => micros_after(starts_at, gap_seconds)
+    }
+  }
+}
+
+spec fn is_permitted_cut(song: SongView, row: EditRow) -> Bool {
+  describes(song, row)
+    and row.suits_mornings
+    and (song.seconds == row.seconds or row.fade_points.any(point => point == song.seconds))
+}
+
+spec fn describes(song: SongView, row: EditRow) -> Bool {
+  song.edit_id == row.edit_id
+    and song.song_id == row.credits.song_id
+    and song.title == row.title
+    and song.edit_name == row.edit_name
+    and song.performers == row.credits.performers
+    and song.is_faded == (song.seconds < row.seconds)
+}
+
+// How names are matched is taken from `names.key`, which is only tested.
+spec fn key_of(name: Text) -> [u8] {
+  opaque
+  if names.key(name) returns key { return key }
+  []
+}
+
+spec fn share_a_performer(ours: [Text], theirs: [Text]) -> Bool {
+  any a in ours {
+    any b in theirs { key_of(a) == key_of(b) }
+  }
+}
+
+spec fn are_unrelated(a: SongView, b: SongView) -> Bool {
+  a.song_id != b.song_id and not share_a_performer(a.performers, b.performers)
+}
+
+spec fn has_rested(song: SongView, play: PlayRow, policy: Policy) -> Bool {
+  (song.song_id != play.credits.song_id
+      or is_spaced(play, song.starts_at, song.seconds, policy.song_spacing_minutes))
+    and (not share_a_performer(song.performers, play.credits.performers)
+      or is_spaced(play, song.starts_at, song.seconds, policy.artist_spacing_minutes))
 }
 
 // Whether it starts in the targets' window, which ends as the gap starts.

@@ -11,7 +11,7 @@ pub type Overlap = Int where 0 <= it <= 60
 // A time of day and its date, as the API reads it.
 pub type Time = Moment where is_time(it), "must be a whole second in the years 1970 to 8999"
 
-const start_of_year_9000 = 221_845_392_000
+pub const start_of_year_9000 = 221_845_392_000
 
 fn is_time(moment: Moment) -> Bool {
   0 <= moment.seconds() < start_of_year_9000 and moment.micros() % 1_000_000 == 0

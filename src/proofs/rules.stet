@@ -31,7 +31,7 @@ pub proof fn timing_suffices(slots: [Slot], gap: Gap) {
   }
 }
 
-proof fn timing_is_needed(slots: [Slot], gap: Gap) {
+pub proof fn timing_is_needed(slots: [Slot], gap: Gap) {
   require 1 <= slots.size <= 4, follows_cues(slots, gap.overlap)
   claim if fits_exactly(slots, gap) and each_is_heard_alone(slots) {
     outlast_overlaps(slots, gap.overlap)
@@ -65,7 +65,7 @@ proof fn cues_are_unique(a: [Slot], b: [Slot], cuts: [Cut], overlap: Int) {
   prove every at in 0..a.size { a[at].starts == b[at].starts }
 }
 
-proof fn apart_by_their_ends(slot: Slot, play: Play, spacing: Int) {
+pub proof fn apart_by_their_ends(slot: Slot, play: Play, spacing: Int) {
   require spacing >= 0
   claim keeps_apart(slot, play, spacing)
     == (play.starts + play.seconds + spacing <= slot.starts
