@@ -24,7 +24,8 @@
 - Asking for fills reserves and logs nothing. The producer logs what's played.
 - The log takes plays that break the rules or overlap each other. It refuses one that's longer than its edit, or that has the same edit and start as another.
 - Songs and edits are never deleted. A withdrawn edit isn't offered, and its plays still count. A correction applies to past plays too.
-- Names are the same if they differ only in case, accents, Hausa's hooks, spaces or punctuation. The same title by the same artists is one song, and is refused a second time.
+- Names are the same if they differ only in case, accents, Hausa's hooks, spaces or punctuation, which includes the apostrophe of Hausa's ʼy. The same title by the same artists is one song, and is refused a second time.
+- If a change to how names are matched shows two recorded songs to be the same, both are kept, each with its own plays, and the server logs them at startup. A correction to the duplicate is refused unless it changes its title or artists.
 - A language is any 2 to 40 lower-case letters or hyphens, and has to be spelled in a target as it is on the songs. The languages' targets can't add up to over 100%.
 - A shortfall is rounded up to a hundredth of a point, and ranked as it's shown.
 - Times are whole seconds, in the years 1970 to 8999, and replies give them in UTC.

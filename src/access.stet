@@ -1,5 +1,5 @@
 // Who is calling, and which rows they may reach. A statement takes each table from one of these
-// functions, and those that allow a write ask for the caller who may make it.
+// functions, and those that allow a write ask for the caller who may make it, except at startup.
 
 import json { Json }
 import keys
@@ -83,6 +83,7 @@ pub fn accounts_for_staff(staff: Staff<Text>) -> sql.Writable<Accounts, sql.Ever
 
 pub fn songs() -> sql.Rows<Songs> { Songs.rows().read_only() }
 pub fn songs_to_change(_: Librarian) -> sql.Writable<Songs, sql.Everyone> { Songs.rows() }
+pub fn songs_at_startup() -> sql.Writable<Songs, sql.Everyone> { Songs.rows() }
 
 pub fn edits() -> sql.Rows<Edits> { Edits.rows().read_only() }
 pub fn edits_to_change(_: Librarian) -> sql.Writable<Edits, sql.Everyone> { Edits.rows() }

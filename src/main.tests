@@ -1,7 +1,10 @@
 // These tests run the real server. Those of GET /fills are in fills.tests.
+import sql
 import tasks
 import server/access_test { Customer }
+import server/db { Schema }
 import server/scenarios { anonymous, kill, start }
+import server/test_db
 import ./scenes {
   add_edit, add_song, admin, edit_body, hire, log_play, policy_body, song, with_server,
 }
@@ -53,6 +56,37 @@ test "a song is recorded once, even if two librarians spell it differently at th
     statuses = tasks.map_index(2, i => librarians[i].post("/songs", bodies[i]).status())
     expect statuses.has(201) and statuses.has(409)
     expect admin().post("/songs", song("Jailer", "Tems")).status() == 201
+  })
+}
+
+test "a song is the same whatever the order of its artists, and whoever is featured" {
+  with_server(() => {
+    for (credits, status) in [
+      (`"artists":["Wizkid","Tems"]`, 201),
+      (`"artists":["Tems","Wizkid"]`, 409),
+      (`"artists":["Tems","Wiz Kid","TEMS"]`, 409),
+      (`"artists":["Wizkid","Tems"],"featured":["Justin Bieber"]`, 409),
+    ] {
+      body = `{"title":"Essence","is_local":true,"language":"english",` + credits + "}"
+      expect admin().post("/songs", body).status() == status
+    }
+  })
+}
+
+// The identities are as they were saved when ʼ counted as a letter.
+const songs_saved_earlier: Sql = """
+  insert into song (title, artists, featured, is_local, language, identity)
+  select title, array['Ala'], array[]::text[], true, 'hausa', sha256(convert_to(key || chr(10) || 'ala', 'utf8'))
+  from (values ('ʼYar Gata', 'ʼyargata'), ('ʼYan Mata', 'ʼyanmata'), ('Yan Mata', 'yanmata')) as saved (title, key)
+  """
+
+test "a song that was saved before the matching of names changed isn't recorded again" {
+  test_db.run(main, database.Migrations.steps, inserts: [songs_saved_earlier], () => {
+    for title in ["ʼYar Gata", "'Yar Gata", "ʼYan Mata", "Yan Mata"] {
+      expect admin().post("/songs", song(title, "Ala")).status() == 409
+    }
+
+    expect admin().get("/songs").int_at("items.size") == 3
   })
 }
 

@@ -15,14 +15,19 @@ pub fn key(name: Str) -> Text {
   var letters = "", symbols = ""
   for c in unicode.fold_full(unicode.nfkd(name)).chars {
     if unicode.is_default_ignorable(c) { continue }
-    if unicode.is_letter(c) or unicode.is_digit(c) {
-      letters.push_char(plain_letter(c))
-    } else if unicode.is_punctuation_or_symbol(c) {
+    if is_punctuation(c) {
       symbols.push_char(c)
+    } else if unicode.is_letter(c) or unicode.is_digit(c) {
+      letters.push_char(plain_letter(c))
     }
   }
 
   if letters.is_empty() { symbols } else { letters }
+}
+
+// Unicode counts some apostrophes as letters, including the ʼ of Hausa's ʼy.
+fn is_punctuation(c: Char) -> Bool {
+  unicode.is_punctuation_or_symbol(c) or c is '\u{2b9}'..='\u{2bf}'
 }
 
 // Hausa's hooked letters aren't accented ones to Unicode, but are also typed as plain letters.
@@ -37,5 +42,8 @@ table plain_letter(letter: Char) -> Char {
 expect key("Aṣa") == key(" ASA ") and key("Adékúnlé Gold") == key("adekunle  gold")
 expect key("D'banj") == key("D’Banj") and key("Wiz Kid") == key("Wiz\u{200b}kid")
 expect key("Ɗan Maraya") == key("Dan Maraya")
+expect key("Ɓarawo Ƙarami") == key("Barawo Karami")
+expect key(each("Ƴar Gata", "ʼYar Gata", "'Yar Gata")) == key("Yar Gata")
+expect key(each("Saʼadu", "Saʻadu", "Saʿadu")) == key("Sa'adu") and not key("ʼ").is_empty()
 expect key("2Baba") != key("Baba") and key("?") != key("!")
 expect key(" \t\u{a0}").is_empty()

@@ -42,9 +42,26 @@ data Song is Json, Row {
 
 // A song that was recorded twice would have two play histories, so this is unique in the table.
 // It's a hash because the names can be too long for an index.
-fn Details.identity(self) -> List<u8> {
-  artists = Set.of(@artists.map(artist => names.key(artist))).keys().sorted()
-  copy sha256.sha256("{names.key(@title)}\n{artists.join("\n")}")[..]
+fn identity_of(title: Str, artists: [Text]) -> List<u8> {
+  artist_keys = Set.of(artists.map(artist => names.key(artist))).keys().sorted()
+  copy sha256.sha256("{names.key(title)}\n{artist_keys.join("\n")}")[..]
+}
+
+data Identified is Row { id: Int, title: Text, artists: List<Text>, identity: List<u8> }
+
+// A change to `names.key` leaves saved identities out of date, and those songs could then be
+// recorded again. If two songs turn out to be the same, one of them keeps its old identity.
+pub fn refresh_identities(edit tx: Tx) {
+  songs = access.songs_at_startup()
+  for song in tx.all<Identified>("select id, title, artists, identity from {songs} order by id") {
+    identity = identity_of(song.title, song.artists)
+    if identity == song.identity { continue }
+    if tx.one<Int>("select id from {songs} where identity = {identity}") is some(other) {
+      tx.log_after_commit("song {song.id} is a duplicate of song {other}")
+    } else {
+      tx.must_change("update {songs} set identity = {identity} where id = {song.id}")
+    }
+  }
 }
 
 fn already_recorded() -> error.Error {
@@ -70,7 +87,7 @@ fn add_song(librarian: Librarian, edit tx: Tx, new: Details) -> Created<Song> {
       insert into {access.songs_to_change(librarian)}
         (title, artists, featured, is_local, language, identity)
       values ({new.title}, {new.artists}::text[], {new.featured}::text[], {new.is_local},
-        {new.language}, {new.identity()})
+        {new.language}, {identity_of(new.title, new.artists)})
       on conflict (identity) do nothing returning *
       """)
       else fail already_recorded()
@@ -80,7 +97,7 @@ fn add_song(librarian: Librarian, edit tx: Tx, new: Details) -> Created<Song> {
 fn correct_song(librarian: Librarian, edit tx: Tx, id: Int, patch: http.Patch<Details>) -> Song {
   songs = access.songs_to_change(librarian)
   new = patch.applied_to(error.found(tx.one<Details>("select * from {songs} where id = {id}")))
-  identity = new.identity()
+  identity = identity_of(new.title, new.artists)
   if tx.one<Int>("select id from {songs} where identity = {identity} and id <> {id}") is not none {
     fail already_recorded()
   }
