@@ -1,4 +1,5 @@
 // These tests run the real server. Those of GET /fills are in fills.tests.
+import json
 import sql
 import tasks
 import server/access_test { Customer }
@@ -172,6 +173,20 @@ test "two corrections to an edit at the same time are both kept" {
   })
 }
 
+test "a fade point can't end up after the end, even if the edit is shortened at the same time" {
+  with_server(() => {
+    path = "/edits/{add_edit(add_song("Jailer", "Asa"), 200)}"
+    librarians = [hire("bisi", :librarian), hire("emeka", :librarian)]
+    bodies = [`{"seconds":100}`, `{"fade_points":[150]}`]
+    statuses = tasks.map_index(2, i => librarians[i].patch(path, bodies[i]).status())
+    expect statuses.sorted() == [200, 400]
+
+    saved = admin().get("/songs/1/edits")
+    expect saved.int_at("items.0.seconds") == if statuses[0] == 200 { 100 } else { 200 }
+    expect saved.json_at("items.0.fade_points") == if statuses[0] == 200 { "[]" } else { "[150]" }
+  })
+}
+
 // ## The play log
 
 test "the log lists the latest play first, outlasts a restart, and can be corrected" {
@@ -249,6 +264,51 @@ test "targets that can't be met are refused" {
       policy_body(50, [("hausa", 50), ("igbo", 51)]),
     ] {
       expect admin().put("/policy", body).status() == 400
+    }
+  })
+}
+
+// ## Sizes
+
+// Returns the JSON object with one of its fields replaced.
+fn with_field<T: json.Json>(body: Str, name: Str, value: T) -> Text {
+  var fields = json.decode<Map<Text, json.RawJson>>(body)
+  fields[name] = json.decode<json.RawJson>(json.encode(value))
+  json.encode(fields)
+}
+
+test "each size is accepted at its limit, and refused just over it" {
+  over = each(0, 1)
+  (created, replaced) = if over == 0 { (201, 204) } else { (400, 400) }
+  with_server(() => {
+    (jailer, policy, radio_edit) = (song("Jailer", "Asa"), policy_body(70), edit_body(200))
+    guests = List.filled_by(30 + over, n => "Guest {n}")
+    for body in [
+      with_field(jailer, "title", "ṣ".repeat(200 + over)),
+      with_field(jailer, "artists", List.filled_by(10 + over, n => "Artist {n}")),
+      with_field(jailer, "featured", guests),
+      song("Bibanke", "Asa", language: "a".repeat(40 + over)),
+    ] {
+      expect admin().post("/songs", body).status() == created
+    }
+
+    song_id = add_song("Zombie", "Fela Kuti")
+    for body in [
+      edit_body(7200 + over),
+      edit_body(200, List.filled_by(30 + over, n => n + 1)),
+      with_field(radio_edit, "featured", guests),
+    ] {
+      expect admin().post("/songs/{song_id}/edits", body).status() == created
+    }
+
+    for body in [
+      with_field(policy, "artist_spacing_minutes", 10_080 + over),
+      with_field(policy, "song_spacing_minutes", 10_080 + over),
+      with_field(policy, "target_window_minutes", 10_080 + over),
+      with_field(policy, "overlap_seconds", 60 + over),
+      policy_body(70, List.filled_by(10 + over, n => ("a".repeat(2 + n), 1))),
+    ] {
+      expect admin().put("/policy", body).status() == replaced
     }
   })
 }
