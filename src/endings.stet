@@ -128,11 +128,8 @@ fn Finder.find_ending(edit self, stock: Stock, rest: Rest, taken: [Mark]) -> Lis
 
     if @ending(stock, step.then, taken) is none { continue }
     for item in step.items {
-      invariant @is_for(stock)
-
       ending = @ending_after(stock, rest, step, item, taken) else continue
       pick = Pick { item, starts: rest.starts, seconds: step.seconds }
-      proof prepend(stock, rest, step, pick, ending)
       return [pick] + ending
     }
   }

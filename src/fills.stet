@@ -168,10 +168,8 @@ fn Station.standing(self, starts_at: Moment) -> Standing {
 
   from = starts_at - 1m * @policy.target_window_minutes
   recent = @plays.filter(row => from <= row.starts_at < starts_at)
-  prove recent == @plays.filter(play => is_recent(play, starts_at, @policy))
   kinds = recent.map(row => @kind_of(row.credits))
   standing = Standing.of(wanted, kinds)
-  prove has_the_targets(standing, @policy)
   prove every target in standing.targets {
     target.played == recent.count(play => counts_toward(play.credits, target.subject))
   } by {

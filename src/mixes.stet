@@ -50,8 +50,6 @@ fn without_splits(lengths: [List<Length>], longest: Size) -> List<Mix> {
     next += 1
 
     for shelf in (smaller.shelves.last() else 0)..lengths.size {
-      invariant count_down(mixes) and mixes.size > 0
-
       shelves = smaller.shelves + [shelf]
       totals = if shelves.size < max_songs {
         sums(smaller.totals, lengths[shelf], longest)
@@ -72,7 +70,6 @@ fn add_splits(edit mixes: List<Mix>) {
 
   var indexes = Map<List<Size>, Size>()
   for index in 0..mixes.size {
-    invariant count_down(mixes)
     invariant every key, earlier in indexes {
       earlier < mixes.size and mixes[earlier].shelves.size == key.size
     }

@@ -78,6 +78,7 @@ fn is_timed_right(slots: [Slot], gap: Gap) -> Bool {
   proved require follows_cues(slots, gap.overlap)
   claim result == (fits_exactly(slots, gap) and each_is_heard_alone(slots))
 
+  // The tests below ask no more than the rules do.
   proof timing_is_needed(slots, gap)
   for at, slot in slots {
     fade_in = if at > 0 { gap.overlap } else { 0 }

@@ -73,7 +73,6 @@ fn suggest(picks: [Pick], library: [Item], stock: Stock, standing: Standing) -> 
   })
 
   proof endings.a_fill_keeps_the_rules(stock, picks, slots)
-  prove rules.plays_cuts(slots, cuts)
 
   fill = rules.approve(cuts, stock.gap) else never_refused()
   kinds = picks.map(pick => library[pick.item].kind)
@@ -127,8 +126,6 @@ fn Search.add_varied_fills(edit self, stock: Stock, mix: Size) {
   claim @is_for(stock)
 
   while not @has_enough() {
-    invariant @is_for(stock)
-
     offered = @found.keys().flat_map(songs => songs)
     ending = @variety_finder.ending(stock, Rest { mix, starts: 0 }, offered) catch OutOfEffort(_) {
       return
@@ -159,8 +156,6 @@ fn Search.list_fills(edit self, stock: Stock, rest: Rest, picks: [Pick]) {
 
     if @finder.ending(stock, step.then, taken) is none { continue }
     for item in step.items {
-      invariant @is_for(stock)
-
       if @has_enough() { return }
       if @finder.ending_after(stock, rest, step, item, taken) is none { continue }
 

@@ -41,9 +41,6 @@ pub fn Stock.of(library: [Item], gap: Gap) -> Stock {
   var numbers = Map<Marked, Mark>(), marks = List<List<Mark>>()
   for index, item in library {
     invariant marks.size == index
-    invariant every earlier in 0..index {
-      has_every_mark(marks[earlier], library[earlier].track, numbers)
-    }
 
     marks.push(marks_of(item.track, edit numbers))
   }
@@ -69,7 +66,6 @@ fn marks_of(track: Track, edit numbers: Map<Marked, Mark>) -> List<Mark> {
   var marks = List<Mark>()
   all_marked = marked_by(track.song_id, track.performers)
   for at, marked in all_marked {
-    invariant every known, mark in old numbers { numbers.get(known) == some(mark) }
     invariant every done in all_marked[..at] { has_mark(marks, done, numbers) }
 
     unused = numbers.size
@@ -111,11 +107,7 @@ fn off_air_spans(numbers: Map<Marked, Mark>, gap: Gap) -> List<List<Span>> {
   claim every play in gap.log { has_every_span(result, play, numbers, gap) }
 
   var spans = List.filled(numbers.size, List<Span>())
-  for at, play in gap.log {
-    invariant every done in gap.log[..at] { has_every_span(spans, done, numbers, gap) }
-
-    add_spans(edit spans, play, numbers, gap)
-  }
+  for play in gap.log { add_spans(edit spans, play, numbers, gap) }
 
   spans
 }
@@ -126,7 +118,6 @@ fn add_spans(edit spans: List<List<Span>>, play: Play, numbers: Map<Marked, Mark
 
   all_marked = marked_by(play.song_id, play.performers)
   for at, marked in all_marked {
-    invariant keeps_spans(spans, old spans)
     invariant every done in all_marked[..at] { has_span(spans, play, done, numbers, gap) }
 
     mark = numbers.get(marked) else continue

@@ -67,16 +67,6 @@ pub spec fn Finder.is_for(self, stock: Stock) -> Bool {
   }
 }
 
-proof fn prepend(stock: Stock, rest: Rest, step: Step, pick: Pick, ending: [Pick]) {
-  require is_step(stock, rest, step),
-    step.items.has(pick.item),
-    pick.starts == rest.starts,
-    pick.seconds == step.seconds
-  require stock.avoids_spans(pick.item, pick.starts, pick.starts + pick.seconds)
-  require is_ending(stock, step.then, ending), avoids(stock, ending, stock.marks[pick.item])
-  claim is_ending(stock, rest, [pick] + ending)
-}
-
 pub proof fn append(stock: Stock, rest: Rest, step: Step, picks: [Pick], pick: Pick) {
   require is_step(stock, rest, step),
     step.items.has(pick.item),
@@ -99,8 +89,6 @@ pub proof fn a_fill_keeps_the_rules(stock: Stock, picks: [Pick], slots: [Slot]) 
   claim rules.keeps_rules(slots, stock.gap)
 
   gap = stock.gap
-  prove rules.follows_cues(slots, gap.overlap)
-  prove rules.outlast_overlaps(slots, gap.overlap) by { cases slots.size }
   rules.timing_suffices(slots, gap)
   prove every slot in slots {
     0 <= slot.starts and slot.starts + slot.seconds <= gap.seconds
@@ -114,6 +102,7 @@ pub proof fn a_fill_keeps_the_rules(stock: Stock, picks: [Pick], slots: [Slot]) 
         and every name in slot.track.performers { not slots[earlier].track.performers.has(name) }
     }
   } by {
+    // The search compares marks, where the rules compare songs and names.
     marks_tell_tracks_apart(stock, picks[at].item, picks[earlier].item)
   }
 

@@ -20,14 +20,10 @@ pub proof fn timing_suffices(slots: [Slot], gap: Gap) {
   claim each_is_heard_alone(slots)
   claim if slots[slots.size - 1].starts + slots[slots.size - 1].seconds == gap.seconds {
     fits_exactly(slots, gap)
-  } by {
-    cases slots.size
   }
 
   prove every at in 0..slots.size {
     is_alone(slots, at, first_second_alone(slots, at, gap.overlap))
-  } by {
-    cases slots.size
   }
 }
 
@@ -50,9 +46,6 @@ pub proof fn timing_is_needed(slots: [Slot], gap: Gap) {
 
   prove any slot in slots { is_on_air(slot.starts, slot.seconds, gap.seconds - 1) }
   prove outlast_overlaps(slots, gap.overlap) by { cases slots.size }
-  prove slots[slots.size - 1].starts + slots[slots.size - 1].seconds == gap.seconds by {
-    cases slots.size
-  }
 }
 
 proof fn cues_are_unique(a: [Slot], b: [Slot], cuts: [Cut], overlap: Int) {
