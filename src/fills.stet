@@ -305,7 +305,8 @@ spec fn can_go_on_air(
   overlap: Int,
 ) -> Bool {
   is_cued(songs, starts_at, gap_seconds, overlap) and every at, song in songs {
-    (any row in station.edits { is_permitted_cut(song, row) })
+    is_heard_alone(songs, at)
+      and (any row in station.edits { is_permitted_cut(song, row) })
       and (every earlier in songs[..at] { are_unrelated(song, earlier) })
       and every play in station.plays { has_rested(song, play, station.policy) }
   }
@@ -320,6 +321,22 @@ spec fn is_cued(songs: [SongView], starts_at: Moment, gap_seconds: Int, overlap:
       none => micros_after(starts_at, gap_seconds)
     }
   }
+}
+
+// At least a second goes by between the end of the song before it and the start of the next.
+spec fn is_heard_alone(songs: [SongView], at: Int) -> Bool {
+  song = songs.get(at) else return false
+  from = match songs.get(at - 1) {
+    some(before) => micros_after(before.starts_at, before.seconds)
+    none => song.starts_at.micros()
+  }
+
+  to = match songs.get(at + 1) {
+    some(next) => next.starts_at.micros()
+    none => micros_after(song.starts_at, song.seconds)
+  }
+
+  to - from >= micros_per_second
 }
 
 spec fn is_permitted_cut(song: SongView, row: EditRow) -> Bool {
