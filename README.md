@@ -60,16 +60,32 @@ With 20,000 songs, an answer takes about half a second. If a search is so hard t
 
 ## How sure it is
 
-**Checked on every call, by a check that's proved** (src/rules.stet). For the edits and plays that it's given, the check only passes a fill in which:
-- one to four played lengths minus their overlaps equal the gap, with music in every second of it and none outside it
-- every song stops at one of its fade points, or at its end
-- no performer and no song comes twice, or within its spacing of a play in the log
-- no edit is unsuitable for mornings
+### Proved
 
-**Proved** (src/targets.stet): for the counts that it's given, a shortfall is zero exactly when every target is met.
+**Every fill in an answer keeps the rules,** for the policy, edits and plays that were loaded (`answer` in src/fills.stet):
+- It has one to four songs. The first starts with the gap, each other starts exactly one overlap before the one before it ends, and the last ends as the bulletin starts.
+- Each song is heard by itself for at least a second, and stops at one of its edit's fade points or at its end.
+- No performer and no song comes twice, or within its spacing of a play.
+- No edit is unsuitable for mornings.
 
-**Only tested:**
-- The search finds every set of songs that fits, in the right order, and with the right shortfalls. It's compared with trying every sequence, in thousands of small libraries.
-- The check is given the right edits and plays, with all of their performers, matched by name. The reply shows what it passed.
-- The routes, the roles, simultaneous writes and retries, on a real Postgres.
+That proof starts from the rows, and ends just before the answer is written as JSON. It takes for granted that no edit is loaded twice, that times are whole seconds and that the gap is before the year 9000. An answer with no fills would satisfy it, so that fills are found is only tested.
+
+**Enough of the log is asked for.** Whatever the policy, a play that starts outside the times that are worked out for the query can't affect spacing or the targets (`times_that_matter` in src/fills.stet).
+
+**The last check refuses nothing that it shouldn't.** Each fill is checked on every call by `approve` (src/rules.stet), which passes exactly the sequences that keep the rules, and never panics. It can't refuse a fill that the search found (`suggest` in src/search.stet).
+
+**A shortfall is the right size.** The targets are the policy's, and count just the loaded plays that start in the window and before the gap (`Station.standing` in src/fills.stet). The search gives each fill the sum of the points by which its songs would leave those targets missed, rounded up to a hundredth. A fill that does as well as another for every target never has the larger shortfall (src/targets.stet).
+
+Apart from `approve`, these are about calls that return, and don't rule out other panics or running out of time. The lemmas are in src/proofs/.
+
+### Only tested
+
+- The search finds every set of songs that fits, offers each once and in the right order, and says when it gave up. It's compared with trying every sequence, in thousands of small libraries (src/search.tests).
+- The gap starts when the producer said, the queries return the right edits and plays with all of their performers, and the reply shows the right times, shortfalls and counts. Besides cases made by hand, the server on a real Postgres is compared with trying every sequence, while its songs, edits, log and policy change at random (src/stations.tests).
+- Two spellings of a name are matched. The proof of spacing takes that matching as given.
+- The routes, the roles, the limits on sizes, simultaneous writes and retries.
 - The built server on libraries of 20,000 songs (test/large_library.py, which needs Python and psql).
+
+### Checked by the database on every write
+
+A fade point is inside its edit, a play is logged once, and no two songs have the same identity, which is a hash of the title and artists.
