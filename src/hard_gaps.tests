@@ -87,3 +87,61 @@ test "a long gap is filled, though one artist has all of the long songs but one"
   outcome = ask(world)
   expect outcome.suggestions.size == 5 and outcome.is_complete
 }
+
+// ## A fill that's hidden in a library
+
+// What keeps the library's other songs from making the fills that their lengths would allow.
+type Obstacle =
+  | resting
+  | guest_just_heard
+  | guest_booked
+  | unsuitable
+  | few_guests
+  | few_long_players
+
+fn add_obstructed_songs(edit world: World, edit rng: Rng, obstacle: Obstacle, stars: Size) {
+  for n in 0..2000 {
+    (artist, star) = ("artist {rng.below(400)}", "star {n % stars}")
+    (seconds, kind) = (rng.between(150, 330), some_kind(edit rng))
+    match obstacle {
+      :resting => {
+        add_song(edit world, [artist], seconds, kind)
+        play_last_song(edit world, ended_ago: 7200 + 290 * n)
+      }
+      :guest_just_heard | :guest_booked => {
+        add_song(edit world, [artist, star], seconds, kind)
+        ended_ago = if obstacle is :guest_booked { -3600 } else { 0 }
+        if n < stars { play_last_song(edit world, ended_ago) }
+      }
+      :unsuitable => {
+        add_song(edit world, [artist], seconds, kind)
+        world.library[n].track.suits_mornings = false
+      }
+      :few_guests => add_song(edit world, [artist, star], seconds, kind)
+      :few_long_players => if n < 150 {
+        add_song(edit world, [star], 3 * seconds, kind)
+      } else {
+        add_song(edit world, [artist], seconds, kind)
+      }
+    }
+  }
+}
+
+// The gap takes one song more than there are stars. The fill that's hidden for it ranks last.
+fn expect_to_find_hidden_fill(seed: u64, obstacle: Obstacle, stars: Size) {
+  var rng = random.new(seed)
+  scale = if obstacle is :few_long_players { 3 } else { 1 }
+  lengths = List.filled_by(stars + 1, _ => scale * rng.between(250, 340))
+
+  var world = empty_world(lengths.sum() - 3 * stars)
+  add_obstructed_songs(edit world, edit rng, obstacle, stars)
+  for n, seconds in lengths { add_song(edit world, ["visitor {n}"], seconds, foreign) }
+
+  outcome = ask(world)
+  expect outcome.is_complete and not outcome.suggestions.is_empty()
+}
+
+test "if something fits it's offered, whatever is in the way of the better mixes" {
+  set_time_limit(120s)
+  expect_to_find_hidden_fill(u64(each(0..3)), each(Obstacle.all), stars: each(1, 2, 3))
+}
