@@ -45,14 +45,15 @@ pub fn Stock.of(library: [Item], gap: Gap) -> Stock {
     marks.push(marks_of(item.track, edit numbers))
   }
 
-  shelves = shelve(library, marks, gap)
+  off_air = off_air_spans(numbers, gap)
+  shelves = shelve(library, marks, off_air, gap)
   lengths = shelves.map(shelf => shelf.items_by_length.keys())
   Stock {
     gap,
     shelves,
     mixes: mixes.all(lengths, gap.seconds + (max_songs - 1) * gap.overlap),
     marks,
-    off_air: off_air_spans(numbers, gap),
+    off_air,
     library: proof_only(library),
     numbers: proof_only(numbers),
   }
@@ -82,7 +83,9 @@ fn marked_by(song_id: Int, performers: [Text]) -> List<Marked> {
   performers.map(name => Marked.performer(name)) + [Marked.song(song_id)]
 }
 
-fn shelve(library: [Item], marks: [List<Mark>], gap: Gap) -> List<Shelf> {
+// A length that can't be played anywhere in the gap is left out, or the search would spend its
+// effort on mixes that need it.
+fn shelve(library: [Item], marks: [List<Mark>], off_air: [List<Span>], gap: Gap) -> List<Shelf> {
   claim every shelf in result { is_all_playable(shelf, library) }
 
   var shelves = Map<Kind, Shelf>()
@@ -90,10 +93,11 @@ fn shelve(library: [Item], marks: [List<Mark>], gap: Gap) -> List<Shelf> {
     invariant every _, each in shelves { is_all_playable(each, library) }
 
     if not item.track.suits_mornings { continue }
+    room = longest_clear_time(marks[index].flat_map(mark => off_air[mark]), gap)
     for length in Set.of([item.track.seconds] + item.track.fade_points) {
       invariant every _, each in shelves { is_all_playable(each, library) }
 
-      if length > gap.seconds { continue }
+      if length > room { continue }
       edit shelf = shelves.get_or_insert_by(item.kind, () => Shelf { kind: item.kind })
       shelf.items_by_length.get_or_insert(length, []).push(index)
       if shelf.leads.size < max_songs { shelf.leads.push_unique(marks[index][0]) }
@@ -101,6 +105,17 @@ fn shelve(library: [Item], marks: [List<Mark>], gap: Gap) -> List<Shelf> {
   }
 
   shelves.values()
+}
+
+// Returns the most seconds in a row that are in the gap and in none of the spans.
+fn longest_clear_time(spans: [Span], gap: Gap) -> Int {
+  var longest = 0, clear_from = 0
+  for span in spans.sorted_by(span => span.from) {
+    longest = max(longest, min(span.from, gap.seconds) - clear_from)
+    clear_from = max(clear_from, span.to)
+  }
+
+  max(longest, gap.seconds - clear_from)
 }
 
 fn off_air_spans(numbers: Map<Marked, Mark>, gap: Gap) -> List<List<Span>> {

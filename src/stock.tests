@@ -30,3 +30,20 @@ test "a guest's last play keeps an item off the air for part of the gap" {
   expect not stock.is_clear(0, 99, 299) and stock.is_clear(0, 100, 300)
   expect stock.is_clear(1, 0, 200)
 }
+
+type NearGap = Int where -400 <= it <= 700
+
+test "a length is shelved exactly if the log lets it be played somewhere in the gap" (
+  plays: List<NearGap>,
+  fade: u8,
+) {
+  log = plays.map(starts => Play { song_id: 9, performers: ["tems"], starts, seconds: 20 })
+  gap = Gap { ..gap_of(300, log), artist_spacing: 30 }
+  lengths: List<Length> = [200, 1 + Int(fade) % 200]
+  stock = Stock.of([item(1, ["wizkid", "tems"], lengths)], gap)
+  for length in lengths {
+    has_room =
+      List.filled_by(301 - length, starts => stock.is_clear(0, starts, starts + length)).has(true)
+    expect stock.shelves.any(shelf => shelf.items_by_length.has(length)) == has_room
+  }
+}
