@@ -1,7 +1,7 @@
 // A mix says how many songs to take from each shelf, in no order. A shelf's songs are all alike to
 // the targets, so mixes can be ranked before any song is chosen.
 import bitset { BitSet }
-import ./rules { max_songs }
+import ./rules { Gap, max_songs }
 import ./seconds { Length }
 
 // A shelf that a mix's first song may come from, and the index of the mix that's then left.
@@ -15,6 +15,9 @@ pub data Mix {
   // never the rest of another, so this is left empty for those, which are most of them.
   totals: BitSet,
 }
+
+// The most that a fill's lengths can add up to.
+pub fn longest_total(gap: Gap) -> Size { gap.seconds + (max_songs - 1) * gap.overlap }
 
 // Returns every mix of up to `max_songs`, smallest first, beginning with the empty one. `lengths`
 // has those that are on each shelf, and totals above `longest` may be left out.
@@ -92,7 +95,7 @@ fn add_splits(edit mixes: List<Mix>) {
 }
 
 // Adds each length to each total, by shifting 64 totals at a time.
-fn sums(totals: BitSet, lengths: [Length], longest: Size) -> BitSet {
+pub fn sums(totals: BitSet, lengths: [Length], longest: Size) -> BitSet {
   last_word = longest / 64
   var words = List.filled(last_word + 2, u64(0))
   for length in lengths {

@@ -2,6 +2,7 @@
 // until it has enough. It only takes a step that's known to lead to a fill, so it never wanders
 // through the billions of sequences that a real library has.
 import ./endings { Finder, OutOfEffort, Pick, Rest, is_beginning, is_fill }
+import ./lineups { Sieve }
 import ./rules { Cut, Fill, Gap, Slot }
 import ./stock { Item, Mark, Stock }
 import ./targets { Kind, Standing }
@@ -12,9 +13,10 @@ pub data Suggestion { fill: Fill, kinds: List<Kind>, shortfall: Int }
 // there may be more.
 pub data Outcome { suggestions: List<Suggestion>, is_complete: Bool }
 
-// This takes a Finder a few seconds.
+// Together, these take a few seconds.
 const usual_effort = 500_000_000
 const effort_for_variety = 10_000_000
+const effort_for_sieve = 1_000_000_000
 
 // Finds up to `wanted` fills, each of a different set of songs. The smallest shortfall comes first,
 // and then the fewest songs.
@@ -29,9 +31,11 @@ pub fn best(
 
   stock = Stock.of(library, gap)
   var search = Search { wanted, finder: Finder(effort) }, is_complete = true
+  var sieve = Sieve(stock, effort_for_sieve)
   for mix in ranked_mixes(stock, standing) {
     invariant search.is_for(stock)
 
+    if sieve.rules_out(stock, stock.mixes[mix]) { continue }
     search.add_varied_fills(stock, mix)
     if search.has_enough() { break }
     search.list_fills(stock, Rest { mix, starts: 0 }, []) catch OutOfEffort(_) {

@@ -51,7 +51,7 @@ pub fn Stock.of(library: [Item], gap: Gap) -> Stock {
   Stock {
     gap,
     shelves,
-    mixes: mixes.all(lengths, gap.seconds + (max_songs - 1) * gap.overlap),
+    mixes: mixes.all(lengths, mixes.longest_total(gap)),
     marks,
     off_air,
     library: proof_only(library),

@@ -53,7 +53,7 @@ class Library:
             edit = rng.choice(range(2, 40_002))
             seconds = self.edits[edit][2][0]
             self.plays.append((edit, start, start + seconds))
-            plays.append((len(plays), edit, BULLETIN + timedelta(seconds=start), seconds))
+            plays.append((-len(plays), edit, BULLETIN + timedelta(seconds=start), seconds))
 
         script = "truncate song, edit, play;\n"
         for table, rows in [("song", songs), ("edit", edits), ("play", plays)]:
@@ -61,6 +61,11 @@ class Library:
             script += f"copy {table} from stdin;\n{lines}\\.\n"
         psql = ["psql", "-q", "-v", "ON_ERROR_STOP=1", os.environ["DATABASE_URL"]]
         subprocess.run(psql, input=script + "analyze song, edit, play;", text=True, check=True)
+
+    def log_play(self, edit, ends):
+        starts_at = BULLETIN + timedelta(seconds=ends - 60)
+        call("POST", "/plays", {"edit_id": edit, "starts_at": f"{starts_at:%FT%TZ}", "seconds": 60})
+        self.plays.append((edit, ends - 60, ends))
 
     def ask(self, seconds, expected, is_complete=True):
         began = time.monotonic()
@@ -93,6 +98,10 @@ def ordinary(song):
 
 def one_long_player(song):
     return ("fela", rng.randrange(600, 1500)) if song % 200 == 0 else ordinary(song)
+
+
+def two_long_players(song):
+    return (f"band{song % 400}", rng.randrange(600, 1000)) if song % 200 == 0 else ordinary(song)
 
 
 def one_short_player(song):
@@ -130,10 +139,16 @@ def run():
     library.ask(901, 50)
     library.ask(903, 0)
 
-    # Fifty minutes would need two long songs, and the search gives up before it rules them all out.
+    # Fifty minutes would need two long songs.
     library = Library("one artist has the long songs", one_long_player)
     library.ask(2500, 50)
-    library.ask(3000, 0, is_complete=False)
+    library.ask(3000, 0)
+
+    # Both are needed, and two other songs end before either is clear. The search gives up on that.
+    library = Library("two artists have the long songs", two_long_players)
+    for edit in [400, 800]:
+        library.log_play(edit, ends=-1400 - ARTIST_SPACING)
+    library.ask(2300, 0, is_complete=False)
 
     library = Library("one artist has the short songs", one_short_player)
     for seconds in [150, 250, 330]:
