@@ -266,3 +266,19 @@ test "between equal songs, the one that has rested longest comes first" {
     expect offered(ask(200)) == [[edits[2]], [edits[1]], [edits[0]]]
   })
 }
+
+test "a performer is spaced whether or not their name is typed with its special letters" {
+  (recorded, typed) = each(
+    ("MØ", "MO"),
+    ("Kǝla", "Kəla"),
+    ("Ɔkyeame Kwame", "Okyeame Kwame"),
+    ("Işık", "IŞIK"),
+    ("Saꞌadu", "Sa'adu"),
+  )
+  with_server(() => {
+    own = add_edit(add_song("Their own song", recorded), 60)
+    as_guest = add_edit(add_song("Lean On", "Major Lazer"), 200, featured: [typed])
+    expect offered(ask(60)) == [[own]]
+    expect offered(ask_with_play(as_guest, -200s, 200)) == []
+  })
+}
