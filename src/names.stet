@@ -1,4 +1,5 @@
 // The names that people type, and how to tell when two of them mean the same.
+import text_search
 import unicode
 
 pub type Name = Text
@@ -18,25 +19,18 @@ pub fn key(name: Str) -> Text {
     if is_punctuation(c) {
       symbols.push_char(c)
     } else if unicode.is_letter(c) or unicode.is_digit(c) {
-      letters.push_char(plain_letter(c))
+      letters.push_char(c)
     }
   }
 
-  if letters.is_empty() { symbols } else { letters }
+  // Letters such as ø, ǝ and Hausa's ɗ have no accent to drop, but are also typed as plain ones.
+  if letters.is_empty() { symbols } else { text_search.fold(letters) }
 }
 
-// Unicode counts some apostrophes as letters, including the ʼ of Hausa's ʼy.
+// Unicode counts some apostrophes and tone marks as letters, including the ʼ of Hausa's ʼy, and
+// also the stroke that stretches an Arabic word.
 fn is_punctuation(c: Char) -> Bool {
-  unicode.is_punctuation_or_symbol(c) or c is '\u{2b9}'..='\u{2bf}'
-}
-
-// Hausa's hooked letters aren't accented ones to Unicode, but are also typed as plain letters.
-table plain_letter(letter: Char) -> Char {
-  'ɓ'  => 'b'
-  'ɗ'  => 'd'
-  'ƙ'  => 'k'
-  'ƴ'  => 'y'
-  else => letter
+  unicode.is_punctuation_or_symbol(c) or c is '\u{2b9}'..='\u{2ff}' | 'ꞌ' | '\u{640}'
 }
 
 expect key("Aṣa") == key(" ASA ") and key("Adékúnlé Gold") == key("adekunle  gold")
