@@ -105,6 +105,14 @@ test "songs are listed in pages, and found by part of a title" {
   })
 }
 
+test "a song is found without typing its title's accents" {
+  with_server(() => {
+    _ = add_song("Ọjọ́ Àìkú", "Aṣa")
+    expect admin().post("/songs", song("Ojo Aiku", "Asa")).status() == 409
+    expect admin().get("/songs?title=ojo").int_at("items.size") == 1
+  })
+}
+
 test "a correction changes only what it names, and can't make a duplicate" {
   with_server(() => {
     path = "/songs/{add_song("Jailor", "Asa")}"
