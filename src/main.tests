@@ -1,5 +1,6 @@
 // These tests run the real server. Those of GET /fills are in fills.tests.
 import json
+import random
 import sql
 import tasks
 import server/access_test { Customer }
@@ -110,6 +111,42 @@ test "a song is found without typing its title's accents" {
     _ = add_song("Ọjọ́ Àìkú", "Aṣa")
     expect admin().post("/songs", song("Ojo Aiku", "Asa")).status() == 409
     expect admin().get("/songs?title=ojo").int_at("items.size") == 1
+  })
+}
+
+// Each row is one word, and no word is part of another.
+const spellings: List<List<Text>> = [
+  ["Ọjọ́", "O\u{323}jo\u{323}\u{301}", "OJO"],
+  ["Ƴar", "ʼYar", "yar"],
+  ["Don't", "DON’T", "dont"],
+  ["Ṣé", "ṢÉ", "se"],
+  ["100%", "100"],
+]
+
+fn spell(edit rng: random.Rng, words: [Int]) -> Text {
+  spelled = words.map(word => spellings[word][rng.below(spellings[word].size)])
+  spelled.join([" ", "", "-", ", "][rng.below(4)])
+}
+
+fn count_found(title: Str) -> Int {
+  admin().get("/songs?title={title.percent_encode()}").int_at("items.size")
+}
+
+test "a search finds just the titles that have its words, however each is spelled" (seed: u64) {
+  with_server(() => {
+    var rng = random.new(seed)
+    var titles: List<List<Int>> =
+      List.filled_by(4, _ => List.filled_by(2, _ => rng.below(spellings.size)))
+    for n, words in titles { _ = add_song(spell(edit rng, words), "Artist {n}") }
+
+    titles[0].reverse()
+    correction = json.object().put("title", spell(edit rng, titles[0])).finish()
+    expect admin().patch("/songs/1", correction).status() == 200
+
+    for words in titles {
+      expect count_found(spell(edit rng, words)) == titles.count(title => title == words)
+      expect count_found(spell(edit rng, words[1..])) == titles.count(title => title.has(words[1]))
+    }
   })
 }
 
