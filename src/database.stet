@@ -81,5 +81,9 @@ pub Migrations is db.Schema {
         insert into policy default values
         """,
     ),
+    // The server fills this in at startup, so it also catches up on what an older build has
+    // written.
+    db.step("add_song_title_key", "alter table song add column title_key text not null default ''")
+      .ignorable(),
   ]
 }

@@ -89,6 +89,7 @@ test "a song that was saved before the matching of names changed isn't recorded 
     }
 
     expect admin().get("/songs").int_at("items.size") == 3
+    expect count_found("yargata") == 1 and count_found("yanmata") == 2
   })
 }
 
@@ -102,6 +103,9 @@ test "songs are listed in pages, and found by part of a title" {
 
     found = tunde.get("/songs?title=mount")
     expect found.int_at("items.size") == 1 and found.int_at("items.0.id") == 2
+    expect count_found("%") == 0
+    _ = add_song("100%", "Asa")
+    expect count_found("%") == 1
     expect tunde.get("/songs/9").status() == 404 and anonymous().get("/songs").status() == 401
   })
 }

@@ -47,13 +47,25 @@ fn identity_of(title: Str, artists: [Text]) -> List<u8> {
   copy sha256.sha256("{names.key(title)}\n{artist_keys.join("\n")}")[..]
 }
 
-data Identified is Row { id: Int, title: Text, artists: List<Text>, identity: List<u8> }
+data Identified is Row {
+  id: Int,
+  title: Text,
+  title_key: Text,
+  artists: List<Text>,
+  identity: List<u8>,
+}
 
-// A change to `names.key` leaves saved identities out of date, and those songs could then be
-// recorded again. If two songs turn out to be the same, one of them keeps its old identity.
-pub fn refresh_identities(edit tx: Tx) {
+// A change to `names.key` leaves saved keys and identities out of date, and those songs could then
+// be missed or recorded again. If two songs turn out to be the same, one of them keeps its old
+// identity.
+pub fn refresh_keys(edit tx: Tx) {
   songs = access.songs_at_startup()
-  for song in tx.all<Identified>("select id, title, artists, identity from {songs} order by id") {
+  for song in tx.all<Identified>("select * from {songs} order by id") {
+    title_key = names.key(song.title)
+    if title_key != song.title_key {
+      tx.must_change("update {songs} set title_key = {title_key} where id = {song.id}")
+    }
+
     identity = identity_of(song.title, song.artists)
     if identity == song.identity { continue }
     if tx.one<Int>("select id from {songs} where identity = {identity}") is some(other) {
@@ -73,7 +85,10 @@ data Filter is http.Query { title: Name? = none }
 fn list_songs(_: SignedIn<Text>, filter: Filter, paging: owned.Wanted<100>) -> Page<Song> {
   var rows = access.songs()
   if filter.title is some(part) {
-    rows = rows.where("title ilike '%' || {db.escape_like(part)} || '%'")
+    // A search for punctuation alone has to look in the title itself.
+    rows = rows.where(
+      "strpos(title_key, {names.key(part)}) > 0 or title ilike '%' || {db.escape_like(part)} || '%'"
+    )
   }
 
   db.page<Song>(rows, "id", paging.page())
@@ -85,9 +100,9 @@ fn add_song(librarian: Librarian, edit tx: Tx, new: Details) -> Created<Song> {
   Created(
     tx.execute_one<Song>("""
       insert into {access.songs_to_change(librarian)}
-        (title, artists, featured, is_local, language, identity)
+        (title, artists, featured, is_local, language, identity, title_key)
       values ({new.title}, {new.artists}::text[], {new.featured}::text[], {new.is_local},
-        {new.language}, {identity_of(new.title, new.artists)})
+        {new.language}, {identity_of(new.title, new.artists)}, {names.key(new.title)})
       on conflict (identity) do nothing returning *
       """)
       else fail already_recorded()
@@ -105,7 +120,8 @@ fn correct_song(librarian: Librarian, edit tx: Tx, id: Int, patch: http.Patch<De
   row.required(tx.execute_one<Song>("""
     update {songs}
     set title = {new.title}, artists = {new.artists}::text[], featured = {new.featured}::text[],
-      is_local = {new.is_local}, language = {new.language}, identity = {identity}
+      is_local = {new.is_local}, language = {new.language}, identity = {identity},
+      title_key = {names.key(new.title)}
     where id = {id} returning *
     """))
 }
