@@ -1,7 +1,7 @@
 // These tests ask the real server, so they cover what's read from the database too.
 import keys
 import time
-import server/scenarios { Reply, anonymous }
+import server/scenarios { Reply, anonymous, set_peer, wait }
 import ./scenes { add_edit, add_song, admin, hire, log_play, policy_body, with_server }
 
 with scenarios
@@ -280,5 +280,17 @@ test "a performer is spaced whether or not their name is typed with its special 
     as_guest = add_edit(add_song("Lean On", "Major Lazer"), 200, featured: [typed])
     expect offered(ask(60)) == [[own]]
     expect offered(ask_with_play(as_guest, -200s, 200)) == []
+  })
+}
+
+test "while the database is down the producer gets an error, and isn't told that nothing fits" {
+  with_server(() => {
+    jailer = add_edit(add_song("Jailer", "Asa"), 200)
+    set_peer("sql", :down)
+    expect ask(200).status() == 503
+
+    set_peer("sql", :ok)
+    wait(1m)
+    expect offered(ask(200)) == [[jailer]]
   })
 }

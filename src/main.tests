@@ -25,6 +25,15 @@ test "only an admin hands out tokens, and a new token ends the last one" {
   })
 }
 
+test "a token for the first account is a second way in, and doesn't end ADMIN_TOKEN" {
+  with_server(() => {
+    token = admin().post("/accounts/1/token", "").text_at("token")
+    second = anonymous().with_header("authorization", "Bearer {token}")
+    expect second.post("/accounts/1/token", "").status() == 201
+    expect second.get("/policy").status() == 401 and admin().get("/policy").status() == 200
+  })
+}
+
 // ## Songs
 
 test "a librarian records a song, and a producer can't" {
