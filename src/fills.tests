@@ -294,3 +294,22 @@ test "while the database is down the producer gets an error, and isn't told that
     expect offered(ask(200)) == [[jailer]]
   })
 }
+
+// What's proved of an answer only holds if its gap starts on a whole second.
+test "a gap that starts now starts on the next whole second" {
+  with_server(() => {
+    wait(each(1ms, 500ms, 999ms))
+    asked_at = Clock.now()
+    starts_at =
+      time.parse(admin().get("/fills?seconds=200").text_at("starts_at")) else panic("it's a time")
+    expect starts_at.micros() % 1_000_000 == 0 and asked_at <= starts_at < Clock.now() + 1s
+  })
+}
+
+test "four songs are found with the longest overlap, though the last three are longer than the gap" {
+  with_server(() => {
+    for n, seconds in [61, 280, 289, 61] { _ = add_edit(add_song("A song", "Artist {n}"), seconds) }
+
+    expect ask(511, "&overlap_seconds=60").int_at("fills.size") == 1
+  })
+}
