@@ -5,6 +5,10 @@
 - **Who sets the overlaps?** SPEC.md doesn't say. The station has one overlap, used between every two songs, and the producer can give another for one gap. Nothing overlaps the start of the gap or the bulletin.
 - **Is the end of an edit a permitted fade point?** It's taken to be, so an edit with no fade points can be played whole.
 - **Are the targets shares of songs or of airtime, and can they be overshot?** They're taken as minimum shares of the songs played, and a song counts for one language.
+- **Should a search that gives up offer fills that may not be the best?** It only offers those that it knows are, so it can offer none though some fit. The known case is a gap of over half an hour, where the few artists with long songs all become clear partway through it.
+- **Should a librarian be able to merge two songs?** They can't. A song that's recorded twice, as with a misspelled title or a guest entered as an artist, has two play histories, and only artist spacing keeps them apart. They can withdraw one's edits.
+- **Should performers have aliases?** They have none, so "&" and "and", "A$AP" and "ASAP", or "2Baba" and "2face" make different performers, who aren't spaced from each other. Nor can an artist have two titles that differ only in their accents, such as Ọkọ and Oko.
+- **Should an admin be able to list and remove accounts?** They can't. Access is ended by replacing an account's token, which takes its id.
 
 ## What must always hold
 1. The music ends exactly when the bulletin starts: played lengths minus overlaps equal the gap to the second, with one to four songs and no silence.
@@ -24,7 +28,7 @@
 - Asking for fills reserves and logs nothing. The producer logs what's played.
 - The log takes plays that break the rules or overlap each other. It refuses one that's longer than its edit, or that has the same edit and start as another.
 - Songs and edits are never deleted. A withdrawn edit isn't offered, and its plays still count. A correction applies to past plays too.
-- Names are the same if they differ only in case, accents, Hausa's hooks, spaces or punctuation, which includes the apostrophe of Hausa's ʼy. The same title by the same artists is one song, and is refused a second time.
+- Names are the same if they differ only in case, accents, spaces or punctuation, which includes the apostrophe of Hausa's ʼy, or in letters that are also typed as plain ones, such as ɗ, ǝ, ɔ and ø. The same title by the same artists is one song, and is refused a second time. A search for a title ignores the same differences.
 - If a change to how names are matched shows two recorded songs to be the same, both are kept, each with its own plays, and the server logs them at startup. A correction to the duplicate is refused unless it changes its title or artists.
 - A language is any 2 to 40 lower-case letters or hyphens, and has to be spelled in a target as it is on the songs. The languages' targets can't add up to over 100%.
 - A shortfall is rounded up to a hundredth of a point, and ranked as it's shown.

@@ -41,7 +41,7 @@ Every route but `/healthz` needs a bearer token. A librarian may do all that a p
 | `POST /songs/:id/edits`, `PATCH /edits/:id` | librarian | `name`, `seconds`, `fade_points?`, `featured?`, `suits_mornings`, `is_withdrawn?` |
 | `PUT /policy` | admin | All of the fields below |
 | `POST /accounts` | admin | `name`, and a `role` of `producer`, `librarian` or `admin` |
-| `POST /accounts/:id/token` | admin | Nothing. The account's last token stops working |
+| `POST /accounts/:id/token` | admin | Nothing. The account's last token stops working. `ADMIN_TOKEN` doesn't, so to end that, change the setting and restart |
 
 Give each performer an entry of their own in `artists` or `featured`, since "Wizkid feat. Tems" would be taken for one name.
 
@@ -56,7 +56,7 @@ Give each performer an entry of their own in `artists` or `featured`, since "Wiz
 
 A fill's `shortfall` adds up the percentage points by which each target would be missed, over the window's plays and the fill together, and its `counts` are the numbers behind that. The smallest shortfall comes first, and then the fewest songs.
 
-With 20,000 songs, an answer takes about half a second. If a search is so hard that it gives up, which takes a few seconds, the answer has `"is_complete": false`. The fills that it does have are still the best, but there may be others even if it has none.
+With 20,000 songs, an answer takes about half a second. If a search is so hard that it gives up, which takes a few seconds, the answer has `"is_complete": false`. The fills that it does have are still the best, but there may be others even if it has none. Each question loads the whole library, and gets 507 if that takes over 256 MiB. With short names, 200,000 edits fit and 400,000 don't.
 
 ## How sure it is
 
@@ -81,8 +81,9 @@ Apart from `approve`, these are about calls that return, and don't rule out othe
 ### Only tested
 
 - The search finds every set of songs that fits, offers each once and in the right order, and says when it gave up. It's compared with trying every sequence, in thousands of small libraries (src/search.tests).
+- It finds a fill that's hidden among 2,000 songs that are resting or share a few performers, without giving up (src/hard_gaps.tests).
 - The gap starts when the producer said, the queries return the right edits and plays with all of their performers, and the reply shows the right times, shortfalls and counts. Besides cases made by hand, the server on a real Postgres is compared with trying every sequence, while its songs, edits, log and policy change at random (src/stations.tests).
-- Two spellings of a name are matched. The proof of spacing takes that matching as given.
+- Two spellings of a name are matched (src/names.tests). The proof of spacing takes that matching as given, and takes songs with different ids to be different songs.
 - The routes, the roles, the limits on sizes, simultaneous writes and retries.
 - The built server on libraries of 20,000 songs (test/large_library.py, which needs Python and psql).
 
