@@ -8,7 +8,7 @@ import server/db { Schema }
 import server/scenarios { anonymous, kill, start }
 import server/test_db
 import ./scenes {
-  add_edit, add_song, admin, edit_body, hire, log_play, policy_body, song, with_server,
+  add_edit, add_song, admin, credited, edit_body, hire, log_play, policy_body, song, with_server,
 }
 
 with scenarios
@@ -81,6 +81,28 @@ test "a song is the same whatever the order of its artists, and whoever is featu
       body = `{"title":"Essence","is_local":true,"language":"english",` + credits + "}"
       expect admin().post("/songs", body).status() == status
     }
+  })
+}
+
+test "a song is the same however its people are divided between artists and guests" {
+  with_server(() => {
+    expect admin().post("/songs", credited("Essence", ["Wizkid"], ["Tems"])).status() == 201
+    for twin in [
+      credited("Essence", ["Wizkid", "Tems"]),
+      credited("essence", ["Tems", "Wiz Kid"]),
+      credited("Essence", ["Tems"], ["Wizkid"]),
+    ] {
+      refused = admin().post("/songs", twin)
+      expect refused.status() == 409 and refused.text_at("code") == "song_exists"
+    }
+
+    solo = admin().post("/songs", credited("Essence", ["Tems"]))
+    expect solo.status() == 201
+
+    path = "/songs/{solo.int_at("id")}"
+    refused = admin().patch(path, `{"featured":["Wizkid"]}`)
+    expect refused.status() == 409 and refused.text_at("code") == "song_exists"
+    expect admin().get(path).body == solo.body
   })
 }
 

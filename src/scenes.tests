@@ -39,6 +39,17 @@ pub fn song(title: Str, artist: Str, is_local: Bool = true, language: Str = "eng
     .finish()
 }
 
+// A local song in Pidgin.
+pub fn credited(title: Str, artists: [Str], featured: [Str] = []) -> Text {
+  json.object()
+    .put("title", title)
+    .put("artists", artists)
+    .put("featured", featured)
+    .put("is_local", true)
+    .put("language", "pidgin")
+    .finish()
+}
+
 pub fn add_song(title: Str, artist: Str, is_local: Bool = true, language: Str = "english") -> Int {
   admin().post("/songs", song(title, artist, is_local, language)).int_at("id")
 }
