@@ -1,0 +1,123 @@
+// Records and corrects songs at random, among so few titles and people that many would be twins.
+// The model knows titles and performers by number, and not by name.
+import json { Json }
+import keys
+import random { Rng }
+import sql
+import server/db { Schema }
+import server/scenarios
+import server/test_db
+import ./database
+import ./main
+import ./scenes { admin }
+
+with scenarios
+with Keys, keys.KeyChecks = scenes.fake_keys()
+
+// Each row is one title, or one performer.
+const titles: List<List<Text>> = [["Essence", "ESSENCE!"], ["Ọjọ́", "Ojo"]]
+const performers: List<List<Text>> = [["Wizkid", "Wiz Kid"], ["Tems", "TEMS"], ["Aṣa", "Asa"]]
+
+type Song { title: Int, artists: List<Int>, featured: List<Int> }
+
+fn Song.has_same_people(self, other: Song) -> Bool {
+  @title == other.title and Set.of(@artists + @featured) == Set.of(other.artists + other.featured)
+}
+
+fn Song.has_same_artists(self, other: Song) -> Bool {
+  @title == other.title and Set.of(@artists) == Set.of(other.artists)
+}
+
+// Whether the song would match the other in a way that it didn't before.
+fn Song.becomes_twin_of(self, other: Song, before: Song?) -> Bool {
+  @has_same_people(other) and not (before?.has_same_people(other) else false)
+    or @has_same_artists(other) and not (before?.has_same_artists(other) else false)
+}
+
+// An earlier build accepted these. Their identities are out of date.
+const twins_saved_earlier: Sql = """
+  insert into song (title, artists, featured, is_local, language, identity) values
+    ('Essence', array['Wizkid'], array['Tems'], true, 'pidgin', 'a'),
+    ('Essence', array['Wizkid', 'Tems'], array[]::text[], true, 'pidgin', 'b'),
+    ('Essence', array['Tems'], array['Wizkid'], true, 'pidgin', 'c')
+  """
+
+fn songs_saved_earlier() -> Map<Int, Song> {
+  Map.of_pairs([
+    (1, Song { title: 0, artists: [0], featured: [1] }),
+    (2, Song { title: 0, artists: [0, 1], featured: [] }),
+    (3, Song { title: 0, artists: [1], featured: [0] }),
+  ])
+}
+
+data Details is Json { title: Text, artists: List<Text>, featured: List<Text>, language: Text }
+
+fn spell(edit rng: Rng, spellings: [Text]) -> Text { spellings[rng.below(spellings.size)] }
+
+fn some_performers(edit rng: Rng, at_least: Size) -> List<Int> {
+  List.filled_by(at_least + rng.below(3), _ => rng.below(performers.size))
+}
+
+// Records a new song, or corrects some of an old one. Returns whether that was accepted.
+fn write_a_song(edit rng: Rng, edit songs: Map<Int, Song>) -> Bool {
+  id: Int? = if rng.chance(0.7) { songs.keys()[rng.below(songs.size)] } else { none }
+  before: Song? = if id is some(known) { songs[known] } else { none }
+  var song = before else Song { title: 0, artists: [0], featured: [] }
+  if id is none or rng.chance(0.3) { song.title = rng.below(titles.size) }
+  if id is none or rng.chance(0.3) { song.artists = some_performers(edit rng, at_least: 1) }
+  if id is none or rng.chance(0.3) { song.featured = some_performers(edit rng, at_least: 0) }
+
+  details = Details {
+    title: spell(edit rng, titles[song.title]),
+    artists: song.artists.map(number => spell(edit rng, performers[number])),
+    featured: song.featured.map(number => spell(edit rng, performers[number])),
+    language: spell(edit rng, ["pidgin", "yoruba"]),
+  }
+
+  body = json.object()
+    .put("title", details.title)
+    .put("artists", details.artists)
+    .put("featured", details.featured)
+    .put("language", details.language)
+    .put("is_local", true)
+    .finish()
+  listed = admin().get("/songs").body
+  reply = match id {
+    some(known) => admin().patch("/songs/{known}", body)
+    none => admin().post("/songs", body)
+  }
+
+  if songs.any((other_id, other) => id != other_id and song.becomes_twin_of(other, before)) {
+    expect reply.status() == 409 and reply.text_at("code") == "song_exists"
+    expect admin().get("/songs").body == listed
+    return false
+  }
+
+  expect reply.status() == if id is none { 201 } else { 200 }
+  expect json.decode<Details>(reply.body) == details
+  songs[reply.int_at("id")] = song
+  true
+}
+
+// Returns how many of the writes were accepted.
+fn try_library(seed: u64, writes: Size) -> Int {
+  var accepted = 0
+  test_db.run(main.main, database.Migrations.steps, inserts: [twins_saved_earlier], () => {
+    var rng = random.new(seed), songs = songs_saved_earlier()
+    for _ in 0..writes {
+      if write_a_song(edit rng, edit songs) { accepted += 1 }
+    }
+  })
+
+  accepted
+}
+
+test "a song is refused just when it would become another's twin" (seed: u64) {
+  set_time_limit(120s)
+  _ = try_library(seed, writes: 20)
+}
+
+test "that holds through 300 writes to one library, of which many are refused and many aren't" {
+  set_time_limit(120s)
+  expect 75 <= try_library(1, writes: 300) <= 225
+}
