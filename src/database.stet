@@ -85,5 +85,13 @@ pub Migrations is db.Schema {
     // written.
     db.step("add_song_title_key", "alter table song add column title_key text not null default ''")
       .ignorable(),
+    // This is filled in at startup too. It isn't unique, since twins stay until they're merged.
+    db.step(
+      "add_song_people_identity",
+      """
+        alter table song add column people_identity bytea not null default '';
+        create index song_by_people_identity on song (people_identity)
+        """,
+    ).ignorable(),
   ]
 }

@@ -106,6 +106,20 @@ test "a song is the same however its people are divided between artists and gues
   })
 }
 
+test "twins aren't made by a new song and a correction at the same time" {
+  with_server(() => {
+    path = "/songs/{add_song("Essence", "Tems")}"
+    librarians = [hire("bisi", :librarian), hire("emeka", :librarian), hire("ada", :librarian)]
+    statuses = tasks.map_index(3, i => match i {
+      0 => librarians[i].post("/songs", credited("Essence", ["Wizkid"], ["Tems"])).status()
+      1 => librarians[i].post("/songs", credited("Essence", ["Wizkid", "Tems"])).status()
+      else => librarians[i].patch(path, `{"featured":["Wizkid"]}`).status()
+    })
+
+    expect statuses == [201, 409, 409] or statuses == [409, 201, 409] or statuses == [409, 409, 200]
+  })
+}
+
 // The identities are as they were saved when ʼ counted as a letter.
 const songs_saved_earlier: Sql = """
   insert into song (title, artists, featured, is_local, language, identity)

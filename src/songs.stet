@@ -40,30 +40,40 @@ data Song is Json, Row {
   language: Text,
 }
 
-// A song that was recorded twice would have two play histories, so this is unique in the table.
-// It's a hash because the names can be too long for an index.
-fn identity_of(title: Str, artists: [Text]) -> List<u8> {
-  artist_keys = Set.of(artists.map(artist => names.key(artist))).keys().sorted()
-  copy sha256.sha256("{names.key(title)}\n{artist_keys.join("\n")}")[..]
+// A song that was recorded twice would have two play histories. So a song has an `identity`, of its
+// title and artists, and a `people_identity`, of its title and everyone on it, and neither may be
+// another song's. They're hashes because the names can be too long for an index.
+fn identity_of(title: Str, people: [Text]) -> List<u8> {
+  people_keys = Set.of(people.map(name => names.key(name))).keys().sorted()
+  copy sha256.sha256("{names.key(title)}\n{people_keys.join("\n")}")[..]
 }
+
+fn Details.identity(self) -> List<u8> { identity_of(@title, @artists) }
+fn Details.people_identity(self) -> List<u8> { identity_of(@title, @artists + @featured) }
 
 data Identified is Row {
   id: Int,
   title: Text,
   title_key: Text,
   artists: List<Text>,
+  featured: List<Text>,
   identity: List<u8>,
+  people_identity: List<u8>,
 }
 
 // A change to `names.key` leaves saved keys and identities out of date, and those songs could then
-// be missed or recorded again. If two songs turn out to be the same, one of them keeps its old
-// identity.
+// be missed or recorded again. If two songs turn out to have the same title and artists, one of
+// them keeps its old `identity`, which is unique in the table.
 pub fn refresh_keys(edit tx: Tx) {
   songs = access.songs_at_startup()
   for song in tx.all<Identified>("select * from {songs} order by id") {
     title_key = names.key(song.title)
-    if title_key != song.title_key {
-      tx.must_change("update {songs} set title_key = {title_key} where id = {song.id}")
+    people_identity = identity_of(song.title, song.artists + song.featured)
+    if title_key != song.title_key or people_identity != song.people_identity {
+      tx.must_change("""
+        update {songs} set title_key = {title_key}, people_identity = {people_identity}
+        where id = {song.id}
+        """)
     }
 
     identity = identity_of(song.title, song.artists)
@@ -78,6 +88,12 @@ pub fn refresh_keys(edit tx: Tx) {
 
 fn already_recorded() -> error.Error {
   error.conflict("these artists already have a song with that title", code: "song_exists")
+}
+
+fn check_people_are_new(edit tx: Tx, people_identity: List<u8>) {
+  twin =
+    tx.one<Int>("select id from {access.songs()} where people_identity = {people_identity} limit 1")
+  if twin is not none { fail already_recorded() }
 }
 
 data Filter is http.Query { title: Name? = none }
@@ -97,12 +113,14 @@ fn list_songs(_: SignedIn<Text>, filter: Filter, paging: owned.Wanted<100>) -> P
 fn show_song(_: SignedIn<Text>, id: Int) -> Song { error.found(db.find<Song>(access.songs(), id)) }
 
 fn add_song(librarian: Librarian, edit tx: Tx, new: Details) -> Created<Song> {
+  people_identity = new.people_identity()
+  check_people_are_new(edit tx, people_identity)
   Created(
     tx.execute_one<Song>("""
       insert into {access.songs_to_change(librarian)}
-        (title, artists, featured, is_local, language, identity, title_key)
+        (title, artists, featured, is_local, language, identity, people_identity, title_key)
       values ({new.title}, {new.artists}::text[], {new.featured}::text[], {new.is_local},
-        {new.language}, {identity_of(new.title, new.artists)}, {names.key(new.title)})
+        {new.language}, {new.identity()}, {people_identity}, {names.key(new.title)})
       on conflict (identity) do nothing returning *
       """)
       else fail already_recorded()
@@ -111,17 +129,22 @@ fn add_song(librarian: Librarian, edit tx: Tx, new: Details) -> Created<Song> {
 
 fn correct_song(librarian: Librarian, edit tx: Tx, id: Int, patch: http.Patch<Details>) -> Song {
   songs = access.songs_to_change(librarian)
-  new = patch.applied_to(error.found(tx.one<Details>("select * from {songs} where id = {id}")))
-  identity = identity_of(new.title, new.artists)
+  saved = error.found(tx.one<Details>("select * from {songs} where id = {id}"))
+  new = patch.applied_to(saved)
+  identity = new.identity()
   if tx.one<Int>("select id from {songs} where identity = {identity} and id <> {id}") is not none {
     fail already_recorded()
   }
+
+  // A song that already has a twin can still have its other details corrected.
+  people_identity = new.people_identity()
+  if people_identity != saved.people_identity() { check_people_are_new(edit tx, people_identity) }
 
   row.required(tx.execute_one<Song>("""
     update {songs}
     set title = {new.title}, artists = {new.artists}::text[], featured = {new.featured}::text[],
       is_local = {new.is_local}, language = {new.language}, identity = {identity},
-      title_key = {names.key(new.title)}
+      people_identity = {people_identity}, title_key = {names.key(new.title)}
     where id = {id} returning *
     """))
 }

@@ -40,7 +40,7 @@ class Library:
         for song in range(1, 20_001):
             artist, length = artist_and_length(song)
             is_local, language = rng.random() < 0.5, rng.choice(LANGUAGES)
-            songs.append((song, f"Song {song}", [artist], [], is_local, language, song, ""))
+            songs.append((song, f"Song {song}", [artist], [], is_local, language, song, "", song))
             for edit in (2 * song, 2 * song + 1):
                 cuts = sorted(rng.sample(range(60), 4))
                 ends = [(length - cut) // rounding * rounding for cut in cuts]
