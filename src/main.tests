@@ -138,6 +138,21 @@ test "a song that was saved before the matching of names changed isn't recorded 
   })
 }
 
+test "both of two songs that turned out to be the same can have their other details corrected" {
+  id = each(2, 3)
+  test_db.run(main, database.Migrations.steps, inserts: [songs_saved_earlier], () => {
+    expect admin().patch("/songs/{id}", `{"is_local":false}`).status() == 200
+  })
+}
+
+test "when one of those is renamed, the other isn't recorded again" {
+  id = each(2, 3)
+  test_db.run(main, database.Migrations.steps, inserts: [songs_saved_earlier], () => {
+    expect admin().patch("/songs/{id}", `{"title":"Yan Maza"}`).status() == 200
+    expect admin().post("/songs", credited("Yan Mata", ["Ala"], ["Simi"])).status() == 409
+  })
+}
+
 test "songs are listed in pages, and found by part of a title" {
   with_server(() => {
     for title in ["Jailer", "Fire on the Mountain", "Bibanke"] { _ = add_song(title, "Asa") }
