@@ -34,12 +34,15 @@ fn Song.becomes_twin_of(self, other: Song, before: Song?) -> Bool {
     or @has_same_artists(other) and not (before?.has_same_artists(other) else false)
 }
 
-// An earlier build accepted these. Their identities are out of date.
+// Earlier builds could accept twins of both kinds. Their identities are out of date.
 const twins_saved_earlier: Sql = """
   insert into song (title, artists, featured, is_local, language, identity) values
     ('Essence', array['Wizkid'], array['Tems'], true, 'pidgin', 'a'),
     ('Essence', array['Wizkid', 'Tems'], array[]::text[], true, 'pidgin', 'b'),
-    ('Essence', array['Tems'], array['Wizkid'], true, 'pidgin', 'c')
+    ('Essence', array['Tems'], array['Wizkid'], true, 'pidgin', 'c'),
+    ('Ọjọ́', array['Aṣa'], array[]::text[], true, 'yoruba', 'd'),
+    ('Ojo', array['Asa'], array[]::text[], true, 'yoruba', 'e'),
+    ('Ojo', array['Aṣa'], array['Tems'], true, 'yoruba', 'f')
   """
 
 fn songs_saved_earlier() -> Map<Int, Song> {
@@ -47,6 +50,9 @@ fn songs_saved_earlier() -> Map<Int, Song> {
     (1, Song { title: 0, artists: [0], featured: [1] }),
     (2, Song { title: 0, artists: [0, 1], featured: [] }),
     (3, Song { title: 0, artists: [1], featured: [0] }),
+    (4, Song { title: 1, artists: [2], featured: [] }),
+    (5, Song { title: 1, artists: [2], featured: [] }),
+    (6, Song { title: 1, artists: [2], featured: [1] }),
   ])
 }
 
