@@ -30,8 +30,8 @@
 - Songs and edits are never deleted. A withdrawn edit isn't offered, and its plays still count. A correction applies to past plays too.
 - Names are the same if they differ only in case, accents, spaces or punctuation, which includes the apostrophe of Hausa's ʼy, or in letters that are also typed as plain ones, such as ɗ, ǝ, ɔ and ø. A search for a title ignores the same differences.
 - Two songs are twins if they have the same title, and either the same artists or the same people, however those are divided between artists and the song's guests. An edit's own guests don't count. A new song or a correction that would make twins is refused.
-- Twins that are already recorded stay, each with its own plays, and their other details can be corrected. Two that have the same people can't also be given the same artists.
-- If a change to how names are matched shows two recorded songs to be the same, both are kept, each with its own plays, and the server logs them at startup. A correction to the duplicate is refused unless it changes its title or artists.
+- Twins that are already recorded stay, each with its own plays, and their other details can be corrected. A correction can't make them match in the other way too.
+- If a change to how names are matched shows two recorded songs to have the same title and artists, they're such twins, and the server logs them at startup.
 - A language is any 2 to 40 lower-case letters or hyphens, and has to be spelled in a target as it is on the songs. The languages' targets can't add up to over 100%.
 - A shortfall is rounded up to a hundredth of a point, and ranked as it's shown.
 - Times are whole seconds, in the years 1970 to 8999, and replies give them in UTC.

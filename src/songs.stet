@@ -62,8 +62,8 @@ data Identified is Row {
 }
 
 // A change to `names.key` leaves saved keys and identities out of date, and those songs could then
-// be missed or recorded again. If two songs turn out to have the same title and artists, one of
-// them keeps its old `identity`, which is unique in the table.
+// be missed or recorded again. If two songs turn out to have the same `identity`, which is unique
+// in the table, one of them gets its id's digits added to the end.
 pub fn refresh_keys(edit tx: Tx) {
   songs = access.songs_at_startup()
   for song in tx.all<Identified>("select * from {songs} order by id") {
@@ -76,18 +76,27 @@ pub fn refresh_keys(edit tx: Tx) {
         """)
     }
 
-    identity = identity_of(song.title, song.artists)
+    var identity = identity_of(song.title, song.artists)
     if identity == song.identity { continue }
     if tx.one<Int>("select id from {songs} where identity = {identity}") is some(other) {
       tx.log_after_commit("song {song.id} is a duplicate of song {other}")
-    } else {
-      tx.must_change("update {songs} set identity = {identity} where id = {song.id}")
+      identity.extend("{song.id}")
     }
+
+    tx.must_change("update {songs} set identity = {identity} where id = {song.id}")
   }
 }
 
 fn already_recorded() -> error.Error {
   error.conflict("these artists already have a song with that title", code: "song_exists")
+}
+
+// The range takes in an identity that `refresh_keys` has added digits to.
+fn check_artists_are_new(edit tx: Tx, identity: List<u8>) {
+  twin = tx.one<Int>("""
+    select id from {access.songs()} where identity between {identity} and {identity + [0xff]} limit 1
+    """)
+  if twin is not none { fail already_recorded() }
 }
 
 fn check_people_are_new(edit tx: Tx, people_identity: List<u8>) {
@@ -113,38 +122,38 @@ fn list_songs(_: SignedIn<Text>, filter: Filter, paging: owned.Wanted<100>) -> P
 fn show_song(_: SignedIn<Text>, id: Int) -> Song { error.found(db.find<Song>(access.songs(), id)) }
 
 fn add_song(librarian: Librarian, edit tx: Tx, new: Details) -> Created<Song> {
-  people_identity = new.people_identity()
+  (identity, people_identity) = (new.identity(), new.people_identity())
+  check_artists_are_new(edit tx, identity)
   check_people_are_new(edit tx, people_identity)
   Created(
     tx.execute_one<Song>("""
       insert into {access.songs_to_change(librarian)}
         (title, artists, featured, is_local, language, identity, people_identity, title_key)
       values ({new.title}, {new.artists}::text[], {new.featured}::text[], {new.is_local},
-        {new.language}, {new.identity()}, {people_identity}, {names.key(new.title)})
+        {new.language}, {identity}, {people_identity}, {names.key(new.title)})
       on conflict (identity) do nothing returning *
       """)
       else fail already_recorded()
   )
 }
 
+// An identity is only checked if it changes, so a twin can still have its other details corrected.
 fn correct_song(librarian: Librarian, edit tx: Tx, id: Int, patch: http.Patch<Details>) -> Song {
   songs = access.songs_to_change(librarian)
   saved = error.found(tx.one<Details>("select * from {songs} where id = {id}"))
   new = patch.applied_to(saved)
-  identity = new.identity()
-  if tx.one<Int>("select id from {songs} where identity = {identity} and id <> {id}") is not none {
-    fail already_recorded()
-  }
-
-  // A song that already has a twin can still have its other details corrected.
-  people_identity = new.people_identity()
+  (identity, people_identity) = (new.identity(), new.people_identity())
   if people_identity != saved.people_identity() { check_people_are_new(edit tx, people_identity) }
+  if identity != saved.identity() {
+    check_artists_are_new(edit tx, identity)
+    tx.must_change("update {songs} set identity = {identity} where id = {id}")
+  }
 
   row.required(tx.execute_one<Song>("""
     update {songs}
     set title = {new.title}, artists = {new.artists}::text[], featured = {new.featured}::text[],
-      is_local = {new.is_local}, language = {new.language}, identity = {identity},
-      people_identity = {people_identity}, title_key = {names.key(new.title)}
+      is_local = {new.is_local}, language = {new.language}, people_identity = {people_identity},
+      title_key = {names.key(new.title)}
     where id = {id} returning *
     """))
 }
