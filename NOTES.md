@@ -6,7 +6,6 @@
 - **Is the end of an edit a permitted fade point?** It's taken to be, so an edit with no fade points can be played whole.
 - **Are the targets shares of songs or of airtime, and can they be overshot?** They're taken as minimum shares of the songs played, and a song counts for one language.
 - **Should a search that gives up offer fills that may not be the best?** It only offers those that it knows are, so it can offer none though some fit. The known case is a gap of over half an hour, where the few artists with long songs all become clear partway through it.
-- **Should a librarian be able to merge two songs?** They can't. A song that's recorded twice, as with a misspelled title or a guest entered as an artist, has two play histories, and only artist spacing keeps them apart. They can withdraw one's edits.
 - **Should performers have aliases?** They have none, so "&" and "and", "A$AP" and "ASAP", or "2Baba" and "2face" make different performers, who aren't spaced from each other. Nor can an artist have two titles that differ only in their accents, such as Ọkọ and Oko.
 - **Should an admin be able to list and remove accounts?** They can't. Access is ended by replacing an account's token, which takes its id.
 
@@ -17,6 +16,9 @@
 4. A song isn't heard again too soon, even in another edit.
 5. An edit that's marked unsuitable for mornings is never offered.
 6. The sequences that best meet the targets come first, and we're never told that nothing fits when something does. A search that gives up says so.
+7. After a merge, all the edits of both songs share one play history.
+8. A merge loses no edit and no play, even if others are writing at the same moment.
+9. Everyone who was spaced for an edit before a merge is still spaced for it afterwards.
 
 ## Other rules
 - Spacing runs from the end of one play to the start of the next. Plays that are logged ahead count too, and each song is judged at its own place in the gap.
@@ -27,11 +29,15 @@
 - Among fills that rank the same, the search favors songs that it hasn't offered yet and those that have rested longest, but doesn't promise to.
 - Asking for fills reserves and logs nothing. The producer logs what's played.
 - The log takes plays that break the rules or overlap each other. It refuses one that's longer than its edit, or that has the same edit and start as another.
-- Songs and edits are never deleted. A withdrawn edit isn't offered, and its plays still count. A correction applies to past plays too.
+- An edit is never deleted, and a song only by being merged into another. A withdrawn edit isn't offered, and its plays still count. A correction applies to past plays too.
 - Names are the same if they differ only in case, accents, spaces or punctuation, which includes the apostrophe of Hausa's ʼy, or in letters that are also typed as plain ones, such as ɗ, ǝ, ɔ and ø. A search for a title ignores the same differences.
 - Two songs are twins if they have the same title, and either the same artists or the same people, however those are divided between artists and the song's guests. An edit's own guests don't count. A new song or a correction that would make twins is refused.
-- Twins that are already recorded stay, each with its own plays, and their other details can be corrected. A correction can't make them match in the other way too.
+- Twins that are already recorded stay until they're merged, each with its own plays, and their other details can be corrected. A correction can't make them match in the other way too.
 - If a change to how names are matched shows two recorded songs to have the same title and artists, they're such twins, and the server logs them at startup.
+- A merge doesn't change the kept song, whose locality and language then apply to all the plays. Every edit of the duplicate, withdrawn or not, moves to it with its id, details and plays.
+- Anyone on the duplicate who isn't on the kept song is added once to each moved edit's guests, unless they're there already. They go after its own guests, artists first, spelled as on the duplicate.
+- A merged duplicate is in no list, its id gets 404, and its title and people can be used again.
+- A merge gets 404 if either song is unknown, then 400 `same_song` if they're one song, or `too_many_guests` if an edit would have over 30. A refused merge changes nothing.
 - A language is any 2 to 40 lower-case letters or hyphens, and has to be spelled in a target as it is on the songs. The languages' targets can't add up to over 100%.
 - A shortfall is rounded up to a hundredth of a point, and ranked as it's shown.
 - Times are whole seconds, in the years 1970 to 8999, and replies give them in UTC.

@@ -38,12 +38,20 @@ Every route but `/healthz` needs a bearer token. A librarian may do all that a p
 | `GET /songs`, `GET /songs/:id`, `GET /songs/:id/edits` | producer | `title?` searches the list of songs |
 | `GET /policy` | producer | |
 | `POST /songs`, `PATCH /songs/:id` | librarian | `title`, `artists`, `featured?`, `is_local`, `language` |
+| `POST /songs/:id/merge` | librarian | `into`, the id of the song to keep |
 | `POST /songs/:id/edits`, `PATCH /edits/:id` | librarian | `name`, `seconds`, `fade_points?`, `featured?`, `suits_mornings`, `is_withdrawn?` |
 | `PUT /policy` | admin | All of the fields below |
 | `POST /accounts` | admin | `name`, and a `role` of `producer`, `librarian` or `admin` |
 | `POST /accounts/:id/token` | admin | Nothing. The account's last token stops working. `ADMIN_TOKEN` doesn't, so to end that, change the setting and restart |
 
 Give each performer an entry of their own in `artists` or `featured`, since "Wizkid feat. Tems" would be taken for one name.
+
+A new song or a correction gets 409 `song_exists` if another song has the same title and either the same artists, or the same people however they're divided between `artists` and `featured`. Other twins aren't recognized, such as one with a misspelled title. Those, and any that were recorded before they were refused, have two play histories until they're merged:
+
+    api /songs --json '{"title": "Essense", "artists": ["Wizkid"], "is_local": true, "language": "pidgin"}'
+    api /songs/3/merge --json '{"into": 2}'
+
+That moves song 3's edits and their plays to song 2, and removes song 3. Anyone who was on song 3 and isn't on song 2 becomes a guest on the moved edits. It can't be undone.
 
 | The policy's field | At first | What it is |
 |-|-|-|

@@ -60,11 +60,7 @@ pub Songs is row_ids.Table {
 }
 
 pub type Edits {}
-
-Edits is tables.Shared {
-  name = "edit"
-  fixed = ["song_id"]
-}
+Edits is tables.Shared { name = "edit" }
 
 pub Edits is row_ids.Table {
   Key = Int

@@ -15,6 +15,7 @@ import ./accounts
 import ./database
 import ./edits
 import ./fills
+import ./merges
 import ./plays
 import ./policy
 import ./songs
@@ -25,6 +26,7 @@ fn add_routes(edit router: http.Router<Text>) {
   accounts.add_routes(edit router)
   songs.add_routes(edit router)
   edits.add_routes(edit router)
+  merges.add_routes(edit router)
   plays.add_routes(edit router)
   policy.add_routes(edit router)
   fills.add_routes(edit router)

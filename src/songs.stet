@@ -20,7 +20,9 @@ pub fn add_routes(edit router: http.Router<Text>) {
 }
 
 type Artists = List<Name> where 1 <= it.size <= 10
-pub type Featured = List<Name> where it.size <= 30
+
+pub const max_guests = 30
+pub type Featured = List<Name> where it.size <= max_guests
 
 // `featured` is for those who are on every edit.
 data Details is Json, Row {
@@ -31,7 +33,7 @@ data Details is Json, Row {
   language: Language,
 }
 
-data Song is Json, Row {
+pub data Song is Json, Row {
   id: Id<Songs>,
   title: Text,
   artists: List<Text>,
@@ -39,6 +41,8 @@ data Song is Json, Row {
   is_local: Bool,
   language: Text,
 }
+
+pub fn Song.people(self) -> List<Text> { @artists + @featured }
 
 // A song that was recorded twice would have two play histories. So a song has an `identity`, of its
 // title and artists, and a `people_identity`, of its title and everyone on it, and neither may be
