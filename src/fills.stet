@@ -7,7 +7,7 @@ import server/db { Tx }
 import server/http { SignedIn }
 import server/verbs { Verbs }
 import ./access
-import ./names
+import ./names { key_of }
 import ./policy { Policy }
 import ./rules { Gap, Play, Slot, Track }
 import ./search { Suggestion }
@@ -352,13 +352,6 @@ spec fn describes(song: SongView, row: EditRow) -> Bool {
     and song.edit_name == row.edit_name
     and song.performers == row.credits.performers
     and song.is_faded == (song.seconds < row.seconds)
-}
-
-// How names are matched is taken from `names.key`, which is only tested.
-spec fn key_of(name: Text) -> [u8] {
-  opaque
-  if names.key(name) returns key { return key }
-  []
 }
 
 spec fn share_a_performer(ours: [Text], theirs: [Text]) -> Bool {

@@ -27,6 +27,13 @@ pub fn key(name: Str) -> Text {
   if letters.is_empty() { symbols } else { text_search.fold(letters) }
 }
 
+// Claims take how names are matched from `key`, which is only tested.
+pub spec fn key_of(name: Text) -> [u8] {
+  opaque
+  if key(name) returns found { return found }
+  []
+}
+
 // Unicode counts some apostrophes and tone marks as letters, including the ʼ of Hausa's ʼy, and
 // also the stroke that stretches an Arabic word.
 fn is_punctuation(c: Char) -> Bool {
