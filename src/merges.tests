@@ -1,5 +1,6 @@
-// These tests run the real server.
+// These tests run the real server. stations.tests also merges songs at random.
 import keys
+import tasks
 import server/scenarios { Reply, TestClient }
 import ./scenes { add_edit, admin, credited, hire, log_play, with_server }
 
@@ -139,5 +140,98 @@ test "the duplicate's people follow an edit's guests, once each, artists first a
       == before.body
         .replace(`"song_id":4`, `"song_id":1`)
         .replace(`["SIMI","Tems"]`, `["SIMI","Tems","Ṣeun","Aṣa","Rema"]`)
+  })
+}
+
+test "a merge changes the locality and language of the duplicate's plays" {
+  with_three_songs(() => {
+    _ = admin().put("/policy", scenes.policy_body(70, [("pidgin", 50)]))
+    _ = admin().patch("/songs/{essense}", `{"is_local":false,"language":"english"}`)
+    _ = log_play(admin(), essense, "2027-03-01T06:00:00Z", 200)
+    expect ask(198, before: "07:00:00").json_at("fills.0.counts")
+      == `{"songs":2,"local":1,"languages":{"pidgin":1}}`
+
+    expect merge(essense, into: essence).status() == 200
+    expect ask(198, before: "07:00:00").json_at("fills.0.counts")
+      == `{"songs":2,"local":2,"languages":{"pidgin":2}}`
+  })
+}
+
+test "a merge that's retried with the same key gets the first reply" {
+  with_three_songs(() => {
+    client = admin().with_header("idempotency-key", "k")
+    _ = simulate(only: [:lost_reply], () => merge(essense, into: essence, client))
+    expect merge(essense, into: essence, client).body == admin().get("/songs/{essence}").body
+    expect admin().get("/songs/{essence}/edits").int_at("items.size") == 2
+  })
+}
+
+test "the request that recorded a duplicate doesn't bring it back when it's repeated" {
+  with_three_songs(() => {
+    (client, body) = (admin().with_header("idempotency-key", "k"), credited("Esence", ["Wizkid"]))
+    expect merge(client.post("/songs", body).int_at("id"), into: essence).status() == 200
+    expect client.post("/songs", body).status() == 409
+    expect admin().get("/songs").int_at("items.size") == 3
+  })
+}
+
+// ## Others writing at the same time
+
+test "a merge loses nothing that's written at the same time" {
+  first = each(0..5)  // The request that's sent first.
+  with_three_songs(() => {
+    staff = List.filled_by(5, n => hire("librarian {n}", :librarian))
+    statuses = tasks
+      .map_index(5, i => {
+        reply = match (first + i) % 5 {
+          0 => merge(essense, into: essence, staff[i])
+          1 => log_play(staff[i], essense, "2027-03-01T06:00:00Z", 200)
+          2 => staff[i].patch("/edits/{essense}", `{"fade_points":[150]}`)
+          3 => staff[i].post("/songs/{essense}/edits", scenes.edit_body(263))
+          else => staff[i].patch("/songs/{essense}", `{"featured":["Justin Bieber","Rema"]}`)
+        }
+
+        ((first + i) % 5, reply.status())
+      })
+      .sorted()
+      .map(pair => pair.1)
+
+    // A write to the duplicate is either carried over, or too late.
+    expect statuses[..3] == [200, 201, 200]
+    expect statuses[3] is 201 | 404 and statuses[4] is 200 | 404
+    edits = admin().get("/songs/{essence}/edits")
+    expect edits.int_at("items.size") == if statuses[3] == 201 { 3 } else { 2 }
+    expect edits.json_at("items.1.fade_points") == "[150]"
+    for moved in 1..edits.int_at("items.size") {
+      expect edits.json_at("items.{moved}.featured")
+        == if statuses[4] == 200 { `["Justin Bieber","Rema"]` } else { `["Justin Bieber"]` }
+    }
+
+    expect admin().get("/plays").int_at("items.0.edit_id") == essense
+  })
+}
+
+test "two merges at the same time leave every edit on a song" {
+  // The other merge is of Essense into Essence. The last two here succeed with it in one order.
+  (id, into, can_both_succeed) = each(
+    (essence, essense, false),
+    (essense, peaches, false),
+    (essence, peaches, true),
+    (peaches, essense, true),
+  )
+  var pairs: List<(Int, Int)> = [(essense, essence), (id, into)]
+  if each(false, true) { pairs.reverse() }
+  with_three_songs(() => {
+    librarians = [hire("bisi", :librarian), hire("emeka", :librarian)]
+    statuses = tasks.map_index(2, i => merge(pairs[i].0, into: pairs[i].1, librarians[i]).status())
+    expect statuses.sorted() == [200, 404] or can_both_succeed and statuses == [200, 200]
+
+    songs = admin().get("/songs")
+    expect songs.int_at("items.size") == 3 - statuses.count(status => status == 200)
+    edits = List.filled_by(songs.int_at("items.size"), at => {
+      admin().get("/songs/{songs.int_at("items.{at}.id")}/edits").int_at("items.size")
+    })
+
+    expect edits.sum() == 3
   })
 }

@@ -206,6 +206,29 @@ fn Station.change(edit self, edit rng: Rng) {
   }
 }
 
+data EditList is Json { items: List<ListedEdit> }
+data ListedEdit { id: Int, featured: List<Text> }
+
+fn Station.merge(edit self, id: Int, into: Int) {
+  expect admin().post("/songs/{id}/merge", json.object().put("into", into).finish()).status() == 200
+  duplicate = @songs.swap_remove(id) else panic("the duplicate was recorded")
+  kept = @songs[into]
+  for _, edit moved in @edits {
+    if moved.song_id != id { continue }
+    moved.song_id = into
+    for performer in duplicate.artists + duplicate.featured {
+      if not (kept.artists + kept.featured).has(performer) { moved.featured.push_unique(performer) }
+    }
+  }
+
+  listed = json.decode<EditList>(admin().get("/songs/{into}/edits").body).items
+  expect listed.map(item => item.id) == @edits.keys().filter(key => @edits[key].song_id == into)
+  for item in listed {
+    expect item.featured.filter_map(name => spellings.find_where(row => row.has(name)))
+      == @edits[item.id].featured
+  }
+}
+
 // ## What the model is given
 
 fn Station.item(self, edit_id: Int) -> Item {
@@ -342,5 +365,20 @@ test "it does so through 400 changes to one station, which has fills of every si
   with_server(() => {
     sizes = try_station(1, changes: 400)
     for songs in 1..=4 { expect sizes.count(size => size == songs) >= 20 }
+  })
+}
+
+test "it does so while a station's songs are merged, until one is left" (seed: u64) {
+  set_time_limit(120s)
+  with_server(() => {
+    var rng = random.new(seed)
+    var station = Station(edit rng)
+    while station.songs.size > 1 {
+      station.replace_log(edit rng)
+      station.change(edit rng)
+      pair = rng.sample(station.songs.keys(), 2)
+      station.merge(pair[0], into: pair[1])
+      for _ in 0..3 { _ = station.compare_with_model(edit rng) }
+    }
   })
 }
