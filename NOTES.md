@@ -7,7 +7,6 @@
 - **Are the targets shares of songs or of airtime, and can they be overshot?** They're taken as minimum shares of the songs played, and a song counts for one language.
 - **Should a search that gives up offer fills that may not be the best?** It only offers those that it knows are, so it can offer none though some fit. The known case is a gap of over half an hour, where the few artists with long songs all become clear partway through it.
 - **Should performers have aliases?** They have none, so "&" and "and", "A$AP" and "ASAP", or "2Baba" and "2face" make different performers, who aren't spaced from each other. Nor can an artist have two titles that differ only in their accents, such as Ọkọ and Oko.
-- **Should an admin be able to list and remove accounts?** They can't. Access is ended by replacing an account's token, which takes its id.
 
 ## What must always hold
 1. The music ends exactly when the bulletin starts: played lengths minus overlaps equal the gap to the second, with one to four songs and no silence.
@@ -38,6 +37,7 @@
 - Anyone on the duplicate who isn't on the kept song is added once to each moved edit's guests, unless they're there already. They go after its own guests, artists first, spelled as on the duplicate.
 - A merged duplicate is in no list, its id gets 404, and its title and people can be used again.
 - A merge gets 404 if either song is unknown, then 400 `same_song` if they're one song, or `too_many_guests` if an edit would have over 30. A refused merge changes nothing.
+- Only an admin can list the accounts, in order of id, with just the id, name and role of each. Accounts aren't removed, and replacing a token ends its access.
 - A language is any 2 to 40 lower-case letters or hyphens, and has to be spelled in a target as it is on the songs. The languages' targets can't add up to over 100%.
 - A shortfall is rounded up to a hundredth of a point, and ranked as it's shown.
 - Times are whole seconds, in the years 1970 to 8999, and replies give them in UTC.

@@ -41,6 +41,7 @@ Every route but `/healthz` needs a bearer token. A librarian may do all that a p
 | `POST /songs/:id/merge` | librarian | `into`, the id of the song to keep |
 | `POST /songs/:id/edits`, `PATCH /edits/:id` | librarian | `name`, `seconds`, `fade_points?`, `featured?`, `suits_mornings`, `is_withdrawn?` |
 | `PUT /policy` | admin | All of the fields below |
+| `GET /accounts` | admin | Nothing. It lists each one's `id`, `name` and `role` |
 | `POST /accounts` | admin | `name`, and a `role` of `producer`, `librarian` or `admin` |
 | `POST /accounts/:id/token` | admin | Nothing. The account's last token stops working. `ADMIN_TOKEN` doesn't, so to end that, change the setting and restart |
 

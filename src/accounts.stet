@@ -1,14 +1,16 @@
-// Admins add accounts, and hand out their tokens.
+// Admins add and list accounts, and hand out their tokens.
 import json { Json }
 import sql { Row }
 import server/auth
-import server/db { Tx }
+import server/db { Page, Tx }
 import server/http { Created, Staff }
+import server/owned
 import server/row
 import server/verbs { Verbs }
 import ./access { Role }
 
 pub fn add_routes(edit router: http.Router<Text>) {
+  router.read("GET /accounts", list_accounts)
   router.change("POST /accounts", add_account)
 
   // A token is never stored, so a retry can't be sent the same one. It gets a new one.
@@ -19,6 +21,11 @@ type Name = Text where 1 <= it.char_count() <= 100
 
 data NewAccount is Json { name: Name, role: Role }
 data Added is Json, Row { id: Int }
+data Account is Json, Row { id: Int, name: Text, role: Role }
+
+fn list_accounts(staff: Staff<Text>, paging: owned.Wanted<100>) -> Page<Account> {
+  db.page<Account>(access.accounts_for_staff(staff), "id", paging.page())
+}
 
 fn add_account(staff: Staff<Text>, edit tx: Tx, new: NewAccount) -> Created<Added> {
   Created(row.required(tx.execute_one<Added>("""

@@ -34,6 +34,27 @@ test "a token for the first account is a second way in, and doesn't end ADMIN_TO
   })
 }
 
+test "an admin lists the accounts in pages, with nothing of their tokens" {
+  with_server(() => {
+    staff = [hire("Breakfast", :producer), hire("Library", :librarian)]
+    accounts = [
+      `{"id":1,"name":"admin","role":"admin"}`,
+      `{"id":2,"name":"Breakfast","role":"producer"}`,
+      `{"id":3,"name":"Library","role":"librarian"}`,
+    ]
+
+    // A row that's updated moves in the table, but not in the list.
+    _ = admin().post("/accounts/1/token", "")
+    expect admin().get("/accounts").body == "\{\"items\":[{accounts.join(",")}]\}"
+
+    page = admin().get("/accounts?limit=2")
+    expect page.json_at("items") == "[{accounts[0]},{accounts[1]}]"
+    expect admin().get("/accounts?after={page.text_at("next")}").json_at("items")
+      == "[{accounts[2]}]"
+    for client in staff { expect client.get("/accounts").status() == 403 }
+  })
+}
+
 // ## Songs
 
 test "a librarian records a song, and a producer can't" {
