@@ -52,7 +52,7 @@ A new song or a correction gets 409 `song_exists` if another song has the same t
     api /songs --json '{"title": "Essense", "artists": ["Wizkid"], "is_local": true, "language": "pidgin"}'
     api /songs/3/merge --json '{"into": 2}'
 
-That moves song 3's edits and their plays to song 2, and removes song 3. Anyone who was on song 3 and isn't on song 2 becomes a guest on the moved edits. It can't be undone.
+That moves song 3's edits and their plays to song 2, and removes song 3. Anyone who was on song 3 and isn't on song 2 becomes a guest on the moved edits. It can't be undone. With the longest names, a song with 5,000 edits merges in about six seconds, and one with 10,000 runs out of memory and gets 500.
 
 | The policy's field | At first | What it is |
 |-|-|-|
@@ -94,7 +94,7 @@ Apart from `approve`, these are about calls that return, and don't rule out othe
 - The gap starts when the producer said, the queries return the right edits and plays with all of their performers, and the reply shows the right times, shortfalls and counts. Besides cases made by hand, the server on a real Postgres is compared with trying every sequence, while its songs, edits, log and policy change at random (src/stations.tests).
 - Two spellings of a name are matched (src/names.tests). The proof of spacing takes that matching as given, and takes songs with different ids to be different songs.
 - The routes, the roles, the limits on sizes, simultaneous writes and retries.
-- The built server on libraries of 20,000 songs (test/large_library.py, which needs Python and psql).
+- The built server on libraries of 20,000 songs, and merging among other writers (the scripts in test/, which need Python and psql).
 
 ### Checked by the database on every write
 
