@@ -1,25 +1,24 @@
 # Notes
 
 ## Open questions
-- **Is an edit that's unsuitable for mornings ever offered later in the day?** SPEC.md says "never", so it isn't, at any hour.
-- **Who sets the overlaps?** SPEC.md doesn't say. The station has one overlap, used between every two songs, and the producer can give another for one gap. Nothing overlaps the start of the gap or the bulletin.
-- **Is the end of an edit a permitted fade point?** It's taken to be, so an edit with no fade points can be played whole.
-- **Are the targets shares of songs or of airtime, and can they be overshot?** They're taken as minimum shares of the songs played, and a song counts for one language.
-- **Should a search that gives up offer fills that may not be the best?** It only offers those that it knows are, so it can offer none though some fit. The known case is a gap of over half an hour, where the few artists with long songs all become clear partway through it.
-- **Should performers have aliases?** They have none, so "&" and "and", "A$AP" and "ASAP", or "2Baba" and "2face" make different performers, who aren't spaced from each other. Nor can an artist have two titles that differ only in their accents, such as Ọkọ and Oko.
+None.
 
 ## What must always hold
 1. The music ends exactly when the bulletin starts: played lengths minus overlaps equal the gap to the second, with one to four songs and no silence.
 2. A song is only ever faded where the librarian said that it can be.
 3. Nobody is heard again too soon, even if they were only featured.
 4. A song isn't heard again too soon, even in another edit.
-5. An edit that's marked unsuitable for mornings is never offered.
+5. An edit that's marked unsuitable for mornings is never offered, at any hour.
 6. The sequences that best meet the targets come first, and we're never told that nothing fits when something does. A search that gives up says so.
 7. After a merge, all the edits of both songs share one play history.
 8. A merge loses no edit and no play, even if others are writing at the same moment.
 9. Everyone who was spaced for an edit before a merge is still spaced for it afterwards.
 
 ## Other rules
+- The station has one overlap, used between every two songs, and a producer may override it for one gap. Nothing overlaps the start of the gap or the bulletin.
+- An edit's end is a permitted stop, so an edit with no fade points can be played whole.
+- Targets are minimum shares of the songs played, and a song counts for one language.
+- A search that gives up offers only the fills that it knows are best, and says that it gave up. So it can offer none though some fit.
 - Spacing runs from the end of one play to the start of the next. Plays that are logged ahead count too, and each song is judged at its own place in the gap.
 - A fill never has a performer or a song twice, however short the spacing is.
 - A guest on one edit is only spaced for that edit. A guest on the song is spaced for all of them.
@@ -30,8 +29,9 @@
 - The log takes plays that break the rules or overlap each other. It refuses one that's longer than its edit, or that has the same edit and start as another.
 - An edit is never deleted, and a song only by being merged into another. A withdrawn edit isn't offered, and its plays still count. A correction applies to past plays too.
 - Names are the same if they differ only in case, accents, spaces or punctuation, which includes the apostrophe of Hausa's ʼy, or in letters that are also typed as plain ones, such as ɗ, ǝ, ɔ and ø. A search for a title ignores the same differences.
-- Two songs are twins if they have the same title, and either the same artists or the same people, however those are divided between artists and the song's guests. An edit's own guests don't count. A new song or a correction that would make twins is refused.
-- Twins that are already recorded stay until they're merged, each with its own plays, and their other details can be corrected. A correction can't make them match in the other way too.
+- Performers have no aliases, so "&" and "and", or "2Baba" and "2face", make different performers. Titles that differ only in accents, such as Ọkọ and Oko, are the same.
+- Two songs are twins if they have the same title, and either the same artists or the same people, however those are divided between artists and the song's guests. An edit's own guests don't count. A new song or a correction that would make twins gets 409 `song_exists`. Misspellings aren't guessed at.
+- Twins that are already recorded stay until they're merged, each with its own plays. They can be corrected in any way that makes no new match, so two with the same people can't be given the same artists, and two with the same artists can't be given the same people.
 - If a change to how names are matched shows two recorded songs to have the same title and artists, they're such twins, and the server logs them at startup.
 - A merge doesn't change the kept song, whose locality and language then apply to all the plays. Every edit of the duplicate, withdrawn or not, moves to it with its id, details and plays.
 - Anyone on the duplicate who isn't on the kept song is added once to each moved edit's guests, unless they're there already. They go after its own guests, artists first, spelled as on the duplicate.

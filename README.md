@@ -28,7 +28,7 @@ The answer is Jailer in full and Essence faded at 180 s, since 246 + 180 less a 
 
 ## Routes
 
-Every route but `/healthz` needs a bearer token. A librarian may do all that a producer may, and an admin all that a librarian may. Lists take `limit` and `after`, which is the last page's `next`. A write that's repeated with the same `Idempotency-Key` header gets the first reply, except for a new token.
+Every route but `/healthz` needs a bearer token. A librarian may do all that a producer may, and an admin all that a librarian may. Lists take `limit` and `after`, which is the last page's `next`. A write that's repeated with the same `Idempotency-Key` header gets the first reply, except for a new token, or 409 if that reply's song has since been merged away.
 
 | Route | Who | Takes (`?` is optional) |
 |-|-|-|
@@ -45,7 +45,7 @@ Every route but `/healthz` needs a bearer token. A librarian may do all that a p
 | `POST /accounts` | admin | `name`, and a `role` of `producer`, `librarian` or `admin` |
 | `POST /accounts/:id/token` | admin | Nothing. The account's last token stops working. `ADMIN_TOKEN` doesn't, so to end that, change the setting and restart |
 
-Give each performer an entry of their own in `artists` or `featured`, since "Wizkid feat. Tems" would be taken for one name.
+Give each performer an entry of their own in `artists` or `featured`, since "Wizkid feat. Tems" would be taken for one name. Names and titles are the same if they differ only in case, accents, spaces or punctuation, so an artist can't have both Ọkọ and Oko. Performers have no aliases, so keep to one name for each: "2Baba" and "2face" would be two people, and wouldn't be spaced from each other.
 
 A new song or a correction gets 409 `song_exists` if another song has the same title and either the same artists, or the same people however they're divided between `artists` and `featured`. Other twins aren't recognized, such as one with a misspelled title. Those, and any that were recorded before they were refused, have two play histories until they're merged:
 
@@ -85,17 +85,21 @@ That proof starts from the rows, and ends just before the answer is written as J
 
 **A shortfall is the right size.** The targets are the policy's, and count just the loaded plays that start in the window and before the gap (`Station.standing` in src/fills.stet). The search gives each fill the sum of the points by which its songs would leave those targets missed, rounded up to a hundredth. A fill that does as well as another for every target never has the larger shortfall (src/targets.stet).
 
+**A merge takes nobody off an edit** (`guests_after_merge` in src/merges.stet). Given the people on the two songs, everyone who was on the edit or on the duplicate is on the kept song or among the edit's new guests. Its own guests stay first and as they were, and each that's added comes from the duplicate and wasn't credited already. Loading those people, saving the guests and the order of those added are only tested.
+
 Apart from `approve`, these are about calls that return, and don't rule out other panics or running out of time. The lemmas are in src/proofs/.
 
 ### Only tested
 
 - The search finds every set of songs that fits, offers each once and in the right order, and says when it gave up. It's compared with trying every sequence, in thousands of small libraries (src/search.tests).
 - It finds a fill that's hidden among 2,000 songs that are resting or share a few performers, without giving up (src/hard_gaps.tests).
-- The gap starts when the producer said, the queries return the right edits and plays with all of their performers, and the reply shows the right times, shortfalls and counts. Besides cases made by hand, the server on a real Postgres is compared with trying every sequence, while its songs, edits, log and policy change at random (src/stations.tests).
-- Two spellings of a name are matched (src/names.tests). The proof of spacing takes that matching as given, and takes songs with different ids to be different songs.
+- The gap starts when the producer said, the queries return the right edits and plays with all of their performers, and the reply shows the right times, shortfalls and counts. Besides cases made by hand, the server on a real Postgres is compared with trying every sequence, while its songs, edits, log and policy change and its songs are merged at random (src/stations.tests).
+- Two spellings of a name are matched (src/names.tests). The proofs take that matching as given, and take songs with different ids to be different songs.
+- A song or a correction is refused just when it would make twins (src/twins.tests).
+- A merge gives both songs' edits one play history, loses nothing that's written at the same time, and changes nothing if it's refused (src/merges.tests).
 - The routes, the roles, the limits on sizes, simultaneous writes and retries.
 - The built server on libraries of 20,000 songs, and merging among other writers (the scripts in test/, which need Python and psql).
 
 ### Checked by the database on every write
 
-A fade point is inside its edit, a play is logged once, and no two songs have the same identity, which is a hash of the title and artists.
+A fade point is inside its edit, a play is logged once, no song is removed while it has an edit or an edit while it has a play, and no two songs have the same identity, which is a hash of the title and artists. Twins that only have the same people are refused by the server, and not by the database.
