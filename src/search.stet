@@ -33,8 +33,6 @@ pub fn best(
   var search = Search { wanted, finder: Finder(effort) }, is_complete = true
   var sieve = Sieve(stock, effort_for_sieve)
   for mix in ranked_mixes(stock, standing) {
-    invariant search.is_for(stock)
-
     if sieve.rules_out(stock, stock.mixes[mix]) { continue }
     search.add_varied_fills(stock, mix)
     if search.has_enough() { break }

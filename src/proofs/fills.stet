@@ -78,7 +78,7 @@ proof fn views_keep_the_rules(
   claim can_go_on_air(songs, station, starts_at, gap.seconds, gap.overlap)
 
   rules.timing_is_needed(slots, gap)
-  prove every slot in slots { 0 <= slot.starts <= max_length } by { cases slots.size }
+  prove every slot in slots { 0 <= slot.starts <= max_length }
   prove every at, song in songs {
     (any row in station.edits { is_permitted_cut(song, row) })
       and song.song_id == slots[at].track.song_id
