@@ -13,6 +13,10 @@ None.
 7. After a merge, all the edits of both songs share one play history.
 8. A merge loses no edit and no play, even if others are writing at the same moment.
 9. Everyone who was spaced for an edit before a merge is still spaced for it afterwards.
+10. A booking keeps every rule of a fill when it's made, and no two bookings share a second, even if others are writing at the same moment.
+11. While a booking exists, all its plays are in the log.
+12. A refused request changes nothing.
+13. An offered fill can be booked, if nothing has changed and its gap is free.
 
 ## Other rules
 - The station has one overlap, used between every two songs, and a producer may override it for one gap. Nothing overlaps the start of the gap or the bulletin.
@@ -25,7 +29,16 @@ None.
 - Every song in a fill is heard by itself for at least a second.
 - A set of songs is offered once, in one order and with one choice of edits and fades.
 - Among fills that rank the same, the search favors songs that it hasn't offered yet and those that have rested longest, but doesn't promise to.
-- Asking for fills reserves and logs nothing. The producer logs what's played.
+- Asking for fills reserves and logs nothing, and is answered even for a gap that's taken. The producer books a sequence, or logs what's played by hand.
+- A booking logs each song at its place in the gap. It's judged as a fill is, against the library, policy and log as they stand. It needn't have been offered, may be in the past, and is never refused for the targets.
+- A booking gets 400 for bad input, then 404 for an unknown booking or edit, then 409 for the first of `not_playable`, `does_not_fit`, `gap_taken` and `too_soon`. The first and last name the first song at fault, which is the later of two that clash.
+- A booking's gap ends as its bulletin starts, so another can start in that second. Plays logged by hand take no gap.
+- Booked plays count like any others. Only they have a `booking_id`, and deleting one gets 409 `play_is_booked`.
+- With `replaces`, fills are found and a booking is judged as though the old booking and its plays weren't there. The new booking has a new id, and may be for any gap. A cancelled or replaced booking is in no list, and its id gets 404.
+- The plays of an old booking's first `aired` songs stay, with their ids, as ordinary plays, and count in the answer or the judgement. An `aired` above its number of songs, or above 0 with no booking named, gets 400.
+- Corrections, merges, policy changes and plays logged by hand never move or remove a booked play, and are never refused for a booking's sake. A booking is shown with the library's current details, and has a `problem` just when rebooking it in its place, with its own overlap and nothing aired, would be refused.
+- Any producer may read, replace or cancel any booking.
+- A retried booking gets its first reply, and books nothing, even if it has since been cancelled or replaced. It gets 409 if one of its songs has since been merged away.
 - The log takes plays that break the rules or overlap each other. It refuses one that's longer than its edit, or that has the same edit and start as another.
 - An edit is never deleted, and a song only by being merged into another. A withdrawn edit isn't offered, and its plays still count. A correction applies to past plays too.
 - Names are the same if they differ only in case, accents, spaces or punctuation, which includes the apostrophe of Hausa's ʼy, or in letters that are also typed as plain ones, such as ɗ, ǝ, ɔ and ø. A search for a title ignores the same differences.
@@ -40,5 +53,5 @@ None.
 - Only an admin can list the accounts, in order of id, with just the id, name and role of each. Accounts aren't removed, and replacing a token ends its access.
 - A language is any 2 to 40 lower-case letters or hyphens, and has to be spelled in a target as it is on the songs. The languages' targets can't add up to over 100%.
 - A shortfall is rounded up to a hundredth of a point, and ranked as it's shown.
-- Times are whole seconds, in the years 1970 to 8999, and replies give them in UTC.
+- Times are whole seconds, in the years 1970 to 8999, and replies give them in UTC. A gap is limited by its bulletin's time, so it and its booked plays can start just before 1970.
 - Sizes: two hours for an edit or a gap, a minute for an overlap, a week for a spacing or the window, 10 languages with targets, 200 characters in a name, 10 artists and 30 guests on a song, and 30 guests and 30 fade points on an edit.
