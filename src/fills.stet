@@ -1,5 +1,5 @@
 // The producer's question: what fits the gap before the bulletin? Asking changes nothing.
-part proofs/fills
+part sequences, proofs/fills
 
 import json { Json }
 import sql { Row }
@@ -9,7 +9,7 @@ import server/verbs { Verbs }
 import ./access
 import ./names { key_of }
 import ./policy { Policy }
-import ./rules { Gap, Play, Slot, Track }
+import ./rules { Cut, Gap, Play, Slot, Track, max_songs }
 import ./search { Suggestion }
 import ./seconds { Length, Overlap, Time, max_length, start_of_year_9000 }
 import ./stock { Item }
@@ -50,6 +50,7 @@ data EditRow is Row {
   seconds: Length,
   fade_points: List<Length>,
   suits_mornings: Bool,
+  is_withdrawn: Bool,
   credits: Credits,
 }
 
@@ -68,7 +69,7 @@ fn load_station(edit tx: Tx, starts_at: Moment, gap_seconds: Length) -> Station 
   // The search tries these in order, so the songs that have rested longest get their turn.
   edits = tx.all<EditRow>("""
     select edit.id as edit_id, song.title, edit.name as edit_name, edit.seconds, edit.fade_points,
-      edit.suits_mornings, {credit_columns}
+      edit.suits_mornings, edit.is_withdrawn, {credit_columns}
     from {access.edits()} join {access.songs()} on song.id = edit.song_id
     where not edit.is_withdrawn
     order by
@@ -121,31 +122,30 @@ fn Station.kind_of(self, credits: Credits) -> Kind {
   Kind { is_local: credits.is_local, language: if has_target { credits.language } else { none } }
 }
 
+fn EditRow.track(self) -> Track {
+  Track {
+    edit_id: @edit_id,
+    song_id: @credits.song_id,
+    performers: @credits.performer_keys(),
+    seconds: @seconds,
+    fade_points: @fade_points,
+    suits_mornings: @suits_mornings,
+  }
+}
+
 fn Station.library(self) -> List<Item> {
   claim is_library_of(result, self)
 
-  @edits.map(row => {
-    track = Track {
-      edit_id: row.edit_id,
-      song_id: row.credits.song_id,
-      performers: row.credits.performer_keys(),
-      seconds: row.seconds,
-      fade_points: row.fade_points,
-      suits_mornings: row.suits_mornings,
-    }
-
-    Item { track, kind: @kind_of(row.credits) }
-  })
+  @edits.map(row => Item { track: row.track(), kind: @kind_of(row.credits) })
 }
 
-fn Station.gap(self, question: Question, starts_at: Moment) -> Gap {
-  claim result.seconds == question.seconds
-  claim result.overlap == (question.overlap_seconds else @policy.overlap_seconds)
+fn Station.gap(self, starts_at: Moment, seconds: Length, overlap: Overlap) -> Gap {
+  claim result.seconds == seconds and result.overlap == overlap
   claim if is_well_formed(self, starts_at) { is_gap_of(result, self, starts_at) }
 
   Gap {
-    seconds: question.seconds,
-    overlap: question.overlap_seconds else @policy.overlap_seconds,
+    seconds,
+    overlap,
     artist_spacing: 60 * @policy.artist_spacing_minutes,
     song_spacing: 60 * @policy.song_spacing_minutes,
     log: @plays.map(row => Play {
@@ -217,7 +217,8 @@ fn answer(station: Station, question: Question, starts_at: Moment) -> Answer {
       }
   }
 
-  (gap, standing) = (station.gap(question, starts_at), station.standing(starts_at))
+  overlap = question.overlap_seconds else station.policy.overlap_seconds
+  (gap, standing) = (station.gap(starts_at, question.seconds, overlap), station.standing(starts_at))
   library = station.library()
   outcome = search.best(library, gap, standing, question.limit)
   fills = outcome.suggestions.map(suggestion => FillView {
@@ -256,11 +257,14 @@ fn counts_after(standing: Standing, suggestion: Suggestion) -> Counts {
   counts
 }
 
+fn Station.edit_row(self, edit_id: Int) -> read EditRow {
+  @edits.first_where(row => row.edit_id == edit_id) else panic("the edit was loaded")
+}
+
 fn Station.song_view(self, slot: Slot, gap_starts_at: Moment) -> SongView {
   claim if is_well_formed(self, gap_starts_at) { shows(result, slot, self, gap_starts_at) }
 
-  row = @edits.first_where(row => row.edit_id == slot.track.edit_id)
-    else panic("a track comes from one of the edits")
+  row = @edit_row(slot.track.edit_id)
   SongView {
     song_id: row.credits.song_id,
     edit_id: row.edit_id,

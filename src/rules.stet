@@ -61,7 +61,7 @@ pub fn approve(cuts: [Cut], gap: Gap) -> Fill? {
   if is_timed_right(slots, gap) and are_permitted(slots, gap) { Fill { slots } } else { none }
 }
 
-fn lay_out(cuts: [Cut], overlap: Overlap) -> List<Slot> {
+pub fn lay_out(cuts: [Cut], overlap: Overlap) -> List<Slot> {
   claim plays_cuts(result, cuts) and follows_cues(result, overlap)
 
   var slots = List<Slot>()
@@ -73,7 +73,7 @@ fn lay_out(cuts: [Cut], overlap: Overlap) -> List<Slot> {
   slots
 }
 
-fn is_timed_right(slots: [Slot], gap: Gap) -> Bool {
+pub fn is_timed_right(slots: [Slot], gap: Gap) -> Bool {
   require 1 <= slots.size <= max_songs
   proved require follows_cues(slots, gap.overlap)
   claim result == (fits_exactly(slots, gap) and each_is_heard_alone(slots))
@@ -97,18 +97,22 @@ fn are_permitted(slots: [Slot], gap: Gap) -> Bool {
       and spaces_artists(slots, gap)
       and spaces_songs(slots, gap))
 
+  slots.all(slot => slot.is_playable()) and find_too_soon(slots, gap) is none
+}
+
+// Returns the position of the first slot that's too near a play, or repeats an earlier slot.
+pub fn find_too_soon(slots: [Slot], gap: Gap) -> Size? {
   for at, slot in slots {
-    if not slot.is_playable() { return false }
-    if gap.log.any(play => slot.is_too_near(play, gap)) { return false }
-    if slots[..at].any(earlier => earlier.track.repeats(slot.track)) { return false }
+    if gap.log.any(play => slot.is_too_near(play, gap)) { return at }
+    if slots[..at].any(earlier => earlier.track.repeats(slot.track)) { return at }
   }
 
-  true
+  none
 }
 
 fn Slot.ends(self) -> Int { @starts + @seconds }
 
-fn Slot.is_playable(self) -> Bool {
+pub fn Slot.is_playable(self) -> Bool {
   @track.suits_mornings and (@seconds == @track.seconds or @track.fade_points.has(@seconds))
 }
 
