@@ -70,6 +70,9 @@ pub Edits is row_ids.Table {
 pub type Plays {}
 Plays is tables.Shared { name = "play" }
 
+pub type Bookings {}
+Bookings is tables.Shared { name = "booking" }
+
 pub type Policies {}
 Policies is tables.Shared { name = "policy" }
 
@@ -86,6 +89,12 @@ pub fn edits_to_change(_: Librarian) -> sql.Writable<Edits, sql.Everyone> { Edit
 
 pub fn plays() -> sql.Rows<Plays> { Plays.rows().read_only() }
 pub fn plays_to_change(_: SignedIn<Text>) -> sql.Writable<Plays, sql.Everyone> { Plays.rows() }
+
+pub fn bookings() -> sql.Rows<Bookings> { Bookings.rows().read_only() }
+
+pub fn bookings_to_change(_: SignedIn<Text>) -> sql.Writable<Bookings, sql.Everyone> {
+  Bookings.rows()
+}
 
 pub fn policy() -> sql.Rows<Policies> { Policies.rows().read_only() }
 pub fn policy_to_change(_: Staff<Text>) -> sql.Writable<Policies, sql.Everyone> { Policies.rows() }

@@ -1,5 +1,6 @@
 // The tables. `stet test` checks every statement in the program against them.
 import server/db
+import server/db_rules
 import server/idempotency_sql
 
 pub type Migrations {}
@@ -93,5 +94,26 @@ pub Migrations is db.Schema {
         create index song_by_people_identity on song (people_identity)
         """,
     ).ignorable(),
+    db.step(
+      "create_booking",
+      """
+        create table booking (
+          id bigserial primary key,
+          starts_at timestamptz not null,
+          bulletin_at timestamptz not null check (bulletin_at > starts_at),
+          overlap_seconds int not null,
+          constraint gap_booked_once exclude using gist (tstzrange(starts_at, bulletin_at) with &&));
+        create index booking_by_bulletin on booking (bulletin_at, id)
+        """,
+    ),
+    db.step(
+      "add_play_booking",
+      """
+        alter table play add column booking_id bigint references booking on delete set null;
+        create index play_by_booking on play (booking_id) where booking_id is not null
+        """,
+    ),
+    // This also stops a build from before bookings, which would delete any play.
+    db_rules.on_delete("booked_play_stays", "play", "old.booking_id is null"),
   ]
 }

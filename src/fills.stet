@@ -1,12 +1,14 @@
 // The producer's question: what fits the gap before the bulletin? Asking changes nothing.
 part sequences, proofs/fills
 
+import error
 import json { Json }
 import sql { Row }
 import server/db { Tx }
 import server/http { SignedIn }
+import server/row_ids { Id }
 import server/verbs { Verbs }
-import ./access
+import ./access { Songs }
 import ./names { key_of }
 import ./policy { Policy }
 import ./rules { Cut, Gap, Play, Slot, Track, max_songs }
@@ -58,6 +60,11 @@ data PlayRow is Row { starts_at: Moment, seconds: Length, credits: Credits }
 
 type Station { policy: Policy, edits: List<EditRow>, plays: List<PlayRow> }
 
+const edit_columns: Sql = """
+  edit.id as edit_id, song.title, edit.name as edit_name, edit.seconds, edit.fade_points,
+  edit.suits_mornings, edit.is_withdrawn
+  """
+
 const credit_columns: Sql = """
   edit.song_id, song.artists || song.featured || edit.featured as performers,
   song.is_local, song.language
@@ -68,8 +75,7 @@ fn load_station(edit tx: Tx, starts_at: Moment, gap_seconds: Length) -> Station 
 
   // The search tries these in order, so the songs that have rested longest get their turn.
   edits = tx.all<EditRow>("""
-    select edit.id as edit_id, song.title, edit.name as edit_name, edit.seconds, edit.fade_points,
-      edit.suits_mornings, edit.is_withdrawn, {credit_columns}
+    select {edit_columns}, {credit_columns}
     from {access.edits()} join {access.songs()} on song.id = edit.song_id
     where not edit.is_withdrawn
     order by
@@ -79,15 +85,17 @@ fn load_station(edit tx: Tx, starts_at: Moment, gap_seconds: Length) -> Station 
     """)
 
   (from, to) = times_that_matter(policy, starts_at, gap_seconds)
-  plays = tx.all<PlayRow>("""
+  Station { policy, edits, plays: load_plays(edit tx, from, to) }
+}
+
+fn load_plays(edit tx: Tx, from: Moment, to: Moment) -> List<PlayRow> {
+  tx.all<PlayRow>("""
     select play.starts_at, play.seconds, {credit_columns}
     from {access.plays()}
     join {access.edits()} on edit.id = play.edit_id
     join {access.songs()} on song.id = edit.song_id
     where play.starts_at between {from} and {to}
     """)
-
-  Station { policy, edits, plays }
 }
 
 // Returns the earliest and the latest start of a play that could change the answer.
@@ -196,8 +204,8 @@ data FillView is Json { shortfall: Points, counts: Counts, songs: List<SongView>
 
 data Counts { songs: Int, local: Int = 0, languages: Map<Text, Int> = Map() }
 
-data SongView {
-  song_id: Int,
+pub data SongView {
+  song_id: Id<Songs>,
   edit_id: Int,
   title: Text,
   edit_name: Text,
@@ -266,7 +274,7 @@ fn Station.song_view(self, slot: Slot, gap_starts_at: Moment) -> SongView {
 
   row = @edit_row(slot.track.edit_id)
   SongView {
-    song_id: row.credits.song_id,
+    song_id: Id<Songs>(row.credits.song_id),
     edit_id: row.edit_id,
     title: row.title,
     edit_name: row.edit_name,
@@ -351,7 +359,7 @@ spec fn is_permitted_cut(song: SongView, row: EditRow) -> Bool {
 
 spec fn describes(song: SongView, row: EditRow) -> Bool {
   song.edit_id == row.edit_id
-    and song.song_id == row.credits.song_id
+    and song.song_id.value == row.credits.song_id
     and song.title == row.title
     and song.edit_name == row.edit_name
     and song.performers == row.credits.performers
@@ -369,7 +377,7 @@ spec fn are_unrelated(a: SongView, b: SongView) -> Bool {
 }
 
 spec fn has_rested(song: SongView, play: PlayRow, policy: Policy) -> Bool {
-  (song.song_id != play.credits.song_id
+  (song.song_id.value != play.credits.song_id
       or is_spaced(play, song.starts_at, song.seconds, policy.song_spacing_minutes))
     and (not share_a_performer(song.performers, play.credits.performers)
       or is_spaced(play, song.starts_at, song.seconds, policy.artist_spacing_minutes))

@@ -1,7 +1,7 @@
 // Songs Before the News finds a few songs that fill the gap before a bulletin. Any number of copies
 // can share the database. database.stet has the tables, and access.stet says who may do what.
-// fills.stet answers the producer, with what search.stet proposes and rules.stet approves. NOTES.md
-// lists what must always hold.
+// fills.stet answers the producer, with what search.stet proposes and rules.stet approves, and
+// bookings.stet logs the producer's choice. NOTES.md lists what must always hold.
 
 import cores
 import keys
@@ -12,6 +12,7 @@ import server/db { Db, Tx }
 import server/http
 import ./access { Role }
 import ./accounts
+import ./bookings
 import ./database
 import ./edits
 import ./fills
@@ -30,6 +31,7 @@ fn add_routes(edit router: http.Router<Text>) {
   plays.add_routes(edit router)
   policy.add_routes(edit router)
   fills.add_routes(edit router)
+  bookings.add_routes(edit router)
   router.health("/healthz", () => true)
 }
 

@@ -451,12 +451,16 @@ fn set_up_team(name: Str) -> Customer {
   edit_id = librarian.post("/songs/{song_id}/edits", edit_body(200)).int_at("id")
   _ = log_play(producer, edit_id, "2027-02-01T06:00:00Z", 200)
   _ = producer.get("/fills?seconds=200")
+  _ = producer.post(
+    "/bookings",
+    scenes.booking_body([(edit_id, 200)], 200, "{Moment.epoch() + 24h * edit_id}"),
+  )
   _ = admin().put("/policy", policy_body(70, [("hausa", 10), ("igbo", 10)]))
   Customer {
     people: [librarian, producer],
     staff: [admin()],
     staff_only: ["/accounts/*", "PUT /policy"],
-    refused: [(producer, "POST PUT PATCH DELETE /* except /plays/*")],
+    refused: [(producer, "POST PUT PATCH DELETE /* except /plays/* /bookings/*")],
   }
 }
 

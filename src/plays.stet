@@ -16,7 +16,7 @@ pub fn add_routes(edit router: http.Router<Text>) {
 }
 
 data NewPlay is Json { edit_id: Int, starts_at: Time, seconds: Length }
-data Play is Json, Row { id: Int, edit_id: Int, starts_at: Moment, seconds: Int }
+data Play is Json, Row { id: Int, edit_id: Int, starts_at: Moment, seconds: Int, booking_id: Int? }
 
 fn list_plays(_: SignedIn<Text>, paging: owned.Wanted<100>) -> Page<Play> {
   db.page<Play>(access.plays(), "starts_at desc, id desc", paging.page())
@@ -38,5 +38,10 @@ fn log_play(caller: SignedIn<Text>, edit tx: Tx, new: NewPlay) -> Created<Play> 
 }
 
 fn remove_play(caller: SignedIn<Text>, edit tx: Tx, id: Int) {
-  tx.must_change("delete from {access.plays_to_change(caller)} where id = {id}")
+  plays = access.plays_to_change(caller)
+  if error.found(tx.find<Play>(plays, id)).booking_id is not none {
+    fail error.conflict("that play is part of a booking", code: "play_is_booked")
+  }
+
+  tx.must_change("delete from {plays} where id = {id}")
 }

@@ -83,3 +83,21 @@ pub fn policy_body(local_percent: Int, languages: [(Text, Int)] = []) -> Text {
     .put("language_percents", Map.of(languages, target => target))
     .finish()
 }
+
+// Each song is an edit's id and its seconds. `more` has any of the optional fields.
+pub fn booking_body(
+  songs: [(Int, Int)],
+  seconds: Int,
+  bulletin_at: Str,
+  more: [(Text, Int)] = [],
+) -> Text {
+  var body = json.object()
+    .put("seconds", seconds)
+    .put("bulletin_at", bulletin_at)
+    .put("songs", songs.map(song => ChosenSong { edit_id: song.0, seconds: song.1 }))
+  for (name, value) in more { body = body.put(name, value) }
+
+  body.finish()
+}
+
+data ChosenSong is json.Json { edit_id: Int, seconds: Int }

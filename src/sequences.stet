@@ -10,7 +10,31 @@ pub data Sequence { starts_at: Moment, seconds: Length, overlap: Overlap, songs:
 // `at` is the position of the first song at fault, from 0.
 pub type Problem = not_playable(at: Size) | does_not_fit | gap_taken | too_soon(at: Size)
 
+pub fn Problem.code(self) -> Literal {
+  match self {
+    :not_playable(_) => "not_playable"
+    :does_not_fit => "does_not_fit"
+    :gap_taken => "gap_taken"
+    :too_soon(_) => "too_soon"
+  }
+}
+
 pub data Verdict { songs: List<SongView>, problem: Problem? }
+
+// Fails with 404 if an edit is unknown.
+pub fn judge(edit tx: Tx, policy: Policy, sequence: Sequence, is_gap_taken: Bool) -> Verdict {
+  edit_ids = Set.of(sequence.songs.map(song => song.edit_id)).keys()
+  edits = tx.all<EditRow>("""
+    select {edit_columns}, {credit_columns}
+    from {access.edits()} join {access.songs()} on song.id = edit.song_id
+    where edit.id = any({edit_ids})
+    """)
+  if edits.size < edit_ids.size { fail error.not_found("there's no such edit") }
+
+  (from, to) = times_that_matter(policy, sequence.starts_at, sequence.seconds)
+  station = Station { policy, edits, plays: load_plays(edit tx, from, to) }
+  station.judge(sequence, is_gap_taken)
+}
 
 fn Station.judge(self, sequence: Sequence, is_gap_taken: Bool) -> Verdict {
   gap = @gap(sequence.starts_at, sequence.seconds, sequence.overlap)

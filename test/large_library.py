@@ -13,6 +13,7 @@ TOKEN = "the admin's token for this script"
 BULLETIN = datetime(2027, 3, 1, 7, tzinfo=timezone.utc)
 LANGUAGES = "english pidgin yoruba igbo hausa efik tiv edo kanuri ijaw french".split()
 ARTIST_SPACING, SONG_SPACING, OVERLAP = 3600, 7 * 86400, 3
+PLAY_COLUMNS = "play (id, edit_id, starts_at, seconds)"
 rng = random.Random(1)
 
 
@@ -56,7 +57,7 @@ class Library:
             plays.append((-len(plays), edit, BULLETIN + timedelta(seconds=start), seconds))
 
         script = "truncate song, edit, play;\n"
-        for table, rows in [("song", songs), ("edit", edits), ("play", plays)]:
+        for table, rows in [("song", songs), ("edit", edits), (PLAY_COLUMNS, plays)]:
             lines = "".join("\t".join(map(column, row)) + "\n" for row in rows)
             script += f"copy {table} from stdin;\n{lines}\\.\n"
         psql = ["psql", "-q", "-v", "ON_ERROR_STOP=1", os.environ["DATABASE_URL"]]

@@ -81,7 +81,7 @@ proof fn views_keep_the_rules(
   prove every slot in slots { 0 <= slot.starts <= max_length }
   prove every at, song in songs {
     (any row in station.edits { is_permitted_cut(song, row) })
-      and song.song_id == slots[at].track.song_id
+      and song.song_id.value == slots[at].track.song_id
       and are_keys_of(slots[at].track.performers, song.performers)
   }
 

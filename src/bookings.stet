@@ -1,0 +1,101 @@
+// A booking takes a gap, and logs the songs that fill it. Its plays are the only record of those
+// songs, so they can't be deleted while it exists.
+import error
+import format { Flat }
+import json { Json }
+import sql { Row }
+import server/db { Tx }
+import server/http { Created, SignedIn }
+import server/row
+import server/verbs { Verbs }
+import ./access
+import ./fills { Choices, Problem, Sequence, SongView, Verdict }
+import ./policy
+import ./seconds { Length, Overlap, Time }
+
+pub fn add_routes(edit router: http.Router<Text>) { router.change("POST /bookings", book) }
+
+data NewBooking is Json {
+  seconds: Length,
+  bulletin_at: Time,
+  overlap_seconds: Overlap? = none,
+  songs: Choices,
+}
+
+data Booking is Row { id: Int, starts_at: Moment, bulletin_at: Moment, overlap_seconds: Overlap }
+
+data BookingView is Json {
+  id: Int,
+  starts_at: Moment,
+  bulletin_at: Moment,
+  overlap_seconds: Int,
+  songs: List<BookedSong>,
+}
+
+data BookedSong { song: Flat<SongView>, play_id: Int }
+
+fn Booking.view(self, verdict: Verdict, play_ids: [Int]) -> BookingView {
+  BookingView {
+    id: @id,
+    starts_at: @starts_at,
+    bulletin_at: @bulletin_at,
+    overlap_seconds: @overlap_seconds,
+    songs: List.filled_by(play_ids.size, at => BookedSong {
+      song: Flat(verdict.songs[at]),
+      play_id: play_ids[at],
+    }),
+  }
+}
+
+// ## Booking
+
+fn book(caller: SignedIn<Text>, edit tx: Tx, new: NewBooking) -> Created<BookingView> {
+  policy = policy.load(edit tx)
+  sequence = Sequence {
+    starts_at: new.bulletin_at - 1s * new.seconds,
+    seconds: new.seconds,
+    overlap: new.overlap_seconds else policy.overlap_seconds,
+    songs: new.songs,
+  }
+
+  is_taken = is_gap_taken(edit tx, sequence.starts_at, new.bulletin_at)
+  verdict = fills.judge(edit tx, policy, sequence, is_taken)
+  if verdict.problem is some(problem) { fail refusal(problem) }
+
+  // Only a row that's being written at the same time can conflict with these. `on conflict` then
+  // makes the transaction run again, so that it sees the row and gives the right refusal.
+  booking = row.required(tx.execute_one<Booking>("""
+    insert into {access.bookings_to_change(caller)} (starts_at, bulletin_at, overlap_seconds)
+    values ({sequence.starts_at}, {new.bulletin_at}, {sequence.overlap})
+    on conflict do nothing returning *
+    """))
+  play_ids = verdict.songs.map(song => row.required(tx.execute_one<Int>("""
+    insert into {access.plays_to_change(caller)} (edit_id, starts_at, seconds, booking_id)
+    values ({song.edit_id}, {song.starts_at}, {song.seconds}, {booking.id})
+    on conflict (edit_id, starts_at) do nothing returning id
+    """)))
+  Created(booking.view(verdict, play_ids))
+}
+
+fn is_gap_taken(edit tx: Tx, starts_at: Moment, bulletin_at: Moment) -> Bool {
+  other = tx.one<Int>("""
+    select id from {access.bookings()}
+    where tstzrange(starts_at, bulletin_at) && tstzrange({starts_at}, {bulletin_at}) limit 1
+    """)
+  other is not none
+}
+
+fn refusal(problem: Problem) -> error.Error {
+  code: error.Sentence = "{problem.code()}"
+  match problem {
+    :not_playable(at) => error.conflict(
+      "song {at + 1} is withdrawn, unsuitable for mornings, or stopped where it can't be",
+      code,
+    )
+    :does_not_fit =>
+      error.conflict("the lengths don't make the gap, or a song is never heard by itself", code)
+    :gap_taken => error.conflict("another booking has some of that gap", code)
+    :too_soon(at) =>
+      error.conflict("song {at + 1} or one of its performers would be heard again too soon", code)
+  }
+}

@@ -1,0 +1,165 @@
+// These tests run the real server. Times are UTC on 2027-03-01.
+import keys
+import server/scenarios { Reply, TestClient }
+import ./scenes { add_edit, add_song, admin, booking_body, hire, log_play, with_server }
+
+with scenarios
+with Keys, keys.KeyChecks = scenes.fake_keys()
+
+// Each of these is the id of a song, and of its edit.
+const jailer = 1
+const essence = 2
+const free_mind = 3
+const calm_down = 4
+
+fn with_four_songs(scene: fn()) {
+  with_server(() => {
+    _ = add_edit(add_song("Jailer", "Aṣa"), 246)
+    _ = add_edit(add_song("Essence", "Wizkid"), 248, [180, 210])
+    _ = admin().patch("/songs/{essence}", `{"featured":["Tems"]}`)
+    _ = add_edit(add_song("Free Mind", "Tems"), 200)
+    _ = add_edit(add_song("Calm Down", "Rema"), 150)
+    scene()
+  })
+}
+
+fn at(time: Str) -> Text { "2027-03-01T{time}.000Z" }
+
+fn post(
+  songs: [(Int, Int)],
+  seconds: Int,
+  before: Str,
+  more: [(Text, Int)] = [],
+  client: TestClient = admin(),
+) -> Reply {
+  client.post("/bookings", booking_body(songs, seconds, at(before), more))
+}
+
+fn make_the_booking(client: TestClient = admin()) -> Reply {
+  post([(jailer, 246), (essence, 180)], 423, before: "07:00:00", client: client)
+}
+
+fn ask(seconds: Int, before: Str, more: Str = "") -> Reply {
+  admin().get("/fills?seconds={seconds}&bulletin_at={at(before)}{more}")
+}
+
+// Returns the edits and lengths of each fill.
+fn offered(seconds: Int, before: Str, more: Str = "") -> List<List<(Int, Int)>> {
+  reply = ask(seconds, before, more)
+  List.filled_by(reply.int_at("fills.size"), fill => {
+    List.filled_by(reply.int_at("fills.{fill}.songs.size"), song => {
+      path = "fills.{fill}.songs.{song}"
+      (reply.int_at("{path}.edit_id"), reply.int_at("{path}.seconds"))
+    })
+  })
+}
+
+data PlayList is Json { items: List<Logged> }
+data Logged { id: Int, edit_id: Int, starts_at: Text, booking_id: Int? }
+
+// The earliest play is first.
+fn log() -> List<Logged> {
+  json.decode<PlayList>(admin().get("/plays").body).items.reversed()
+}
+
+fn cues() -> List<(Int, Text)> { log().map(play => (play.edit_id, play.starts_at)) }
+
+fn expect_conflict(reply: Reply, code: Str, song: Int? = none) {
+  expect reply.status() == 409 and reply.text_at("code") == code
+  if song is some(place) { expect reply.text_at("error").starts_with("song {place} ") }
+}
+
+// ## Booking
+
+test "a booking logs each song at its place, and those plays count and can't be deleted" {
+  with_four_songs(() => {
+    booked = make_the_booking(hire("tunde", :producer))
+    expect booked.status() == 201
+    expect booked.body
+      == [
+        `{"id":1,"starts_at":"2027-03-01T06:52:57.000Z","bulletin_at":"2027-03-01T07:00:00.000Z",`,
+        `"overlap_seconds":3,"songs":[`,
+        `{"song_id":1,"edit_id":1,"title":"Jailer","edit_name":"Radio edit","performers":["Aṣa"],`,
+        `"starts_at":"2027-03-01T06:52:57.000Z","seconds":246,"is_faded":false,"play_id":1},`,
+        `{"song_id":2,"edit_id":2,"title":"Essence","edit_name":"Radio edit",`,
+        `"performers":["Wizkid","Tems"],`,
+        `"starts_at":"2027-03-01T06:57:00.000Z","seconds":180,"is_faded":true,"play_id":2}]}`,
+      ].join("")
+
+    for play in log() {
+      expect play.booking_id == some(1)
+      expect_conflict(admin().delete("/plays/{play.id}"), "play_is_booked")
+    }
+
+    expect cues() == [(jailer, at("06:52:57")), (essence, at("06:57:00"))]
+    expect offered(200, before: "07:30:00") == []
+    expect ask(150, before: "07:30:00").int_at("fills.0.counts.songs") == 3
+
+    by_hand = log_play(admin(), calm_down, at("08:00:00"), 150)
+    expect not by_hand.contains("booking_id")
+      and admin().get("/plays").json_at("items.0") == by_hand.body
+  })
+}
+
+test "a sequence that breaks a rule is refused, and logs nothing" {
+  with_four_songs(() => {
+    before = "07:00:00"
+    expect_conflict(post([(jailer, 246), (essence, 181)], 423, before), "not_playable", song: 2)
+    expect_conflict(post([(essence, 180), (free_mind, 200)], 377, before), "too_soon", song: 2)
+    expect_conflict(post([(jailer, 246), (jailer, 246)], 489, before), "too_soon", song: 2)
+    expect_conflict(post([(jailer, 246), (essence, 180)], 424, before), "does_not_fit")
+
+    _ = admin().patch("/edits/{calm_down}", `{"is_withdrawn":true}`)
+    expect_conflict(post([(calm_down, 150)], 150, before), "not_playable", song: 1)
+    expect post([(calm_down, 150), (9, 180)], 423, before).status() == 404
+    for bad in [
+      post([], 423, before),
+      post(List.filled(5, (9, 246)), 423, before),
+      post([(jailer, 0)], 246, before),
+      post([(jailer, 246)], 7201, before),
+      post([(jailer, 246)], 246, before, [("overlap_seconds", 61)]),
+      admin().post("/bookings", booking_body([(jailer, 246)], 246, "2027-03-01T07:00:00.5Z")),
+    ] {
+      expect bad.status() == 400
+    }
+
+    expect log() == []
+    expect post([(jailer, 246), (essence, 180)], 424, before, [("overlap_seconds", 2)]).status()
+      == 201
+  })
+}
+
+test "a gap can start as another ends, and a performer can return as the spacing does" {
+  with_four_songs(() => {
+    client = admin().with_header("idempotency-key", "k")
+    first = make_the_booking(client)
+    again = make_the_booking(client)
+    expect again.status() == 201 and again.body == first.body and log().size == 2
+    expect_conflict(make_the_booking(), "gap_taken")
+
+    expect_conflict(post([(calm_down, 150)], 150, before: "06:52:58"), "gap_taken")
+    expect_conflict(post([(calm_down, 150)], 150, before: "07:02:29"), "gap_taken")
+    expect post([(calm_down, 150)], 150, before: "06:52:57").status() == 201
+    expect_conflict(post([(free_mind, 200)], 200, before: "08:03:19"), "too_soon", song: 1)
+    expect post([(free_mind, 200)], 200, before: "08:03:20").status() == 201
+  })
+}
+
+test "a play that's logged by hand takes no gap, and the targets refuse nothing" {
+  with_four_songs(() => {
+    _ = admin().put("/policy", scenes.policy_body(100, [("hausa", 100)]))
+    _ = log_play(admin(), calm_down, at("06:56:00"), 150)
+    expect post([(jailer, 246)], 246, before: "07:00:00").int_at("overlap_seconds") == 2
+  })
+}
+
+test "a fill that's offered before the first or the last possible bulletin can be booked" {
+  with_four_songs(() => {
+    for bulletin_at in ["1970-01-01T00:00:00Z", "8999-12-31T23:59:59Z"] {
+      offer = admin().get("/fills?seconds=246&bulletin_at={bulletin_at}")
+      expect admin().post("/bookings", booking_body([(jailer, 246)], 246, bulletin_at)).status()
+        == 201
+      expect cues().has((jailer, offer.text_at("fills.0.songs.0.starts_at")))
+    }
+  })
+}
