@@ -4,16 +4,22 @@ import error
 import format { Flat }
 import json { Json }
 import sql { Row }
-import server/db { Tx }
+import server/db { Page, Tx }
 import server/http { Created, SignedIn }
+import server/owned
 import server/row
 import server/verbs { Verbs }
 import ./access
-import ./fills { Choices, Problem, Sequence, SongView, Verdict }
-import ./policy
+import ./fills { Choice, Choices, Problem, Sequence, SongView, Verdict }
+import ./plays
+import ./policy { Policy }
 import ./seconds { Length, Overlap, Time }
 
-pub fn add_routes(edit router: http.Router<Text>) { router.change("POST /bookings", book) }
+pub fn add_routes(edit router: http.Router<Text>) {
+  router.query("GET /bookings", list_bookings)
+  router.query("GET /bookings/:id", show_booking)
+  router.change("POST /bookings", book)
+}
 
 data NewBooking is Json {
   seconds: Length,
@@ -30,6 +36,7 @@ data BookingView is Json {
   bulletin_at: Moment,
   overlap_seconds: Int,
   songs: List<BookedSong>,
+  problem: Literal?,
 }
 
 data BookedSong { song: Flat<SongView>, play_id: Int }
@@ -44,7 +51,39 @@ fn Booking.view(self, verdict: Verdict, play_ids: [Int]) -> BookingView {
       song: Flat(verdict.songs[at]),
       play_id: play_ids[at],
     }),
+    problem: verdict.problem.map(problem => problem.code()),
   }
+}
+
+// ## Reading
+
+fn list_bookings(_: SignedIn<Text>, edit tx: Tx, paging: owned.Wanted<100>) -> Page<BookingView> {
+  policy = policy.load(edit tx)
+  page = tx.page<Booking>(access.bookings(), "bulletin_at desc, id desc", paging.page())
+  Page { items: page.items.map(booking => judge_again(edit tx, policy, booking)), next: page.next }
+}
+
+fn show_booking(_: SignedIn<Text>, edit tx: Tx, id: Int) -> BookingView {
+  policy = policy.load(edit tx)
+  booking = error.found(tx.find<Booking>(access.bookings(), id))
+  judge_again(edit tx, policy, booking)
+}
+
+// Shows a booking with the problem that rebooking it in its own place would have.
+fn judge_again(edit tx: Tx, policy: Policy, booking: Booking) -> BookingView {
+  booked = plays.of_booking(edit tx, booking.id)
+  sequence = Sequence {
+    starts_at: booking.starts_at,
+    seconds: (booking.bulletin_at - booking.starts_at).seconds(),
+    overlap: booking.overlap_seconds,
+    songs: booked.map(play => Choice { edit_id: play.edit_id, seconds: play.seconds }),
+  }
+
+  play_ids = booked.map(play => play.id)
+  booking.view(
+    fills.judge(edit tx, policy, sequence, ignored_plays: play_ids, is_gap_taken: false),
+    play_ids,
+  )
 }
 
 // ## Booking
@@ -59,7 +98,7 @@ fn book(caller: SignedIn<Text>, edit tx: Tx, new: NewBooking) -> Created<Booking
   }
 
   is_taken = is_gap_taken(edit tx, sequence.starts_at, new.bulletin_at)
-  verdict = fills.judge(edit tx, policy, sequence, is_taken)
+  verdict = fills.judge(edit tx, policy, sequence, [], is_taken)
   if verdict.problem is some(problem) { fail refusal(problem) }
 
   // Only a row that's being written at the same time can conflict with these. `on conflict` then

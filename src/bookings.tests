@@ -64,6 +64,11 @@ fn log() -> List<Logged> {
 
 fn cues() -> List<(Int, Text)> { log().map(play => (play.edit_id, play.starts_at)) }
 
+fn bulletins(query: Str = "") -> List<Text> {
+  listed = admin().get("/bookings{query}")
+  List.filled_by(listed.int_at("items.size"), n => listed.text_at("items.{n}.bulletin_at"))
+}
+
 fn expect_conflict(reply: Reply, code: Str, song: Int? = none) {
   expect reply.status() == 409 and reply.text_at("code") == code
   if song is some(place) { expect reply.text_at("error").starts_with("song {place} ") }
@@ -142,6 +147,9 @@ test "a gap can start as another ends, and a performer can return as the spacing
     expect post([(calm_down, 150)], 150, before: "06:52:57").status() == 201
     expect_conflict(post([(free_mind, 200)], 200, before: "08:03:19"), "too_soon", song: 1)
     expect post([(free_mind, 200)], 200, before: "08:03:20").status() == 201
+
+    expect bulletins() == [at("08:03:20"), at("07:00:00"), at("06:52:57")]
+    expect not admin().get("/bookings").contains("problem")
   })
 }
 
@@ -160,6 +168,71 @@ test "a fill that's offered before the first or the last possible bulletin can b
       expect admin().post("/bookings", booking_body([(jailer, 246)], 246, bulletin_at)).status()
         == 201
       expect cues().has((jailer, offer.text_at("fills.0.songs.0.starts_at")))
+    }
+  })
+}
+
+// ## Reading
+
+test "any producer reads a booking as it was made, and lists them in pages" {
+  with_four_songs(() => {
+    booked = make_the_booking(hire("tunde", :producer))
+    _ = post([(free_mind, 200)], 200, before: "09:00:00")
+    _ = post([(calm_down, 150)], 150, before: "06:00:00")
+
+    ngozi = hire("ngozi", :producer)
+    expect ngozi.get("/bookings/1").body == booked.body and ngozi.get("/bookings/9").status() == 404
+    page = ngozi.get("/bookings?limit=2")
+    expect page.int_at("items.size") == 2 and page.json_at("items.1") == booked.body
+    expect bulletins("?after={page.text_at("next")}") == [at("06:00:00")]
+  })
+}
+
+data Judged is Json { problem: Text? }
+
+// Returns the only booking's problem.
+fn shown_problem() -> Text? {
+  shown = admin().get("/bookings/1").body
+  expect admin().get("/bookings").json_at("items") == "[{shown}]"
+  json.decode<Judged>(shown).problem
+}
+
+test "a booking that goes stale shows its problem, and its plays never change" {
+  with_four_songs(() => {
+    _ = make_the_booking()
+    logged = admin().get("/plays").body
+
+    _ = admin().patch("/edits/{essence}", `{"suits_mornings":false}`)
+    expect shown_problem() == some("not_playable")
+
+    _ = admin().patch("/edits/{essence}", `{"suits_mornings":true}`)
+    wider = admin().get("/policy").body.replace(`"overlap_seconds":3`, `"overlap_seconds":5`)
+    expect admin().put("/policy", wider).status() == 204 and shown_problem() is none
+
+    by_hand = log_play(admin(), free_mind, at("06:00:00"), 200)
+    expect by_hand.status() == 201 and shown_problem() == some("too_soon")
+    _ = admin().delete("/plays/{by_hand.int_at("id")}")
+    expect shown_problem() is none
+
+    expect admin().post("/songs/{jailer}/merge", `{"into":2}`).status() == 200
+    shown = admin().get("/bookings/1")
+    expect shown.text_at("songs.0.title") == "Essence"
+      and shown.text_at("songs.1.title") == "Essence"
+    expect shown_problem() == some("too_soon") and admin().get("/plays").body == logged
+  })
+}
+
+test "a booking keeps its times when an edit can no longer be played that way" {
+  with_four_songs(() => {
+    booked = make_the_booking()
+    for correction in [`{"is_withdrawn":true}`, `{"seconds":100}`, `{"seconds":300}`] {
+      expect admin().patch("/edits/{jailer}", correction).status() == 200
+      shown = admin().get("/bookings/1")
+      expect shown_problem() == some("not_playable") and shown.int_at("songs.0.seconds") == 246
+      expect shown.json_at("songs.1") == booked.json_at("songs.1")
+
+      _ = admin().patch("/edits/{jailer}", `{"is_withdrawn":false,"seconds":246}`)
+      expect admin().get("/bookings/1").body == booked.body
     }
   })
 }

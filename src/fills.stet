@@ -85,16 +85,16 @@ fn load_station(edit tx: Tx, starts_at: Moment, gap_seconds: Length) -> Station 
     """)
 
   (from, to) = times_that_matter(policy, starts_at, gap_seconds)
-  Station { policy, edits, plays: load_plays(edit tx, from, to) }
+  Station { policy, edits, plays: load_plays(edit tx, from, to, []) }
 }
 
-fn load_plays(edit tx: Tx, from: Moment, to: Moment) -> List<PlayRow> {
+fn load_plays(edit tx: Tx, from: Moment, to: Moment, ignored_plays: [Int]) -> List<PlayRow> {
   tx.all<PlayRow>("""
     select play.starts_at, play.seconds, {credit_columns}
     from {access.plays()}
     join {access.edits()} on edit.id = play.edit_id
     join {access.songs()} on song.id = edit.song_id
-    where play.starts_at between {from} and {to}
+    where play.starts_at between {from} and {to} and play.id <> all({ignored_plays})
     """)
 }
 

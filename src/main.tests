@@ -448,6 +448,7 @@ test "each size is accepted at its limit, and refused just over it" {
 fn set_up_team(name: Str) -> Customer {
   (librarian, producer) = (hire("{name} librarian", :librarian), hire("{name} producer", :producer))
   song_id = librarian.post("/songs", song(name, name)).int_at("id")
+  _ = librarian.patch("/songs/{song_id}", `{"is_local":false}`)
   edit_id = librarian.post("/songs/{song_id}/edits", edit_body(200)).int_at("id")
   _ = log_play(producer, edit_id, "2027-02-01T06:00:00Z", 200)
   _ = producer.get("/fills?seconds=200")

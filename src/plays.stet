@@ -16,7 +16,19 @@ pub fn add_routes(edit router: http.Router<Text>) {
 }
 
 data NewPlay is Json { edit_id: Int, starts_at: Time, seconds: Length }
-data Play is Json, Row { id: Int, edit_id: Int, starts_at: Moment, seconds: Int, booking_id: Int? }
+
+pub data Play is Json, Row {
+  id: Int,
+  edit_id: Int,
+  starts_at: Moment,
+  seconds: Int,
+  booking_id: Int?,
+}
+
+// Returns a booking's plays in playing order. There are none only if there's no such booking.
+pub fn of_booking(edit tx: Tx, booking_id: Int) -> List<Play> {
+  tx.all<Play>("select * from {access.plays()} where booking_id = {booking_id} order by starts_at")
+}
 
 fn list_plays(_: SignedIn<Text>, paging: owned.Wanted<100>) -> Page<Play> {
   db.page<Play>(access.plays(), "starts_at desc, id desc", paging.page())

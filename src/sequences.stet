@@ -22,7 +22,13 @@ pub fn Problem.code(self) -> Literal {
 pub data Verdict { songs: List<SongView>, problem: Problem? }
 
 // Fails with 404 if an edit is unknown.
-pub fn judge(edit tx: Tx, policy: Policy, sequence: Sequence, is_gap_taken: Bool) -> Verdict {
+pub fn judge(
+  edit tx: Tx,
+  policy: Policy,
+  sequence: Sequence,
+  ignored_plays: [Int],
+  is_gap_taken: Bool,
+) -> Verdict {
   edit_ids = Set.of(sequence.songs.map(song => song.edit_id)).keys()
   edits = tx.all<EditRow>("""
     select {edit_columns}, {credit_columns}
@@ -32,7 +38,7 @@ pub fn judge(edit tx: Tx, policy: Policy, sequence: Sequence, is_gap_taken: Bool
   if edits.size < edit_ids.size { fail error.not_found("there's no such edit") }
 
   (from, to) = times_that_matter(policy, sequence.starts_at, sequence.seconds)
-  station = Station { policy, edits, plays: load_plays(edit tx, from, to) }
+  station = Station { policy, edits, plays: load_plays(edit tx, from, to, ignored_plays) }
   station.judge(sequence, is_gap_taken)
 }
 
