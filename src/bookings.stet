@@ -19,6 +19,7 @@ pub fn add_routes(edit router: http.Router<Text>) {
   router.query("GET /bookings", list_bookings)
   router.query("GET /bookings/:id", show_booking)
   router.change("POST /bookings", book)
+  router.change("DELETE /bookings/:id", cancel)
 }
 
 data NewBooking is Json {
@@ -26,7 +27,11 @@ data NewBooking is Json {
   bulletin_at: Time,
   overlap_seconds: Overlap? = none,
   songs: Choices,
+  replaces: Int? = none,
+  aired: Size = 0,
 }
+
+data Cancellation is http.Query { aired: Size = 0 }
 
 data Booking is Row { id: Int, starts_at: Moment, bulletin_at: Moment, overlap_seconds: Overlap }
 
@@ -89,6 +94,9 @@ fn judge_again(edit tx: Tx, policy: Policy, booking: Booking) -> BookingView {
 // ## Booking
 
 fn book(caller: SignedIn<Text>, edit tx: Tx, new: NewBooking) -> Created<BookingView> {
+  // If the new booking is refused, this is rolled back.
+  remove(caller, edit tx, new.replaces, new.aired)
+
   policy = policy.load(edit tx)
   sequence = Sequence {
     starts_at: new.bulletin_at - 1s * new.seconds,
@@ -137,4 +145,20 @@ fn refusal(problem: Problem) -> error.Error {
     :too_soon(at) =>
       error.conflict("song {at + 1} or one of its performers would be heard again too soon", code)
   }
+}
+
+// ## Cancelling
+
+fn cancel(caller: SignedIn<Text>, edit tx: Tx, id: Int, cancellation: Cancellation) {
+  remove(caller, edit tx, id, cancellation.aired)
+}
+
+// Removes the booking, if one is named, and those of its plays that didn't go out.
+fn remove(caller: SignedIn<Text>, edit tx: Tx, booking_id: Int?, aired: Size) {
+  unaired = plays.unaired(edit tx, booking_id, aired)
+  id = booking_id else return
+
+  // The booking has to go first. The foreign key then makes all of its plays ordinary ones.
+  tx.must_change("delete from {access.bookings_to_change(caller)} where id = {id}")
+  tx.execute("delete from {access.plays_to_change(caller)} where id = any({unaired})")
 }

@@ -236,3 +236,90 @@ test "a booking keeps its times when an edit can no longer be played that way" {
     }
   })
 }
+
+// ## Cancelling and replacing
+
+test "any producer cancels a booking, which frees its gap and its songs" {
+  with_four_songs(() => {
+    _ = make_the_booking(hire("tunde", :producer))
+    ngozi = hire("ngozi", :producer)
+    expect ngozi.delete("/bookings/1").status() == 204
+    expect log() == [] and bulletins() == []
+    expect ngozi.get("/bookings/1").status() == 404 and ngozi.delete("/bookings/1").status() == 404
+    expect offered(200, before: "07:30:00") == [[(free_mind, 200)]]
+    expect make_the_booking().int_at("id") == 2
+  })
+}
+
+test "the songs that aired before a cancellation stay as ordinary plays" {
+  aired = each(1, 2)
+  with_four_songs(() => {
+    _ = make_the_booking()
+    booked = log()
+    for bad in ["3", "-1", "one"] {
+      expect admin().delete("/bookings/1?aired={bad}").status() == 400
+    }
+
+    expect log() == booked
+    expect admin().delete("/bookings/1?aired={aired}").status() == 204
+    expect log() == booked[..aired].map(play => Logged { ..copy play, booking_id: none })
+    expect post([(calm_down, 150)], 150, before: "06:56:00").status() == 201
+  })
+}
+
+test "when the interview runs on, a booking is replaced as though it weren't there" {
+  with_four_songs(() => {
+    booked = make_the_booking(hire("tunde", :producer))
+    (logged, before) = (log(), "07:00:00")
+    replacing: List<(Text, Int)> = [("replaces", 1)]
+    expect_conflict(
+      post([(essence, 210), (calm_down, 150)], 327, before, replacing),
+      "does_not_fit",
+    )
+    expect admin().get("/bookings/1").body == booked.body and log() == logged
+
+    new = post([(essence, 180), (calm_down, 150)], 327, before, replacing, hire("ngozi", :producer))
+    expect new.status() == 201 and admin().get("/bookings").json_at("items") == "[{new.body}]"
+    expect cues() == [(essence, at("06:54:33")), (calm_down, at("06:57:30"))]
+    expect admin().get("/bookings/1").status() == 404
+    expect post([(jailer, 246)], 246, before: "09:00:00", more: replacing).status() == 404
+  })
+}
+
+test "when the bulletin is put back, the song that aired stays and counts" {
+  with_four_songs(() => {
+    aired_id = make_the_booking().int_at("songs.0.play_id")
+    replacing: List<(Text, Int)> = [("replaces", 1), ("aired", 1)]
+    expect_conflict(post([(jailer, 246)], 246, "07:01:06", replacing), "too_soon", song: 1)
+
+    new = post([(free_mind, 200)], 200, "07:00:20", replacing)
+    expect new.status() == 201
+    expect cues() == [(jailer, at("06:52:57")), (free_mind, at("06:57:00"))]
+    expect log().map(play => (play.id, play.booking_id))
+      == [(aired_id, none), (new.int_at("songs.0.play_id"), some(new.int_at("id")))]
+
+    expect admin().delete("/bookings/{new.int_at("id")}?aired=1").status() == 204
+    expect bulletins() == [] and log().size == 2
+    for play in log() { expect admin().delete("/plays/{play.id}").status() == 204 }
+  })
+}
+
+test "a replacement that's refused changes nothing" {
+  with_four_songs(() => {
+    _ = make_the_booking()
+    _ = post([(calm_down, 150)], 150, before: "08:00:00")
+    (logged, listed) = (log(), admin().get("/bookings").body)
+    for (refused, status) in [
+      (post([(jailer, 246)], 246, "12:00:00", [("aired", 1)]), 400),
+      (post([(jailer, 246)], 246, "12:00:00", [("replaces", 1), ("aired", -1)]), 400),
+      (post([(9, 246)], 246, "12:00:00", [("replaces", 1), ("aired", 3)]), 400),
+      (post([(9, 246)], 246, "12:00:00", [("replaces", 1), ("aired", 1)]), 404),
+      (post([(jailer, 245)], 246, "12:00:00", [("replaces", 9)]), 404),
+      (post([(jailer, 246)], 246, "08:00:00", [("replaces", 1)]), 409),
+    ] {
+      expect refused.status() == status
+    }
+
+    expect log() == logged and admin().get("/bookings").body == listed
+  })
+}

@@ -30,6 +30,20 @@ pub fn of_booking(edit tx: Tx, booking_id: Int) -> List<Play> {
   tx.all<Play>("select * from {access.plays()} where booking_id = {booking_id} order by starts_at")
 }
 
+// Returns the ids of the plays that cancelling or replacing a booking would remove, if one is
+// named.
+pub fn unaired(edit tx: Tx, booking_id: Int?, aired: Size) -> List<Int> {
+  id = booking_id else {
+    error.check(aired == 0, "songs can't have aired when no booking is named")
+    return []
+  }
+
+  booked = of_booking(edit tx, id)
+  if booked.is_empty() { fail error.not_found("there's no such booking") }
+  error.check(aired <= booked.size, "more songs can't have aired than the booking has")
+  booked[aired..].map(play => play.id)
+}
+
 fn list_plays(_: SignedIn<Text>, paging: owned.Wanted<100>) -> Page<Play> {
   db.page<Play>(access.plays(), "starts_at desc, id desc", paging.page())
 }
