@@ -271,6 +271,11 @@ test "when the interview runs on, a booking is replaced as though it weren't the
   with_four_songs(() => {
     booked = make_the_booking(hire("tunde", :producer))
     (logged, before) = (log(), "07:00:00")
+    expect offered(327, before) == []
+    expect offered(327, before, "&replaces=1").map(fill => fill.sorted())
+      == [[(essence, 180), (calm_down, 150)]]
+    expect ask(327, before, "&replaces=1").int_at("fills.0.counts.songs") == 2
+
     replacing: List<(Text, Int)> = [("replaces", 1)]
     expect_conflict(
       post([(essence, 210), (calm_down, 150)], 327, before, replacing),
@@ -282,6 +287,7 @@ test "when the interview runs on, a booking is replaced as though it weren't the
     expect new.status() == 201 and admin().get("/bookings").json_at("items") == "[{new.body}]"
     expect cues() == [(essence, at("06:54:33")), (calm_down, at("06:57:30"))]
     expect admin().get("/bookings/1").status() == 404
+    expect ask(327, before, "&replaces=1").status() == 404
     expect post([(jailer, 246)], 246, before: "09:00:00", more: replacing).status() == 404
   })
 }
@@ -289,6 +295,16 @@ test "when the interview runs on, a booking is replaced as though it weren't the
 test "when the bulletin is put back, the song that aired stays and counts" {
   with_four_songs(() => {
     aired_id = make_the_booking().int_at("songs.0.play_id")
+    expect offered(246, "07:01:06", "&replaces=1") == [[(jailer, 246)]]
+    expect offered(246, "07:01:06", "&replaces=1&aired=1") == []
+    for bad in ["&replaces=1&aired=3", "&replaces=1&aired=-1", "&aired=1", "&replaces=one"] {
+      expect ask(246, "07:01:06", bad).status() == 400
+    }
+
+    expect offered(200, "07:00:20", "&aired=0") == []
+    expect offered(200, "07:00:20", "&replaces=1&aired=1") == [[(free_mind, 200)]]
+    expect ask(200, "07:00:20", "&replaces=1&aired=1").int_at("fills.0.counts.songs") == 2
+
     replacing: List<(Text, Int)> = [("replaces", 1), ("aired", 1)]
     expect_conflict(post([(jailer, 246)], 246, "07:01:06", replacing), "too_soon", song: 1)
 
@@ -321,5 +337,19 @@ test "a replacement that's refused changes nothing" {
     }
 
     expect log() == logged and admin().get("/bookings").body == listed
+  })
+}
+
+test "asking with `replaces` gets the answer that cancelling would, in the same order" {
+  aired = each(0..=2)
+  with_four_songs(() => {
+    // The search favors the songs that have rested longest, which the booking's plays would change.
+    for id in 1..=4 { _ = admin().patch("/edits/{id}", `{"fade_points":[100]}`) }
+    _ = post([(jailer, 100), (essence, 100)], 197, before: "07:00:00")
+
+    as_though = ask(100, "12:00:00", "&replaces=1&aired={aired}")
+    expect as_though.int_at("fills.size") == 4 and log().size == 2
+    _ = admin().delete("/bookings/1?aired={aired}")
+    expect ask(100, "12:00:00").body == as_though.body
   })
 }

@@ -10,6 +10,7 @@ import server/row_ids { Id }
 import server/verbs { Verbs }
 import ./access { Songs }
 import ./names { key_of }
+import ./plays { unaired }
 import ./policy { Policy }
 import ./rules { Cut, Gap, Play, Slot, Track, max_songs }
 import ./search { Suggestion }
@@ -29,6 +30,8 @@ data Question is http.Query {
   bulletin_at: Time? = none,  // If it's left out, the gap starts now.
   overlap_seconds: Overlap? = none,
   limit: Limit = 5,
+  replaces: Int? = none,
+  aired: Size = 0,
 }
 
 fn find_fills(_: SignedIn<Text>, request: http.Request, question: Question) -> Answer {
@@ -37,7 +40,11 @@ fn find_fills(_: SignedIn<Text>, request: http.Request, question: Question) -> A
     none => Clock.now().round_up(1s)
   }
 
-  station = db.snapshot(tx => load_station(edit tx, starts_at, question.seconds))
+  station = db.snapshot(tx => {
+    ignored_plays = unaired(edit tx, question.replaces, question.aired)
+    load_station(edit tx, starts_at, question.seconds, ignored_plays)
+  })
+
   request.compute(() => answer(station, question, starts_at))
 }
 
@@ -70,7 +77,12 @@ const credit_columns: Sql = """
   song.is_local, song.language
   """
 
-fn load_station(edit tx: Tx, starts_at: Moment, gap_seconds: Length) -> Station {
+fn load_station(
+  edit tx: Tx,
+  starts_at: Moment,
+  gap_seconds: Length,
+  ignored_plays: [Int],
+) -> Station {
   policy = policy.load(edit tx)
 
   // The search tries these in order, so the songs that have rested longest get their turn.
@@ -79,13 +91,14 @@ fn load_station(edit tx: Tx, starts_at: Moment, gap_seconds: Length) -> Station 
     from {access.edits()} join {access.songs()} on song.id = edit.song_id
     where not edit.is_withdrawn
     order by
-      max((select max(play.starts_at) from {access.plays()} where play.edit_id = edit.id))
+      max((select max(play.starts_at) from {access.plays()}
+          where play.edit_id = edit.id and play.id <> all({ignored_plays})))
         over (partition by edit.song_id) nulls first,
       edit.id
     """)
 
   (from, to) = times_that_matter(policy, starts_at, gap_seconds)
-  Station { policy, edits, plays: load_plays(edit tx, from, to, []) }
+  Station { policy, edits, plays: load_plays(edit tx, from, to, ignored_plays) }
 }
 
 fn load_plays(edit tx: Tx, from: Moment, to: Moment, ignored_plays: [Int]) -> List<PlayRow> {
