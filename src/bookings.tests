@@ -1,6 +1,11 @@
 // These tests run the real server. Times are UTC on 2027-03-01.
 import keys
+import tasks
+import server/db { Schema }
 import server/scenarios { Reply, TestClient }
+import server/test_db
+import ./database
+import ./main
 import ./scenes { add_edit, add_song, admin, booking_body, hire, log_play, with_server }
 
 with scenarios
@@ -351,5 +356,154 @@ test "asking with `replaces` gets the answer that cancelling would, in the same 
     expect as_though.int_at("fills.size") == 4 and log().size == 2
     _ = admin().delete("/bookings/1?aired={aired}")
     expect ask(100, "12:00:00").body == as_though.body
+  })
+}
+
+// ## Retries
+
+test "a replacement or a cancellation that's retried gets its first reply, even if that was lost" {
+  with_four_songs(() => {
+    _ = make_the_booking()
+    replacing: List<(Text, Int)> = [("replaces", 1), ("aired", 1)]
+    client = admin().with_header("idempotency-key", "replace")
+    _ = simulate(
+      only: [:lost_reply],
+      () => post([(free_mind, 200)], 200, "07:00:20", replacing, client),
+    )
+    new = post([(free_mind, 200)], 200, "07:00:20", replacing, client)
+    expect admin().get("/bookings").json_at("items") == "[{new.body}]" and log().size == 2
+
+    canceller = admin().with_header("idempotency-key", "cancel")
+    for _ in 0..2 {
+      expect canceller.delete("/bookings/{new.int_at("id")}").status() == 204
+    }
+
+    expect post([(free_mind, 200)], 200, "07:00:20", replacing, client).body == new.body
+    expect bulletins() == [] and cues() == [(jailer, at("06:52:57"))]
+  })
+}
+
+test "a booking that's retried after one of its songs is merged away gets 409, and stays" {
+  with_four_songs(() => {
+    client = admin().with_header("idempotency-key", "k")
+    _ = make_the_booking(client)
+    _ = admin().post("/songs/{jailer}/merge", `{"into":4}`)
+    expect_conflict(make_the_booking(client), "already_done")
+    expect shown_problem() is none and log().size == 2
+  })
+}
+
+// ## Others writing at the same time
+
+// Sends each request from an account of its own. The test is run with the tasks in many orders.
+fn at_once(count: Size, send: fn(Size, TestClient) -> Reply) -> List<Reply> {
+  staff = List.filled_by(count, n => hire("librarian {n}", :librarian))
+  simulate(only: [], () => tasks.map_index(count, i => send(i, staff[i])))
+}
+
+// Each booking is of one song: its edit, its seconds and the time of its bulletin.
+fn book_at_once(wanted: [(Int, Int, Str)], more: [(Text, Int)] = []) -> List<Reply> {
+  at_once(wanted.size, (i, client) => {
+    (edit_id, seconds, before) = wanted[i]
+    post([(edit_id, seconds)], seconds, before, more, client)
+  })
+}
+
+// Returns the reply that made a booking, and then the other.
+fn winner_and_loser(replies: [Reply]) -> (Reply, Reply) {
+  (winner, loser) = if replies[0].status() == 201 {
+    (replies[0], replies[1])
+  } else {
+    (replies[1], replies[0])
+  }
+
+  expect winner.status() == 201 and bulletins() == [winner.text_at("bulletin_at")]
+  expect log().map(play => play.id) == [winner.int_at("songs.0.play_id")]
+  (winner, loser)
+}
+
+test "of two bookings with the same performer at the same time, one is too soon" {
+  set_time_limit(120s)
+  with_four_songs(() => {
+    wanted = [(essence, 180, "07:00:00"), (free_mind, 200, "07:30:00")]
+    expect_conflict(winner_and_loser(book_at_once(wanted)).1, "too_soon", song: 1)
+  })
+}
+
+test "of two bookings that share a second at the same time, one finds the gap taken" {
+  set_time_limit(120s)
+  with_four_songs(() => {
+    wanted = [(jailer, 246, "07:00:00"), (calm_down, 150, "07:02:29")]
+    expect_conflict(winner_and_loser(book_at_once(wanted)).1, "gap_taken")
+  })
+}
+
+test "of two replacements of a booking at the same time, one finds it gone" {
+  set_time_limit(120s)
+  with_four_songs(() => {
+    _ = post([(essence, 180)], 180, before: "07:00:00")
+    wanted = [(jailer, 246, "09:00:00"), (calm_down, 150, "10:00:00")]
+    expect winner_and_loser(book_at_once(wanted, [("replaces", 1)])).1.status() == 404
+  })
+}
+
+test "a play that's booked and logged by hand at the same time is in the log once" {
+  set_time_limit(120s)
+  with_four_songs(() => {
+    replies = at_once(2, (i, client) => match i {
+      0 => make_the_booking(client)
+      else => log_play(client, essence, at("06:57:00"), 180)
+    })
+
+    if replies[0].status() == 201 {
+      expect_conflict(replies[1], "play_exists")
+    } else {
+      expect_conflict(replies[0], "too_soon", song: 2)
+    }
+
+    expect replies.count(reply => reply.status() == 201) == 1 and log().size == 1 + bulletins().size
+  })
+}
+
+// ## The database
+
+const saved_before_bookings: Sql = """
+  insert into song (title, artists, featured, is_local, language, identity)
+  values ('Jailer', array['Asa'], array[]::text[], true, 'english', '');
+  insert into edit (song_id, name, seconds, fade_points, featured, suits_mornings, is_withdrawn)
+  values (1, 'Album', 246, array[]::int[], array[]::text[], true, false);
+  insert into play (edit_id, starts_at, seconds) values (1, '2027-03-01T06:00:00Z', 246)
+  """
+
+test "a play that was logged before there were bookings is an ordinary play" {
+  test_db.run(main.main, database.Migrations.steps[..9], inserts: [saved_before_bookings], () => {
+    expect log() == [Logged { id: 1, edit_id: jailer, starts_at: at("06:00:00"), booking_id: none }]
+    expect_conflict(post([(jailer, 246)], 246, before: "07:00:00"), "too_soon", song: 1)
+    expect admin().delete("/plays/1").status() == 204
+    expect post([(jailer, 246)], 246, before: "07:00:00").status() == 201
+  })
+}
+
+test "the database itself refuses to lose a booked play, or to book a second twice" {
+  with_four_songs(() => {
+    _ = make_the_booking()
+    _ = log_play(admin(), calm_down, at("08:00:00"), 150)
+    with db.Pool = db.new_pool(), db.Db = test_db.of_scene() {
+      for id in 1..=3 {
+        db.transaction(tx => tx.execute("delete from play where id = {id}")) catch _ {}
+      }
+
+      for later in [422s, 423s] {
+        db.transaction(tx => tx.execute("""
+          insert into booking (starts_at, bulletin_at, overlap_seconds)
+          select starts_at + {later}, bulletin_at + {later}, 3 from booking where id = 1
+          """)) catch _ {}
+      }
+
+      saved = db.all<Moment>("select bulletin_at from booking order by id")
+      expect saved.map(time => "{time}") == [at("07:00:00"), at("07:07:03")]
+    }
+
+    expect log().map(play => play.id) == [1, 2]
   })
 }
