@@ -55,6 +55,15 @@ type Edit {
 
 type Logged { edit_id: Int, starts: Int, seconds: Int }
 
+// Each song is an edit's id and its seconds.
+type Booking {
+  starts: Int,
+  seconds: Int,
+  overlap: Int,
+  songs: List<(Int, Int)>,
+  play_ids: List<Int> = [],
+}
+
 data Policy is Json {
   artist_spacing_minutes: Int,
   song_spacing_minutes: Int,
@@ -69,6 +78,7 @@ type Station {
   songs: Map<Int, Song> = Map(),
   edits: Map<Int, Edit> = Map(),
   plays: Map<Int, Logged> = Map(),
+  bookings: Map<Int, Booking> = Map(),
 }
 
 fn one_of<T: Copy>(edit rng: Rng, choices: [T]) -> T { choices[rng.below(choices.size)] }
@@ -171,8 +181,12 @@ fn Station.add_play(edit self, edit rng: Rng) {
 
 // The log is kept short, since a long one would rule out all of so small a library.
 fn Station.replace_log(edit self, edit rng: Rng) {
-  for id, _ in @plays { expect admin().delete("/plays/{id}").status() == 204 }
-  @plays.clear()
+  booked = @bookings.values().flat_map(booking => booking.play_ids)
+  for id, _ in @plays {
+    expect admin().delete("/plays/{id}").status() == if booked.has(id) { 409 } else { 204 }
+  }
+
+  @plays.retain((id, _) => booked.has(id))
   for _ in 0..rng.between(1, 3) { @add_play(edit rng) }
 }
 
@@ -322,12 +336,12 @@ fn Station.check_offer(self, world: World, offer: Offer) {
 }
 
 // Asks about a random gap, and returns the number of songs in each fill.
-fn Station.compare_with_model(self, edit rng: Rng) -> List<Size> {
+fn Station.compare_with_model(self, edit rng: Rng, more: Str = "") -> List<Size> {
   (seconds, limit) = (beat * rng.between(1, 12), one_of(edit rng, [1, 3, 50]))
   overlap: Int? = if rng.chance(0.3) { beat * rng.below(3) } else { none }
   var path = "/fills?seconds={seconds}&limit={limit}&bulletin_at={gap_starts_at + 1s * seconds}"
   if overlap is some(chosen) { path += "&overlap_seconds={chosen}" }
-  answer = json.decode<Answer>(admin().get(path).body)
+  answer = json.decode<Answer>(admin().get(path + more).body)
 
   world = @world(seconds, overlap)
   var fits = world.fits()
@@ -382,3 +396,195 @@ test "it does so while a station's songs are merged, until one is left" (seed: u
     }
   })
 }
+
+// ## Bookings
+
+fn Station.forget_booking(edit self, id: Int, aired: Int) {
+  booking = @bookings.swap_remove(id) else panic("it was booked")
+  @plays.retain((play_id, _) => not booking.play_ids[aired..].has(play_id))
+}
+
+// Returns the code that the booking would be refused with, and the place of any song at fault.
+fn Station.refusal(self, booking: Booking) -> (Text, Int?)? {
+  for at, (edit_id, seconds) in booking.songs {
+    details = @edits[edit_id]
+    can_stop = (details.fade_points + [details.seconds]).has(seconds)
+    if details.is_withdrawn or not details.suits_mornings or not can_stop {
+      return ("not_playable", at + 1)
+    }
+  }
+
+  // This lists the songs that are on air in each second.
+  var on_air = Map<Int, List<Int>>()
+  for at, play in booking.plays() {
+    for second in play.starts..play.starts + play.seconds {
+      on_air.get_or_insert(second, []).push(at)
+    }
+  }
+
+  heard_alone = Set.of(on_air.values().filter(songs => songs.size == 1))
+  gap = List.filled_by(booking.seconds, second => booking.starts + second)
+  if on_air.keys().sorted() != gap or heard_alone.size < booking.songs.size {
+    return ("does_not_fit", none)
+  }
+
+  for _, other in @bookings {
+    if on_air.any((second, _) => 0 <= second - other.starts < other.seconds) {
+      return ("gap_taken", none)
+    }
+  }
+
+  var world = @world(booking.seconds, booking.overlap)
+  for edit play in world.gap.log { play.starts -= booking.starts }
+  world.library = booking.songs.map(song => @item(song.0))
+  picks = List.filled_by(booking.songs.size, item => Pick { item, seconds: booking.songs[item].1 })
+  for place in 1..=picks.size {
+    if not world.allows(picks[..place]) { return ("too_soon", place) }
+  }
+
+  none
+}
+
+fn Booking.plays(self) -> List<Logged> {
+  List.filled_by(@songs.size, at => Logged {
+    edit_id: @songs[at].0,
+    starts: @starts + @songs[..at].sum(song => song.1 - @overlap),
+    seconds: @songs[at].1,
+  })
+}
+
+// Most of these can be played, and fit their gaps.
+fn Station.draw_booking(self, edit rng: Rng) -> Booking {
+  songs = List.filled_by(one_of(edit rng, [1, 1, 2, 2, 3, 4]), _ => {
+    edit_id = one_of(edit rng, @edits.keys())
+    stop = one_of(edit rng, @edits[edit_id].fade_points + [@edits[edit_id].seconds])
+    (edit_id, if rng.chance(0.03) { stop - 1 } else { stop })
+  })
+
+  overlap = if rng.chance(0.3) { beat * rng.below(3) } else { @policy.overlap_seconds }
+  slip = if rng.chance(0.1) { rng.between(-1, 1) } else { 0 }
+  seconds = (songs.sum(song => song.1 - overlap) + overlap + slip).clamp(1, 7200)
+  Booking { starts: beat * rng.between(-12, 12) + rng.between(-1, 1), seconds, overlap, songs }
+}
+
+// Books a random sequence, often in place of another, and returns "booked" or the refusal's code.
+fn Station.try_booking(edit self, edit rng: Rng) -> Text {
+  var booking = @draw_booking(edit rng), after = copy self, more = List<(Text, Int)>()
+  if booking.overlap != @policy.overlap_seconds { more.push(("overlap_seconds", booking.overlap)) }
+  if rng.below(4) < @bookings.size {
+    id = one_of(edit rng, @bookings.keys())
+    aired = rng.between(0, @bookings[id].songs.size)
+    more += [("replaces", id), ("aired", aired)]
+    after.forget_booking(id, aired)
+    _ = after.compare_with_model(edit rng, "&replaces={id}&aired={aired}")
+  }
+
+  bulletin_at = gap_starts_at + 1s * (booking.starts + booking.seconds)
+  reply = admin()
+    .post("/bookings", scenes.booking_body(booking.songs, booking.seconds, "{bulletin_at}", more))
+  if after.refusal(booking) is some((code, song)) {
+    expect reply.status() == 409 and reply.text_at("code") == code
+    if song is some(place) { expect reply.contains("song {place} ") }
+    return code
+  }
+
+  expect reply.status() == 201
+  for at, play in booking.plays() {
+    booking.play_ids.push(reply.int_at("songs.{at}.play_id"))
+    after.plays[booking.play_ids[at]] = play
+  }
+
+  after.bookings[reply.int_at("id")] = booking
+  self = after
+  "booked"
+}
+
+fn Station.cancel_booking(edit self, edit rng: Rng) {
+  id = one_of(edit rng, @bookings.keys())
+  aired = rng.between(0, @bookings[id].songs.size)
+  expect admin().delete("/bookings/{id}?aired={aired}").status() == 204
+  @forget_booking(id, aired)
+}
+
+data BookingList is Json { items: List<ListedBooking> }
+data ListedBooking { id: Int, problem: Text? }
+data PlayList is Json { items: List<ListedPlay> }
+data ListedPlay { id: Int, edit_id: Int, starts_at: Moment, seconds: Int, booking_id: Int? }
+
+fn Station.compare_lists(self) {
+  bookings = @bookings.keys().sorted_by(id => -@bookings[id].starts).map(id => {
+    var without = copy self
+    without.forget_booking(id, aired: 0)
+    ListedBooking { id, problem: without.refusal(@bookings[id]).map(refusal => refusal.0) }
+  })
+
+  expect json.decode<BookingList>(admin().get("/bookings").body).items == bookings
+
+  plays = @plays.map((id, play) => ListedPlay {
+    id,
+    edit_id: play.edit_id,
+    starts_at: gap_starts_at + 1s * play.starts,
+    seconds: play.seconds,
+    booking_id: @bookings.keys().first_where(key => @bookings[key].play_ids.has(id)),
+  })
+
+  expect json.decode<PlayList>(admin().get("/plays").body).items.sorted_by(play => play.id)
+    == plays.sorted_by(play => play.id)
+}
+
+// Returns how each try at a booking ended.
+fn try_bookings(seed: u64, tries: Size) -> List<Text> {
+  var rng = random.new(seed), outcomes = List<Text>()
+  var station = Station(edit rng)
+  for _ in 0..tries {
+    outcomes.push(station.try_booking(edit rng))
+    station.change(edit rng)
+    if not station.bookings.is_empty() and rng.chance(0.05) { station.cancel_booking(edit rng) }
+    if station.songs.size > 5 and rng.chance(0.02) {
+      pair = rng.sample(station.songs.keys(), 2)
+      station.merge(pair[0], into: pair[1])
+    }
+
+    station.compare_lists()
+  }
+
+  outcomes
+}
+
+test "bookings are made, refused, replaced and shown as the model says" (seed: u64) {
+  set_time_limit(120s)
+  with_server(() => { _ = try_bookings(seed, tries: 20) })
+}
+
+test "they are through 400 tries at one station, which end in every way" {
+  set_time_limit(120s)
+  with_server(() => {
+    outcomes = try_bookings(1, tries: 400)
+    for wanted in ["booked", "not_playable", "does_not_fit", "gap_taken", "too_soon"] {
+      expect outcomes.count(outcome => outcome == wanted) >= 20
+    }
+  })
+}
+
+test "every fill that's offered can be booked" (seed: u64) {
+  set_time_limit(120s)
+  with_server(() => {
+    var rng = random.new(seed)
+    var station = Station(edit rng)
+    for _ in 0..6 {
+      station.change(edit rng)
+      seconds = beat * rng.between(1, 12)
+      bulletin_at = "{gap_starts_at + 1s * seconds}"
+      answer =
+        json.decode<Answer>(admin().get("/fills?seconds={seconds}&bulletin_at={bulletin_at}").body)
+      for offer in answer.fills {
+        songs = offer.songs.map(cue => (cue.edit_id, cue.seconds))
+        booked = admin().post("/bookings", scenes.booking_body(songs, seconds, bulletin_at))
+        expect booked.status() == 201 and json.decode<Booked>(booked.body).songs == offer.songs
+        expect admin().delete("/bookings/{booked.int_at("id")}").status() == 204
+      }
+    }
+  })
+}
+
+data Booked is Json { songs: List<Cue> }
