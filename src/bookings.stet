@@ -16,10 +16,13 @@ import ./policy { Policy }
 import ./seconds { Length, Overlap, Time }
 
 pub fn add_routes(edit router: http.Router<Text>) {
-  router.query("GET /bookings", list_bookings)
-  router.query("GET /bookings/:id", show_booking)
-  router.change("POST /bookings", book)
-  router.change("DELETE /bookings/:id", cancel)
+  // With the longest names and spacing, matching the log's performers can take seconds.
+  router.with(http.Options { cpu: 10s }, group => {
+    group.query("GET /bookings", list_bookings)
+    group.query("GET /bookings/:id", show_booking)
+    group.change("POST /bookings", book)
+    group.change("DELETE /bookings/:id", cancel)
+  })
 }
 
 data NewBooking is Json {

@@ -11,7 +11,7 @@ import server/verbs { Verbs }
 import ./access { Songs }
 import ./names { key_of }
 import ./plays { unaired }
-import ./policy { Policy }
+import ./policy { Minutes, Policy }
 import ./rules { Cut, Gap, Play, Slot, Track, max_songs }
 import ./search { Suggestion }
 import ./seconds { Length, Overlap, Time, max_length, start_of_year_9000 }
@@ -97,17 +97,21 @@ fn load_station(
       edit.id
     """)
 
-  (from, to) = times_that_matter(policy, starts_at, gap_seconds)
-  Station { policy, edits, plays: load_plays(edit tx, from, to, ignored_plays) }
+  times = times_that_matter(policy, starts_at, gap_seconds)
+  Station { policy, edits, plays: load_plays(edit tx, starts_between(times), ignored_plays) }
 }
 
-fn load_plays(edit tx: Tx, from: Moment, to: Moment, ignored_plays: [Int]) -> List<PlayRow> {
+fn starts_between(times: (Moment, Moment)) -> sql.Fragment<PlayRow> {
+  "play.starts_at between {times.0} and {times.1}"
+}
+
+fn load_plays(edit tx: Tx, wanted: sql.Fragment<PlayRow>, ignored_plays: [Int]) -> List<PlayRow> {
   tx.all<PlayRow>("""
     select play.starts_at, play.seconds, {credit_columns}
     from {access.plays()}
     join {access.edits()} on edit.id = play.edit_id
     join {access.songs()} on song.id = edit.song_id
-    where play.starts_at between {from} and {to} and play.id <> all({ignored_plays})
+    where {wanted} and play.id <> all({ignored_plays})
     """)
 }
 
@@ -121,11 +125,21 @@ fn times_that_matter(policy: Policy, starts_at: Moment, gap_seconds: Length) -> 
     }
   }
 
+  spacing = max(policy.artist_spacing_minutes, policy.song_spacing_minutes)
+  (from, to) = times_within(spacing, starts_at, gap_seconds)
+  (min(from, starts_at - 1m * policy.target_window_minutes), to)
+}
+
+// Returns the earliest and the latest start of a play that could be within this spacing of the gap.
+fn times_within(spacing: Minutes, starts_at: Moment, gap_seconds: Length) -> (Moment, Moment) {
+  claim every play: PlayRow {
+    if not (result.0 <= play.starts_at <= result.1) {
+      is_spaced(play, starts_at, gap_seconds, spacing)
+    }
+  }
+
   // Spacing runs from the end of a play, so look further back by the longest that one can be.
-  spacing = 1m * max(policy.artist_spacing_minutes, policy.song_spacing_minutes)
-  from = starts_at - max(spacing + 1s * max_length, 1m * policy.target_window_minutes)
-  to = starts_at + 1s * gap_seconds + spacing
-  (from, to)
+  (starts_at - (1m * spacing + 1s * max_length), starts_at + 1s * gap_seconds + 1m * spacing)
 }
 
 // ## What the search is given

@@ -37,8 +37,18 @@ pub fn judge(
     """)
   if edits.size < edit_ids.size { fail error.not_found("there's no such edit") }
 
-  (from, to) = times_that_matter(policy, sequence.starts_at, sequence.seconds)
-  station = Station { policy, edits, plays: load_plays(edit tx, from, to, ignored_plays) }
+  // Songs can be spaced by days, and a page has 100 bookings to judge, so only these songs' plays
+  // are loaded for that. The database can't match names, so it can't do the same for performers.
+  near_artists = starts_between(
+    times_within(policy.artist_spacing_minutes, sequence.starts_at, sequence.seconds)
+  )
+  near_songs =
+    starts_between(times_within(policy.song_spacing_minutes, sequence.starts_at, sequence.seconds))
+  song_ids = edits.map(row => row.credits.song_id)
+  plays = load_plays(edit tx, near_artists, ignored_plays)
+    + load_plays(edit tx, "{near_songs} and edit.song_id = any({song_ids})", ignored_plays)
+
+  station = Station { policy, edits, plays }
   station.judge(sequence, is_gap_taken)
 }
 

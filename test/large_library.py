@@ -56,7 +56,7 @@ class Library:
             self.plays.append((edit, start, start + seconds))
             plays.append((-len(plays), edit, BULLETIN + timedelta(seconds=start), seconds))
 
-        script = "truncate song, edit, play;\n"
+        script = "delete from play; delete from edit; delete from song; vacuum song, edit, play;\n"
         for table, rows in [("song", songs), ("edit", edits), (PLAY_COLUMNS, plays)]:
             lines = "".join("\t".join(map(column, row)) + "\n" for row in rows)
             script += f"copy {table} from stdin;\n{lines}\\.\n"
