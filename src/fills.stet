@@ -8,7 +8,7 @@ import server/db { Tx }
 import server/http { SignedIn }
 import server/row_ids { Id }
 import server/verbs { Verbs }
-import ./access { Songs }
+import ./access { Plays, Songs }
 import ./names { key_of }
 import ./plays { unaired }
 import ./policy { Minutes, Policy }
@@ -92,7 +92,7 @@ fn load_station(
     where not edit.is_withdrawn
     order by
       max((select max(play.starts_at) from {access.plays()}
-          where play.edit_id = edit.id and play.id <> all({ignored_plays})))
+          where play.edit_id = edit.id and {is_not_among(ignored_plays)}))
         over (partition by edit.song_id) nulls first,
       edit.id
     """)
@@ -105,13 +105,18 @@ fn starts_between(times: (Moment, Moment)) -> sql.Fragment<PlayRow> {
   "play.starts_at between {times.0} and {times.1}"
 }
 
+// If the id isn't mentioned, Postgres can find each edit's latest play from an index alone.
+fn is_not_among(play_ids: [Int]) -> sql.Fragment<Plays> {
+  if play_ids.is_empty() { "true" } else { "play.id <> all({play_ids})" }
+}
+
 fn load_plays(edit tx: Tx, wanted: sql.Fragment<PlayRow>, ignored_plays: [Int]) -> List<PlayRow> {
   tx.all<PlayRow>("""
     select play.starts_at, play.seconds, {credit_columns}
     from {access.plays()}
     join {access.edits()} on edit.id = play.edit_id
     join {access.songs()} on song.id = edit.song_id
-    where {wanted} and play.id <> all({ignored_plays})
+    where {wanted} and {is_not_among(ignored_plays)}
     """)
 }
 
