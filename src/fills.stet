@@ -1,5 +1,5 @@
 // The producer's question: what fits the gap before the bulletin? Asking changes nothing.
-part sequences, proofs/fills
+part sequences, proofs/fills, proofs/sequences
 
 import error
 import json { Json }

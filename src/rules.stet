@@ -102,6 +102,9 @@ fn are_permitted(slots: [Slot], gap: Gap) -> Bool {
 
 // Returns the position of the first slot that's too near a play, or repeats an earlier slot.
 pub fn find_too_soon(slots: [Slot], gap: Gap) -> Size? {
+  claim if result is some(first) { first < slots.size and not is_clear(slots, first, gap) }
+  claim every at in 0..(result else slots.size) { is_clear(slots, at, gap) }
+
   for at, slot in slots {
     if gap.log.any(play => slot.is_too_near(play, gap)) { return at }
     if slots[..at].any(earlier => earlier.track.repeats(slot.track)) { return at }

@@ -53,6 +53,24 @@ pub fn judge(
 }
 
 fn Station.judge(self, sequence: Sequence, is_gap_taken: Bool) -> Verdict {
+  claim if is_well_formed(self, sequence.starts_at) {
+    are_as_chosen(result.songs, sequence) and is_right(result, self, sequence, is_gap_taken)
+  }
+
+  // What's accepted keeps every rule of a fill.
+  claim if is_well_formed(self, sequence.starts_at) and result.problem is none {
+    not is_gap_taken and is_lawful(result.songs, self, sequence)
+  }
+
+  // Whatever keeps those rules is accepted in a free gap, and shown in the same way.
+  claim every offered: List<SongView> {
+    if is_well_formed(self, sequence.starts_at)
+        and is_lawful(offered, self, sequence)
+        and not is_gap_taken {
+      result.problem is none and result.songs == offered
+    }
+  }
+
   gap = @gap(sequence.starts_at, sequence.seconds, sequence.overlap)
   cuts = sequence.songs.map(song => Cut {
     track: @edit_row(song.edit_id).track(),
@@ -60,14 +78,38 @@ fn Station.judge(self, sequence: Sequence, is_gap_taken: Bool) -> Verdict {
   })
 
   slots = rules.lay_out(cuts, gap.overlap)
-  Verdict {
+  verdict = Verdict {
     songs: slots.map(slot => @song_view(slot, sequence.starts_at)),
     problem: @first_problem(slots, gap, is_gap_taken),
   }
+
+  spec has_good_rows = is_well_formed(self, sequence.starts_at)
+  prove if has_good_rows { are_views_of(verdict.songs, slots, self, gap, sequence) }
+  prove if has_good_rows {
+    is_right(verdict, self, sequence, is_gap_taken)
+      and (verdict.problem is none)
+        == (not is_gap_taken and is_lawful(verdict.songs, self, sequence))
+  } by {
+    verdict_is_right(verdict, slots, self, gap, sequence, is_gap_taken)
+    accepts_just_the_lawful(verdict, self, sequence, is_gap_taken)
+  }
+
+  prove every offered: List<SongView> {
+    if has_good_rows and is_lawful(offered, self, sequence) {
+      verdict.songs == offered and is_lawful(verdict.songs, self, sequence)
+    }
+  } by {
+    views_are_unique(offered, verdict.songs, slots, self, gap, sequence)
+  }
+
+  verdict
 }
 
 fn Station.first_problem(self, slots: [Slot], gap: Gap, is_gap_taken: Bool) -> Problem? {
   proved require 1 <= slots.size <= max_songs, rules.follows_cues(slots, gap.overlap)
+  claim if @edits.all_distinct(row => row.edit_id) {
+    is_first_problem(result, slots, self, gap, is_gap_taken)
+  }
 
   for at, slot in slots {
     if @edit_row(slot.track.edit_id).is_withdrawn or not slot.is_playable() {
@@ -78,4 +120,58 @@ fn Station.first_problem(self, slots: [Slot], gap: Gap, is_gap_taken: Bool) -> P
   if not rules.is_timed_right(slots, gap) { return :does_not_fit }
   if is_gap_taken { return :gap_taken }
   :too_soon(try rules.find_too_soon(slots, gap))
+}
+
+// ## What's promised
+// These are in the terms that fills.stet uses for a fill, and call none of the code above.
+
+spec fn are_as_chosen(songs: [SongView], sequence: Sequence) -> Bool {
+  songs.size == sequence.songs.size and every at, song in songs {
+    song.edit_id == sequence.songs[at].edit_id and song.seconds == sequence.songs[at].seconds
+  }
+}
+
+spec fn is_lawful(songs: [SongView], station: Station, sequence: Sequence) -> Bool {
+  are_as_chosen(songs, sequence)
+    and can_go_on_air(songs, station, sequence.starts_at, sequence.seconds, sequence.overlap)
+    and every song in songs {
+      every row in station.edits { row.edit_id != song.edit_id or not row.is_withdrawn }
+    }
+}
+
+// Whether it gives the first problem that applies, and the first song that has it.
+spec fn is_right(
+  verdict: Verdict,
+  station: Station,
+  sequence: Sequence,
+  is_gap_taken: Bool,
+) -> Bool {
+  songs = verdict.songs
+  are_playable = every song in songs { can_be_played(song, station) }
+  has_room = are_playable and fits(songs, sequence) and not is_gap_taken
+  match verdict.problem {
+    some(:not_playable(first)) => first < songs.size
+      and every at in 0..=first { can_be_played(songs[at], station) == (at < first) }
+    some(:does_not_fit) => are_playable and not fits(songs, sequence)
+    some(:gap_taken) => are_playable and fits(songs, sequence) and is_gap_taken
+    some(:too_soon(first)) => has_room
+      and first < songs.size
+      and every at in 0..=first { is_well_spaced(songs, at, station) == (at < first) }
+    none => has_room and every at in 0..songs.size { is_well_spaced(songs, at, station) }
+  }
+}
+
+spec fn can_be_played(song: SongView, station: Station) -> Bool {
+  any row in station.edits { is_permitted_cut(song, row) and not row.is_withdrawn }
+}
+
+spec fn fits(songs: [SongView], sequence: Sequence) -> Bool {
+  is_cued(songs, sequence.starts_at, sequence.seconds, sequence.overlap)
+    and every at in 0..songs.size { is_heard_alone(songs, at) }
+}
+
+spec fn is_well_spaced(songs: [SongView], at: Int, station: Station) -> Bool {
+  song = songs.get(at) else return false
+  (every earlier in songs[..at] { are_unrelated(song, earlier) })
+    and every play in station.plays { has_rested(song, play, station.policy) }
 }

@@ -69,3 +69,21 @@ pub proof fn apart_by_their_ends(slot: Slot, play: Play, spacing: Int) {
   theirs = max(play.starts, min(ours, play.starts + play.seconds - 1))
   prove if keeps_apart(slot, play, spacing) { are_apart(ours, theirs, spacing) }
 }
+
+// Whether this slot is spaced from the log, and repeats no earlier one.
+pub spec fn is_clear(slots: [Slot], at: Int, gap: Gap) -> Bool {
+  slot = slots.get(at) else return false
+  (every earlier in slots[..at] { are_strangers(slot.track, earlier.track) })
+    and every play in gap.log { is_clear_of(slot, play, gap) }
+}
+
+pub spec fn are_strangers(a: Track, b: Track) -> Bool {
+  a.song_id != b.song_id and every name in a.performers { not b.performers.has(name) }
+}
+
+pub spec fn is_clear_of(slot: Slot, play: Play, gap: Gap) -> Bool {
+  (play.song_id != slot.track.song_id or keeps_apart(slot, play, gap.song_spacing))
+    and every name in slot.track.performers {
+      if play.performers.has(name) { keeps_apart(slot, play, gap.artist_spacing) }
+    }
+}
