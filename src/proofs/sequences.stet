@@ -47,10 +47,6 @@ proof fn views_agree_with_slots(
   claim agree(songs, slots, station, gap, sequence)
 
   rules.timing_is_needed(slots, gap)
-  if rules.fits_exactly(slots, gap) and rules.each_is_heard_alone(slots) {
-    prove every slot in slots { 0 <= slot.starts <= max_length }
-    prove fits(songs, sequence)
-  }
 
   if not fits(songs, sequence) { return }
   slots_fit_too(songs, slots, gap, sequence)
@@ -86,10 +82,6 @@ proof fn slots_fit_too(songs: [SongView], slots: [Slot], gap: Gap, sequence: Seq
       and songs[at].starts_at.micros() == micros_after(sequence.starts_at, slot.starts)
   }
 
-  prove every at, slot in slots {
-    songs[at].starts_at.micros() == micros_after(sequence.starts_at, slot.starts)
-  }
-
   rules.timing_suffices(slots, gap)
 }
 
@@ -106,7 +98,6 @@ proof fn views_are_unique(
   claim songs == offered
 
   slots_fit_too(offered, slots, gap, sequence)
-  prove every at, song in offered { songs[at] == song }
 }
 
 spec fn is_usable(slot: Slot, station: Station) -> Bool {
