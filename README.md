@@ -1,6 +1,6 @@
 # Songs Before the News
 
-An HTTP service on Postgres that fills the gap before a bulletin. The librarian records songs, their edits and where each can be faded. The producer enters the gap, and gets sequences of up to four songs that fit it to the second, keep to the station's spacing, and are ranked by its targets for local music and languages.
+An HTTP service on Postgres that fills the gap before a bulletin. The librarian records songs, their edits and where each can be faded. The producer enters the gap, and gets sequences of up to four songs that fit it to the second, keep to the station's spacing, and are ranked by its targets for local music and languages. They book one, and replace it if the gap changes.
 
 ## Running it
 
@@ -28,11 +28,14 @@ The answer is Jailer in full and Essence faded at 180 s, since 246 + 180 less a 
 
 ## Routes
 
-Every route but `/healthz` needs a bearer token. A librarian may do all that a producer may, and an admin all that a librarian may. Lists take `limit` and `after`, which is the last page's `next`. A write that's repeated with the same `Idempotency-Key` header gets the first reply, except for a new token, or 409 if that reply's song has since been merged away.
+Every route but `/healthz` needs a bearer token. A librarian may do all that a producer may, and an admin all that a librarian may. Lists take `limit` and `after`, which is the last page's `next`. A write that's repeated with the same `Idempotency-Key` header gets the first reply, except for a new token, or 409 if a song in that reply has since been merged away.
 
 | Route | Who | Takes (`?` is optional) |
 |-|-|-|
-| `GET /fills` | producer | `seconds`, `bulletin_at?` (else the gap starts now), `overlap_seconds?`, `limit?` (5, and at most 50) |
+| `GET /fills` | producer | `seconds`, `bulletin_at?` (else the gap starts now), `overlap_seconds?`, `limit?` (5, and at most 50), `replaces?`, `aired?` |
+| `POST /bookings` | producer | `seconds`, `bulletin_at`, `overlap_seconds?`, `songs` (one to four, each with `edit_id` and `seconds`), `replaces?`, `aired?` |
+| `GET /bookings`, `GET /bookings/:id` | producer | Nothing. The latest bulletin is listed first |
+| `DELETE /bookings/:id` | producer | `aired?`, in the query |
 | `POST /plays` | producer | `edit_id`, `starts_at`, `seconds` |
 | `GET /plays`, `DELETE /plays/:id` | producer | |
 | `GET /songs`, `GET /songs/:id`, `GET /songs/:id/edits` | producer | `title?` searches the list of songs |
@@ -67,6 +70,29 @@ A fill's `shortfall` adds up the percentage points by which each target would be
 
 With 20,000 songs, an answer takes about half a second. If a search is so hard that it gives up, which takes a few seconds, the answer has `"is_complete": false`. The fills that it does have are still the best, but there may be others even if it has none. Each question loads the whole library, and gets 507 if that takes over 256 MiB. With short names, 200,000 edits fit and 400,000 don't.
 
+## Bookings
+
+A booking takes a gap and logs its songs. Book those two songs before the news at noon. When the bulletin is put back 30 s while Jailer is on air, ask what fits, and replace the booking:
+
+    api /bookings --json '{"seconds": 423, "bulletin_at": "2027-03-01T12:00:00+01:00", "songs": [{"edit_id": 1, "seconds": 246}, {"edit_id": 2, "seconds": 180}]}'
+    api '/fills?seconds=210&bulletin_at=2027-03-01T12:00:30%2B01:00&replaces=1&aired=1'
+    api /bookings --json '{"seconds": 210, "bulletin_at": "2027-03-01T12:00:30+01:00", "songs": [{"edit_id": 2, "seconds": 210}], "replaces": 1, "aired": 1}'
+
+`replaces` is the id of a booking to treat as gone. `aired` says how many of its first songs did go out, and their plays stay as ordinary ones. A booked play has a `booking_id`, and deleting it gets 409 `play_is_booked`, so cancel or replace its booking instead.
+
+A booking gets 409 with the first of these that applies. The first and last name the first song at fault, as in "song 2".
+
+| Code | Why |
+|-|-|
+| `not_playable` | An edit is withdrawn, unsuitable for mornings, or stopped where it can't be |
+| `does_not_fit` | The lengths don't make the gap, or a song is never heard by itself |
+| `gap_taken` | The gap shares a second with another booking's |
+| `too_soon` | A song or a performer breaks spacing, or comes twice |
+
+Later changes to the library, the policy or the log never move a booking. If it would now be refused, it shows that code as its `problem`.
+
+Each booking is judged again as it's shown. With a play every four minutes, a page of 100 takes 0.2 s if artists are spaced by an hour, and 4 s if by a week. With a week's spacing and 70 of the longest names on each of 400 plays, each booking takes half a second, so a page needs a smaller `limit` or it gets 504.
+
 ## How sure it is
 
 ### Proved
@@ -79,7 +105,9 @@ With 20,000 songs, an answer takes about half a second. If a search is so hard t
 
 That proof starts from the rows, and ends just before the answer is written as JSON. It takes for granted that no edit is loaded twice, that times are whole seconds and that the gap is before the year 9000. An answer with no fills would satisfy it, so that fills are found is only tested.
 
-**Enough of the log is asked for.** Whatever the policy, a play that starts outside the times that are worked out for the query can't affect spacing or the targets (`times_that_matter` in src/fills.stet).
+**A sequence is accepted just when it keeps those same rules,** has no withdrawn edit and has a free gap (`Station.judge` in src/sequences.stet). It's then shown as that fill would be. Otherwise it's given the first problem that applies, and the first song at fault. This too is about the rows that were loaded, and takes the same things for granted. Finding whether the gap is free, leaving out a replaced booking's plays, saving the booking and writing a problem as its code and message are only tested.
+
+**Enough of the log is asked for.** Whatever the policy, a play that starts outside the times that are worked out for the query can't affect spacing or the targets (`times_that_matter` in src/fills.stet). A booking has a query for each spacing, and the same holds of the times for a spacing (`times_within`). That each query is given the right spacing and songs is only tested.
 
 **The last check refuses nothing that it shouldn't.** Each fill is checked on every call by `approve` (src/rules.stet), which passes exactly the sequences that keep the rules, and never panics. It can't refuse a fill that the search found (`suggest` in src/search.stet).
 
@@ -94,12 +122,13 @@ Apart from `approve`, these are about calls that return, and don't rule out othe
 - The search finds every set of songs that fits, offers each once and in the right order, and says when it gave up. It's compared with trying every sequence, in thousands of small libraries (src/search.tests).
 - It finds a fill that's hidden among 2,000 songs that are resting or share a few performers, without giving up (src/hard_gaps.tests).
 - The gap starts when the producer said, the queries return the right edits and plays with all of their performers, and the reply shows the right times, shortfalls and counts. Besides cases made by hand, the server on a real Postgres is compared with trying every sequence, while its songs, edits, log and policy change and its songs are merged at random (src/stations.tests).
+- Bookings are made, refused, replaced, cancelled and given a `problem` as a plain model says, while the station changes at random, and every fill that's offered can be booked (src/stations.tests). Bookings that are made at the same time keep the rules, and a refused one changes nothing (src/bookings.tests).
 - Two spellings of a name are matched (src/names.tests). The proofs take that matching as given, and take songs with different ids to be different songs.
 - A song or a correction is refused just when it would make twins (src/twins.tests).
 - A merge gives both songs' edits one play history, loses nothing that's written at the same time, and changes nothing if it's refused (src/merges.tests).
 - The routes, the roles, the limits on sizes, simultaneous writes and retries.
-- The built server on libraries of 20,000 songs, and merging among other writers (the scripts in test/, which need Python and psql).
+- The built server on libraries of 20,000 songs, and merging and booking among other writers (the scripts in test/, which need Python and psql).
 
 ### Checked by the database on every write
 
-A fade point is inside its edit, a play is logged once, no song is removed while it has an edit or an edit while it has a play, and no two songs have the same identity, which is a hash of the title and artists. Twins that only have the same people are refused by the server, and not by the database.
+A fade point is inside its edit, a play is logged once, no two bookings share a second, no play is deleted while it's booked, no song is removed while it has an edit or an edit while it has a play, and no two songs have the same identity, which is a hash of the title and artists. Twins that only have the same people are refused by the server, and not by the database.
