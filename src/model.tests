@@ -10,6 +10,7 @@ pub data World {
   gap: Gap,
   wanted: List<(Subject, Percent)>,
   recent: List<Kind>,
+  opens_with: Int? = none,
 }
 
 pub fn World.allows(self, picks: [Pick]) -> Bool {
@@ -20,6 +21,7 @@ pub fn World.allows(self, picks: [Pick]) -> Bool {
     alone_from = if at == 0 { starts } else { starts + @gap.overlap }
     alone_to = if at == picks.size - 1 { ends } else { ends - @gap.overlap }
     if alone_from >= alone_to or not track.suits_mornings { return false }
+    if at == 0 and @opens_with is some(promised) and track.song_id != promised { return false }
 
     for earlier in picks[..at] {
       other = @library[earlier.item].track

@@ -19,17 +19,18 @@ const effort_for_variety = 10_000_000
 const effort_for_sieve = 1_000_000_000
 
 // Finds up to `wanted` fills, each of a different set of songs. The smallest shortfall comes first,
-// and then the fewest songs.
+// and then the fewest songs. If `opens_with` is a song's id, they all begin with that song.
 pub fn best(
   library: [Item],
   gap: Gap,
   standing: Standing,
   wanted: Size,
+  opens_with: Int? = none,
   effort: Size = usual_effort,
 ) -> Outcome {
   claim every suggestion in result.suggestions { is_right(suggestion, library, gap, standing) }
 
-  stock = Stock.of(library, gap)
+  stock = Stock.of(library, gap, opens_with)
   var search = Search { wanted, finder: Finder(effort) }, is_complete = true
   var sieve = Sieve(stock, effort_for_sieve)
   for mix in ranked_mixes(stock, standing) {
@@ -96,7 +97,7 @@ fn ranked_mixes(stock: Stock, standing: Standing) -> List<Size> {
   var ranked = List<(Int, Size)>()
   for index in 1..stock.mixes.size {
     mix = stock.mixes[index]
-    if not stock.has_artists_for(mix) { continue }
+    if not stock.has_opening_for(mix) or not stock.has_artists_for(mix) { continue }
     kinds = mix.shelves.map(shelf => stock.shelves[shelf].kind)
     ranked.push((standing.shortfall(kinds), index))
   }
@@ -128,13 +129,27 @@ fn Search.add_varied_fills(edit self, stock: Stock, mix: Size) {
   claim @is_for(stock)
 
   while not @has_enough() {
-    offered = @found.keys().flat_map(songs => songs)
+    offered = @songs_to_vary(stock)
     ending = @variety_finder.ending(stock, Rest { mix, starts: 0 }, offered) catch OutOfEffort(_) {
       return
     }
 
+    // A promised song by itself has nothing to vary, so it would be found again and again.
+    count = @found.size
     @add(stock, ending else return)
+    if @found.size == count { return }
   }
+}
+
+// Returns the songs that have been offered, apart from a promised one, which is in every fill.
+fn Search.songs_to_vary(self, stock: Stock) -> List<Mark> {
+  from = if stock.opens_with is none { 0 } else { 1 }
+  var songs = List<Mark>()
+  for _, picks in @found {
+    for pick in picks[from..] { songs.push(stock.song_mark(pick.item)) }
+  }
+
+  songs
 }
 
 // Adds the fills that begin with `picks` and go on with `rest`.

@@ -66,13 +66,17 @@ fn compare_with_model(world: World, wanted: Size) -> List<Size> {
   var fits = world.fits()
   ranks = fits.map((songs, shortfall) => (shortfall, songs.size)).sorted()
 
-  outcome = best(world.library, world.gap, Standing.of(world.wanted, world.recent), wanted)
+  standing = Standing.of(world.wanted, world.recent)
+  outcome = best(world.library, world.gap, standing, wanted, world.opens_with)
   found = outcome.suggestions
   expect outcome.is_complete
   expect found.map(each => (each.shortfall, each.fill.slots.size)) == ranks.first_items(wanted)
   for suggestion in found {
     songs = suggestion.fill.slots.map(slot => slot.track.song_id).sorted()
     expect fits.swap_remove(songs) == some(suggestion.shortfall)
+    if world.opens_with is some(promised) {
+      expect suggestion.fill.slots[0].track.song_id == promised
+    }
   }
 
   found.map(each => each.fill.slots.size)
@@ -93,14 +97,36 @@ test "it does so in 2,000 fixed worlds, which have fills of every size" {
   expect [1, 2, 3, 4].all(size => (counts.get(size) else 0) >= 100)
 }
 
+test "it does so when any song is promised, even one that isn't in the library" (
+  seed: u64,
+  wanted: u8,
+) {
+  for song_id in 0..8 {
+    _ = compare_with_model(World { ..some_world(seed), opens_with: song_id }, wanted)
+  }
+}
+
+test "it does so in 2,000 fixed worlds with a promised song, which have fills of every size" {
+  set_time_limit(120s)
+  var sizes = List<Size>()
+  for seed in 0..2000 {
+    var world = some_world(u64(seed))
+    world.opens_with = world.library[seed % world.library.size].track.song_id
+    sizes += compare_with_model(world, wanted: if seed % 2 == 0 { 100 } else { 3 })
+  }
+
+  for songs in 1..=4 { expect sizes.count(size => size == songs) >= 100 }
+}
+
 test "a search that gives up says so, and what it has found is still the best" {
+  opens_with = each(none, some(1))
   var partial_answers = 0
   for seed in 0..200 {
     world = some_world(u64(seed))
     standing = Standing.of(world.wanted, world.recent)
-    all = best(world.library, world.gap, standing, 10).suggestions
+    all = best(world.library, world.gap, standing, 10, opens_with).suggestions
     for effort in [0, 3000, 10_000, 30_000, 100_000] {
-      outcome = best(world.library, world.gap, standing, 10, effort)
+      outcome = best(world.library, world.gap, standing, 10, opens_with, effort)
       expect outcome.suggestions == all.first_items(outcome.suggestions.size)
       if outcome.suggestions.size < all.size {
         expect not outcome.is_complete
@@ -152,4 +178,16 @@ test "equally good fills have different songs, where the library allows it" {
   found = best(real_library(edit rng, 600, 100), gap_of(900), Standing.of([], []), 5).suggestions
   songs = found.flat_map(each => each.fill.slots.map(slot => slot.track.song_id))
   expect songs.size == 5 * 3 and Set.of(songs).size == songs.size
+}
+
+test "the songs after a promised one are varied, even once it has been offered by itself" {
+  var rng = random.new(1)
+  var library = real_library(edit rng, 600, 100)
+  fits_alone = each(false, true)
+  if fits_alone { library[7].track.seconds = 900 }
+
+  found = best(library, gap_of(900), Standing.of([], []), 10, opens_with: 7).suggestions
+  songs = found.flat_map(each => each.fill.slots[1..].map(slot => slot.track.song_id))
+  expect found.size == 10 and (found[0].fill.slots.size == 1) == fits_alone
+  expect found[9].fill.slots.size == 3 and Set.of(songs).size == songs.size
 }

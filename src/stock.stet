@@ -12,9 +12,10 @@ pub data Item { track: Track, kind: Kind }
 pub type Mark = Size
 type Marked = song(Int) | performer(Text)
 
-// The items of one kind.
+// The items of one kind. A promised song has a shelf to itself, and then no other can open a fill.
 pub data Shelf {
   kind: Kind,
+  can_open: Bool,
   items_by_length: Map<Length, List<Size>> = Map(),  // By each length that they can be played for.
   leads: List<Mark> = [],  // Their different first marks, up to as many as a fill could need.
 }
@@ -23,6 +24,7 @@ type Span { from: Int, to: Int }
 
 pub type Stock {
   pub readonly gap: Gap,
+  pub readonly opens_with: Int?,  // The id of the song that's been promised, if one has.
   pub readonly shelves: List<Shelf>,
   pub readonly mixes: List<Mix>,
   pub readonly marks: List<List<Mark>>,  // For each item: its performers, and then its song.
@@ -37,7 +39,7 @@ pub type Stock {
   claim every play in @gap.log { has_every_span(@off_air, play, @numbers, @gap) }
 
 // Items are known by their index in `library`, and the shelves keep them in that order.
-pub fn Stock.of(library: [Item], gap: Gap) -> Stock {
+pub fn Stock.of(library: [Item], gap: Gap, opens_with: Int? = none) -> Stock {
   var numbers = Map<Marked, Mark>(), marks = List<List<Mark>>()
   for index, item in library {
     invariant marks.size == index
@@ -46,10 +48,11 @@ pub fn Stock.of(library: [Item], gap: Gap) -> Stock {
   }
 
   off_air = off_air_spans(numbers, gap)
-  shelves = shelve(library, marks, off_air, gap)
+  shelves = shelve(library, marks, off_air, gap, opens_with)
   lengths = shelves.map(shelf => shelf.items_by_length.keys())
   Stock {
     gap,
+    opens_with,
     shelves,
     mixes: mixes.all(lengths, mixes.longest_total(gap)),
     marks,
@@ -84,21 +87,36 @@ fn marked_by(song_id: Int, performers: [Text]) -> List<Marked> {
 }
 
 // A length that can't be played anywhere in the gap is left out, or the search would spend its
-// effort on mixes that need it.
-fn shelve(library: [Item], marks: [List<Mark>], off_air: [List<Span>], gap: Gap) -> List<Shelf> {
+// effort on mixes that need it. So is a promised song's, if it can't be played at the start.
+fn shelve(
+  library: [Item],
+  marks: [List<Mark>],
+  off_air: [List<Span>],
+  gap: Gap,
+  opens_with: Int?,
+) -> List<Shelf> {
   claim every shelf in result { is_all_playable(shelf, library) }
 
-  var shelves = Map<Kind, Shelf>()
+  var shelves = Map<(Kind, Bool), Shelf>()
   for index, item in library {
     invariant every _, each in shelves { is_all_playable(each, library) }
 
     if not item.track.suits_mornings { continue }
-    room = longest_clear_time(marks[index].flat_map(mark => off_air[mark]), gap)
+    is_promised = opens_with == some(item.track.song_id)
+    can_open = is_promised or opens_with is none
+    key = (item.kind, can_open)
+    spans = marks[index].flat_map(mark => off_air[mark])
+    room = if is_promised {
+      clear_time_at_start(spans, gap)
+    } else {
+      longest_clear_time(spans, gap)
+    }
+
     for length in Set.of([item.track.seconds] + item.track.fade_points) {
       invariant every _, each in shelves { is_all_playable(each, library) }
 
       if length > room { continue }
-      edit shelf = shelves.get_or_insert_by(item.kind, () => Shelf { kind: item.kind })
+      edit shelf = shelves.get_or_insert_by(key, () => Shelf { kind: item.kind, can_open })
       shelf.items_by_length.get_or_insert(length, []).push(index)
       if shelf.leads.size < max_songs { shelf.leads.push_unique(marks[index][0]) }
     }
@@ -116,6 +134,11 @@ fn longest_clear_time(spans: [Span], gap: Gap) -> Int {
   }
 
   max(longest, gap.seconds - clear_from)
+}
+
+// Returns the seconds of the gap that come before any of the spans, which all reach into it.
+fn clear_time_at_start(spans: [Span], gap: Gap) -> Int {
+  spans.map(span => max(span.from, 0)).min() else gap.seconds
 }
 
 fn off_air_spans(numbers: Map<Marked, Mark>, gap: Gap) -> List<List<Span>> {
@@ -160,4 +183,9 @@ pub fn Stock.song_mark(self, item: Size) -> Mark {
 // Each song needs an artist of its own. The search would find that out too, but only slowly.
 pub fn Stock.has_artists_for(self, mix: Mix) -> Bool {
   Set.of(mix.shelves.flat_map(shelf => @shelves[shelf].leads)).size >= mix.shelves.size
+}
+
+// Whether the mix has the promised song just once, if there is one.
+pub fn Stock.has_opening_for(self, mix: Mix) -> Bool {
+  @opens_with is none or mix.shelves.count(shelf => @shelves[shelf].can_open) == 1
 }

@@ -47,3 +47,17 @@ test "a length is shelved exactly if the log lets it be played somewhere in the 
     expect stock.shelves.any(shelf => shelf.items_by_length.has(length)) == has_room
   }
 }
+
+test "a promised song's length is shelved exactly if the log lets it open the gap" (
+  plays: List<NearGap>,
+  fade: u8,
+) {
+  log = plays.map(starts => Play { song_id: 9, performers: ["tems"], starts, seconds: 20 })
+  gap = Gap { ..gap_of(300, log), artist_spacing: 30 }
+  lengths: List<Length> = [200, 1 + Int(fade) % 200]
+  stock = Stock.of([item(1, ["wizkid", "tems"], lengths)], gap, opens_with: 1)
+  for length in lengths {
+    expect stock.shelves.any(shelf => shelf.items_by_length.has(length))
+      == stock.is_clear(0, 0, length)
+  }
+}
