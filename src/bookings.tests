@@ -48,15 +48,8 @@ fn ask(seconds: Int, before: Str, more: Str = "") -> Reply {
   admin().get("/fills?seconds={seconds}&bulletin_at={at(before)}{more}")
 }
 
-// Returns the edits and lengths of each fill.
 fn offered(seconds: Int, before: Str, more: Str = "") -> List<List<(Int, Int)>> {
-  reply = ask(seconds, before, more)
-  List.filled_by(reply.int_at("fills.size"), fill => {
-    List.filled_by(reply.int_at("fills.{fill}.songs.size"), song => {
-      path = "fills.{fill}.songs.{song}"
-      (reply.int_at("{path}.edit_id"), reply.int_at("{path}.seconds"))
-    })
-  })
+  scenes.offered_cuts(ask(seconds, before, more))
 }
 
 data PlayList is Json { items: List<Logged> }

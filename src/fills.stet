@@ -32,9 +32,17 @@ data Question is http.Query {
   limit: Limit = 5,
   replaces: Int? = none,
   aired: Size = 0,
+  opens_with: Int?? = none,  // A song's id. An empty value is `some(none)`.
 }
 
+fn Question.promised_song(self) -> Int? { try @opens_with }
+
 fn find_fills(_: SignedIn<Text>, request: http.Request, question: Question) -> Answer {
+  // If an empty value counted as left out, the fills would open with songs that weren't promised.
+  if question.opens_with is some(given) {
+    _ = error.check_field("opens_with", given, "it has to be an integer")
+  }
+
   starts_at = match question.bulletin_at {
     some(bulletin_at) => bulletin_at - Duration.from_seconds(question.seconds)
     none => Clock.now().round_up(1s)
@@ -42,6 +50,7 @@ fn find_fills(_: SignedIn<Text>, request: http.Request, question: Question) -> A
 
   station = db.snapshot(tx => {
     ignored_plays = unaired(edit tx, question.replaces, question.aired)
+    if question.promised_song() is some(id) { check_song_exists(edit tx, id) }
     load_station(edit tx, starts_at, question.seconds, ignored_plays)
   })
 
@@ -76,6 +85,11 @@ const credit_columns: Sql = """
   edit.song_id, song.artists || song.featured || edit.featured as performers,
   song.is_local, song.language
   """
+
+fn check_song_exists(edit tx: Tx, id: Int) {
+  found = tx.one<Int>("select id from {access.songs()} where id = {id}")
+  if found is none { fail error.not_found("there's no such song") }
+}
 
 fn load_station(
   edit tx: Tx,
@@ -260,7 +274,7 @@ fn answer(station: Station, question: Question, starts_at: Moment) -> Answer {
   overlap = question.overlap_seconds else station.policy.overlap_seconds
   (gap, standing) = (station.gap(starts_at, question.seconds, overlap), station.standing(starts_at))
   library = station.library()
-  outcome = search.best(library, gap, standing, question.limit)
+  outcome = search.best(library, gap, standing, question.limit, question.promised_song())
   fills = outcome.suggestions.map(suggestion => FillView {
     shortfall: Points.units(suggestion.shortfall),
     counts: counts_after(standing, suggestion),

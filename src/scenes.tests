@@ -101,3 +101,13 @@ pub fn booking_body(
 }
 
 data ChosenSong is json.Json { edit_id: Int, seconds: Int }
+
+// Returns the edits and lengths of each fill.
+pub fn offered_cuts(reply: Reply) -> List<List<(Int, Int)>> {
+  List.filled_by(reply.int_at("fills.size"), fill => {
+    List.filled_by(reply.int_at("fills.{fill}.songs.size"), song => {
+      path = "fills.{fill}.songs.{song}"
+      (reply.int_at("{path}.edit_id"), reply.int_at("{path}.seconds"))
+    })
+  })
+}
