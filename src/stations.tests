@@ -336,14 +336,20 @@ fn Station.check_offer(self, world: World, offer: Offer) {
 }
 
 // Asks about a random gap, and returns the number of songs in each fill.
-fn Station.compare_with_model(self, edit rng: Rng, more: Str = "") -> List<Size> {
+fn Station.compare_with_model(
+  self,
+  edit rng: Rng,
+  more: Str = "",
+  opens_with: Int? = none,
+) -> List<Size> {
   (seconds, limit) = (beat * rng.between(1, 12), one_of(edit rng, [1, 3, 50]))
   overlap: Int? = if rng.chance(0.3) { beat * rng.below(3) } else { none }
   var path = "/fills?seconds={seconds}&limit={limit}&bulletin_at={gap_starts_at + 1s * seconds}"
   if overlap is some(chosen) { path += "&overlap_seconds={chosen}" }
+  if opens_with is some(song_id) { path += "&opens_with={song_id}" }
   answer = json.decode<Answer>(admin().get(path + more).body)
 
-  world = @world(seconds, overlap)
+  world = World { ..@world(seconds, overlap), opens_with }
   var fits = world.fits()
   ranks = fits.map((songs, shortfall) => (shortfall, songs.size)).sorted()
   expect answer.is_complete
@@ -394,6 +400,27 @@ test "it does so while a station's songs are merged, until one is left" (seed: u
       station.merge(pair[0], into: pair[1])
       for _ in 0..3 { _ = station.compare_with_model(edit rng) }
     }
+  })
+}
+
+test "it does so whichever song is promised, while the station changes and its songs are merged" {
+  set_time_limit(120s)
+  with_server(() => {
+    var rng = random.new(1), sizes = List<Size>()
+    var station = Station(edit rng)
+    for round in 0..100 {
+      station.change(edit rng)
+      if round is 70 | 80 | 90 {
+        pair = rng.sample(station.songs.keys(), 2)
+        station.merge(pair[0], into: pair[1])
+      }
+
+      for id, _ in station.songs {
+        sizes += station.compare_with_model(edit rng, opens_with: id)
+      }
+    }
+
+    for songs in 1..=4 { expect sizes.count(size => size == songs) >= 20 }
   })
 }
 
@@ -571,13 +598,13 @@ test "every fill that's offered can be booked" (seed: u64) {
   with_server(() => {
     var rng = random.new(seed)
     var station = Station(edit rng)
-    for _ in 0..6 {
+    for song_id in 1..=6 {
       station.change(edit rng)
       seconds = beat * rng.between(1, 12)
       bulletin_at = "{gap_starts_at + 1s * seconds}"
-      answer =
-        json.decode<Answer>(admin().get("/fills?seconds={seconds}&bulletin_at={bulletin_at}").body)
-      for offer in answer.fills {
+      path = "/fills?seconds={seconds}&bulletin_at={bulletin_at}"
+      paths = [path, "{path}&opens_with={song_id}"]
+      for offer in paths.flat_map(asked => json.decode<Answer>(admin().get(asked).body).fills) {
         songs = offer.songs.map(cue => (cue.edit_id, cue.seconds))
         booked = admin().post("/bookings", scenes.booking_body(songs, seconds, bulletin_at))
         expect booked.status() == 201 and json.decode<Booked>(booked.body).songs == offer.songs
