@@ -56,7 +56,13 @@ fn play_last_song(edit world: World, ended_ago: Int) {
 }
 
 fn ask(world: World) -> search.Outcome {
-  search.best(world.library, world.gap, Standing.of(world.wanted, world.recent), 5)
+  search.best(
+    world.library,
+    world.gap,
+    Standing.of(world.wanted, world.recent),
+    5,
+    world.opens_with,
+  )
 }
 
 test "the songs that have rested are offered, however many others are still resting" {
@@ -137,11 +143,53 @@ fn expect_to_find_hidden_fill(seed: u64, obstacle: Obstacle, stars: Size) {
   add_obstructed_songs(edit world, edit rng, obstacle, stars)
   for n, seconds in lengths { add_song(edit world, ["visitor {n}"], seconds, foreign) }
 
-  outcome = ask(world)
-  expect outcome.is_complete and not outcome.suggestions.is_empty()
+  for opens_with in [none, some(world.library.size - 1)] {
+    outcome = ask(World { ..world, opens_with })
+    expect outcome.is_complete and not outcome.suggestions.is_empty()
+  }
 }
 
 test "if something fits it's offered, whatever is in the way of the better mixes" {
   set_time_limit(120s)
   expect_to_find_hidden_fill(u64(each(0..3)), each(Obstacle.all), stars: each(1, 2, 3))
+}
+
+// ## Songs that a promised one gets in the way of
+
+// Adds the gap's only fill, which ranks last, and promises its first song.
+fn expect_to_find_promised_fill(take world: World, performers: [Text]) {
+  world.opens_with = world.library.size
+  add_song(edit world, performers, 300, foreign)
+  world.library[world.library.size - 1].track.fade_points =
+    List.filled_by(30, n => Length(150 + 5 * n))
+  for n, seconds in [300, 300, world.gap.seconds - 891] {
+    add_song(edit world, ["visitor {n}"], seconds, foreign)
+  }
+
+  outcome = ask(world)
+  expect outcome.is_complete and outcome.suggestions.size == 1
+}
+
+test "a fill is found, though every better song has one of the promised song's performers" {
+  var rng = random.new(1), world = empty_world(1000)
+  stars = List.filled_by(each(1, 4, 10, 70), n => "star {n}")
+  for n in 0..2000 {
+    performers = ["artist {n % 400}", stars[n % stars.size]]
+    add_song(edit world, performers, rng.between(150, 330), some_kind(edit rng))
+  }
+
+  expect_to_find_promised_fill(world, stars)
+}
+
+test "a fill is found, though every better song is only clear while the promised one is on air" {
+  var rng = random.new(1), world = empty_world(1000)
+  for n in 0..2000 {
+    seconds = rng.between(150, 290)
+    add_song(edit world, ["artist {n % 400}"], seconds, some_kind(edit rng))
+
+    // Each artist is booked for an hour and 290 s after the gap starts.
+    if n < 400 { play_last_song(edit world, ended_ago: -3890 - seconds) }
+  }
+
+  expect_to_find_promised_fill(world, ["star"])
 }

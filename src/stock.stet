@@ -87,7 +87,8 @@ fn marked_by(song_id: Int, performers: [Text]) -> List<Marked> {
 }
 
 // A length that can't be played anywhere in the gap is left out, or the search would spend its
-// effort on mixes that need it. So is a promised song's, if it can't be played at the start.
+// effort on mixes that need it. So are a promised song's lengths that can't open the gap, and the
+// items that could never follow it.
 fn shelve(
   library: [Item],
   marks: [List<Mark>],
@@ -97,6 +98,7 @@ fn shelve(
 ) -> List<Shelf> {
   claim every shelf in result { is_all_playable(shelf, library) }
 
+  taken = promised_marks(library, marks, opens_with)
   var shelves = Map<(Kind, Bool), Shelf>()
   for index, item in library {
     invariant every _, each in shelves { is_all_playable(each, library) }
@@ -104,6 +106,8 @@ fn shelve(
     if not item.track.suits_mornings { continue }
     is_promised = opens_with == some(item.track.song_id)
     can_open = is_promised or opens_with is none
+    if not can_open and marks[index].any(mark => taken.has(mark)) { continue }
+
     key = (item.kind, can_open)
     spans = marks[index].flat_map(mark => off_air[mark])
     room = if is_promised {
@@ -123,6 +127,18 @@ fn shelve(
   }
 
   shelves.values()
+}
+
+// Returns the marks that the promised song has in every edit.
+fn promised_marks(library: [Item], marks: [List<Mark>], opens_with: Int?) -> Set<Mark> {
+  song_id = opens_with else return Set()
+  var common: List<Mark>? = none
+  for index, item in library {
+    if item.track.song_id != song_id { continue }
+    common = (common else marks[index]).filter(mark => marks[index].has(mark))
+  }
+
+  Set.of(common else [])
 }
 
 // Returns the most seconds in a row that are in the gap and in none of the spans.
