@@ -68,16 +68,19 @@ class Library:
         call("POST", "/plays", {"edit_id": edit, "starts_at": f"{starts_at:%FT%TZ}", "seconds": 60})
         self.plays.append((edit, ends - 60, ends))
 
-    def ask(self, seconds, expected, is_complete=True):
+    def ask(self, seconds, expected, is_complete=True, opens_with=None):
+        query = f"seconds={seconds}" + (f"&opens_with={opens_with}" if opens_with else "")
         began = time.monotonic()
-        answer = call("GET", f"/fills?seconds={seconds}&limit=50&bulletin_at={BULLETIN:%FT%TZ}")
+        answer = call("GET", f"/fills?{query}&limit=50&bulletin_at={BULLETIN:%FT%TZ}")
         fills = answer["fills"]
-        print(f"{self.name}, {seconds} s: {len(fills)} fills in {time.monotonic() - began:.2f} s")
+        print(f"{self.name}, {query}: {len(fills)} fills in {time.monotonic() - began:.2f} s")
         assert (len(fills), answer["is_complete"]) == (expected, is_complete)
         ranks = [(fill["shortfall"], len(fill["songs"])) for fill in fills]
         assert ranks == sorted(ranks)
         for fill in fills:
             self.check(fill["songs"], seconds)
+            assert opens_with in (None, fill["songs"][0]["song_id"])
+        return fills
 
     def check(self, songs, gap):
         assert 1 <= len(songs) <= 4
@@ -115,7 +118,8 @@ def record_the_largest_song():
     song = call("POST", "/songs", {**details, "is_local": True, "language": "a" * 40})
     details = {"name": names[0], "featured": names[11:], "fade_points": list(range(1, 31))}
     call("POST", f"/songs/{song['id']}/edits", {**details, "seconds": 7200, "suits_mornings": True})
-    assert len(call("GET", "/fills?seconds=7200")["fills"][0]["songs"][0]["performers"]) == 70
+    for query in ["seconds=7200", f"seconds=7200&opens_with={song['id']}"]:
+        assert len(call("GET", f"/fills?{query}")["fills"][0]["songs"][0]["performers"]) == 70
 
 
 def run():
@@ -135,6 +139,11 @@ def run():
     with ThreadPoolExecutor(3) as producers:
         list(producers.map(lambda seconds: library.ask(seconds, 50), [200, 437, 900, 1600]))
 
+    # No song is offered twice after the promised one.
+    fills = library.ask(900, 50, opens_with=1)
+    assert len({song["song_id"] for fill in fills for song in fill["songs"][1:]}) == 3 * 50
+    library.ask(1600, 0, opens_with=1)
+
     # Three overlaps fit 901 s when every length is a multiple of 5, but no number fits 903 s.
     library = Library("rounded", ordinary, rounding=5)
     library.ask(901, 50)
@@ -144,12 +153,17 @@ def run():
     library = Library("one artist has the long songs", one_long_player)
     library.ask(2500, 50)
     library.ask(3000, 0)
+    for promised in [1, 200]:
+        library.ask(2500, 50, opens_with=promised)
+        library.ask(3000, 0, opens_with=promised)
 
     # Both are needed, and two other songs end before either is clear. The search gives up on that.
     library = Library("two artists have the long songs", two_long_players)
     for edit in [400, 800]:
         library.log_play(edit, ends=-1400 - ARTIST_SPACING)
     library.ask(2300, 0, is_complete=False)
+    for promised in [1, 200]:
+        library.ask(2300, 0, opens_with=promised)
 
     library = Library("one artist has the short songs", one_short_player)
     for seconds in [150, 250, 330]:
@@ -161,6 +175,7 @@ def run():
 
     library = Library("every length", lambda song: (ordinary(song)[0], rng.randrange(61, 7201)))
     library.ask(7200, 50)
+    library.ask(7200, 50, opens_with=1)
 
 
 environment = {**os.environ, "ADMIN_TOKEN": TOKEN}
