@@ -4,7 +4,7 @@ part proofs/endings
 
 import ./rules { Slot }
 import ./seconds { Length }
-import ./stock { Mark, Stock, is_playable, marks_tell_tracks_apart, spans_keep_spacing }
+import ./stock { Mark, Stock, is_playable, marks_tell_tracks_apart, may_open, spans_keep_spacing }
 
 pub data Pick { item: Size, starts: Int, seconds: Length }
 

@@ -271,6 +271,14 @@ fn answer(station: Station, question: Question, starts_at: Moment) -> Answer {
       }
   }
 
+  claim if is_well_formed(station, starts_at) and question.opens_with is some(some(promised)) {
+    every fill in result.fills {
+      fill.songs.first() is some(first)
+        and first.song_id.value == promised
+        and first.starts_at == starts_at
+    }
+  }
+
   overlap = question.overlap_seconds else station.policy.overlap_seconds
   (gap, standing) = (station.gap(starts_at, question.seconds, overlap), station.standing(starts_at))
   library = station.library()

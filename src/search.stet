@@ -29,6 +29,9 @@ pub fn best(
   effort: Size = usual_effort,
 ) -> Outcome {
   claim every suggestion in result.suggestions { is_right(suggestion, library, gap, standing) }
+  claim if opens_with is some(song_id) {
+    every suggestion in result.suggestions { begins_with(suggestion, song_id) }
+  }
 
   stock = Stock.of(library, gap, opens_with)
   var search = Search { wanted, finder: Finder(effort) }, is_complete = true
@@ -64,9 +67,14 @@ pub spec fn is_right(
     }
 }
 
+pub spec fn begins_with(suggestion: Suggestion, song_id: Int) -> Bool {
+  suggestion.fill.slots.first() is some(slot) and slot.track.song_id == song_id
+}
+
 fn suggest(picks: [Pick], library: [Item], stock: Stock, standing: Standing) -> Suggestion {
   proved require stock.library == library, is_fill(stock, picks)
   claim is_right(result, library, stock.gap, standing)
+  claim if stock.opens_with is some(song_id) { begins_with(result, song_id) }
 
   cuts = picks.map(pick => Cut { track: library[pick.item].track, seconds: pick.seconds })
   spec slots = picks.map(pick => Slot {

@@ -34,6 +34,7 @@ pub type Stock {
 }
   claim count_down(@mixes)
   claim every shelf in @shelves { is_all_playable(shelf, @library) }
+  claim every shelf in @shelves { keeps_promise(shelf, @library, @opens_with) }
   claim @marks.size == @library.size
   claim every index, item in @library { has_every_mark(@marks[index], item.track, @numbers) }
   claim every play in @gap.log { has_every_span(@off_air, play, @numbers, @gap) }
@@ -97,11 +98,15 @@ fn shelve(
   opens_with: Int?,
 ) -> List<Shelf> {
   claim every shelf in result { is_all_playable(shelf, library) }
+  claim every shelf in result { keeps_promise(shelf, library, opens_with) }
 
   taken = promised_marks(library, marks, opens_with)
   var shelves = Map<(Kind, Bool), Shelf>()
   for index, item in library {
     invariant every _, each in shelves { is_all_playable(each, library) }
+    invariant every label, each in shelves {
+      each.can_open == label.1 and keeps_promise(each, library, opens_with)
+    }
 
     if not item.track.suits_mornings { continue }
     is_promised = opens_with == some(item.track.song_id)
@@ -118,6 +123,9 @@ fn shelve(
 
     for length in Set.of([item.track.seconds] + item.track.fade_points) {
       invariant every _, each in shelves { is_all_playable(each, library) }
+      invariant every label, each in shelves {
+        each.can_open == label.1 and keeps_promise(each, library, opens_with)
+      }
 
       if length > room { continue }
       edit shelf = shelves.get_or_insert_by(key, () => Shelf { kind: item.kind, can_open })

@@ -12,11 +12,16 @@ spec fn fits(stock: Stock, starts: Int, seconds: Int, is_last: Bool) -> Bool {
     and (not is_last or starts + seconds == stock.gap.seconds)
 }
 
+spec fn may_start_at(stock: Stock, item: Size, starts: Int) -> Bool {
+  starts != 0 or may_open(stock.library, item, stock.opens_with)
+}
+
 pub spec fn is_step(stock: Stock, rest: Rest, step: Step) -> Bool {
   songs_left(stock, step.then) == songs_left(stock, rest) - 1
     and step.then.starts == rest.starts + step.seconds - stock.gap.overlap
     and fits(stock, rest.starts, step.seconds, songs_left(stock, rest) == 1)
     and every item in step.items { is_playable(stock.library, item, step.seconds) }
+    and every item in step.items { may_start_at(stock, item, rest.starts) }
 }
 
 pub spec fn is_free(stock: Stock, item: Size, taken: [Mark]) -> Bool {
@@ -39,6 +44,7 @@ pub spec fn is_run(stock: Stock, picks: [Pick], starts: Int, songs: Int) -> Bool
     pick.starts == cue(stock, picks, starts, at)
       and fits(stock, pick.starts, pick.seconds, at == songs - 1)
       and is_playable(stock.library, pick.item, pick.seconds)
+      and may_start_at(stock, pick.item, pick.starts)
       and stock.avoids_spans(pick.item, pick.starts, pick.starts + pick.seconds)
       and every earlier in 0..at { stock.share_no_mark(pick.item, picks[earlier].item) }
   }

@@ -13,6 +13,17 @@ pub spec fn is_all_playable(shelf: Shelf, library: [Item]) -> Bool {
   }
 }
 
+pub spec fn may_open(library: [Item], item: Int, opens_with: Int?) -> Bool {
+  promised = opens_with else return true
+  library.get(item) is some(entry) and entry.track.song_id == promised
+}
+
+pub spec fn keeps_promise(shelf: Shelf, library: [Item], opens_with: Int?) -> Bool {
+  not shelf.can_open or every _, items in shelf.items_by_length {
+    every item in items { may_open(library, item, opens_with) }
+  }
+}
+
 spec fn has_mark(marks: [Mark], marked: Marked, numbers: Map<Marked, Mark>) -> Bool {
   numbers.get(marked) is some(mark) and marks.has(mark)
 }
