@@ -125,8 +125,6 @@ fn Finder.find_ending(edit self, stock: Stock, rest: Rest, taken: [Mark]) -> Lis
 
   @pay_to_visit(stock, rest)
   for step in steps(stock, rest) {
-    invariant @is_for(stock)
-
     if @ending(stock, step.then, taken) is none { continue }
     for item in step.items {
       ending = @ending_after(stock, rest, step, item, taken) else continue

@@ -96,6 +96,8 @@ pub proof fn a_fill_keeps_the_rules(stock: Stock, picks: [Pick], slots: [Slot]) 
 
   gap = stock.gap
   rules.timing_suffices(slots, gap)
+
+  // The stock only has the spans that reach the gap, so each song has to be inside it.
   prove every slot in slots {
     0 <= slot.starts and slot.starts + slot.seconds <= gap.seconds
   } by {
