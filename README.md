@@ -32,7 +32,7 @@ Every route but `/healthz` needs a bearer token. A librarian may do all that a p
 
 | Route | Who | Takes (`?` is optional) |
 |-|-|-|
-| `GET /fills` | producer | `seconds`, `bulletin_at?` (else the gap starts now), `overlap_seconds?`, `limit?` (5, and at most 50), `replaces?`, `aired?` |
+| `GET /fills` | producer | `seconds`, `bulletin_at?` (else the gap starts now), `overlap_seconds?`, `limit?` (5, and at most 50), `opens_with?`, `replaces?`, `aired?` |
 | `POST /bookings` | producer | `seconds`, `bulletin_at`, `overlap_seconds?`, `songs` (one to four, each with `edit_id` and `seconds`), `replaces?`, `aired?` |
 | `GET /bookings`, `GET /bookings/:id` | producer | Nothing. The latest bulletin is listed first |
 | `DELETE /bookings/:id` | producer | `aired?`, in the query |
@@ -70,6 +70,14 @@ A fill's `shortfall` adds up the percentage points by which each target would be
 
 With 20,000 songs, an answer takes about half a second. If a search is so hard that it gives up, which takes a few seconds, the answer has `"is_complete": false`. The fills that it does have are still the best, but there may be others even if it has none. Each question loads the whole library, and gets 507 if that takes over 256 MiB. With short names, 200,000 edits fit and 400,000 don't.
 
+## A promised song
+
+If the presenter has said which song is next, give its id as `opens_with`:
+
+    api '/fills?seconds=423&bulletin_at=2027-03-01T12:00:00%2B01:00&opens_with=2'
+
+Every fill then begins with that song, in whichever edit and at whichever stop makes the gap. Here that's Essence faded at 180 s, and then Jailer. It's offered however badly it does for the targets, but it keeps every other rule. So if it was heard too recently, has no edit that can be offered or can't begin a sequence that fits, `fills` is empty. A value that's empty or isn't a whole number gets 400, and a song that's unknown or has been merged away gets 404.
+
 ## Bookings
 
 A booking takes a gap and logs its songs. Book those two songs before the news at noon. When the bulletin is put back 30 s while Jailer is on air, ask what fits, and replace the booking:
@@ -102,6 +110,7 @@ Each booking is judged again as it's shown. With a play every four minutes, a pa
 - Each song is heard by itself for at least a second, and stops at one of its edit's fade points or at its end.
 - No performer and no song comes twice, or within its spacing of a play.
 - No edit is unsuitable for mornings.
+- With `opens_with`, its first song is that one.
 
 That proof starts from the rows, and ends just before the answer is written as JSON. It takes for granted that no edit is loaded twice, that times are whole seconds and that the gap is before the year 9000. An answer with no fills would satisfy it, so that fills are found is only tested.
 
@@ -119,8 +128,9 @@ Apart from `approve`, these are about calls that return, and don't rule out othe
 
 ### Only tested
 
-- The search finds every set of songs that fits, offers each once and in the right order, and says when it gave up. It's compared with trying every sequence, in thousands of small libraries (src/search.tests).
-- It finds a fill that's hidden among 2,000 songs that are resting or share a few performers, without giving up (src/hard_gaps.tests).
+- The search finds every set of songs that fits, offers each once and in the right order, and says when it gave up. It's compared with trying every sequence, in thousands of small libraries, with and without a promised song (src/search.tests).
+- It finds a fill that's hidden among 2,000 songs that are resting or share a few performers, without giving up, and does so after a promised song too (src/hard_gaps.tests).
+- `opens_with` is read from the query, is refused unless it's a song's id, and works with the other parameters (src/promises.tests). The songs after it are varied (src/search.tests).
 - The gap starts when the producer said, the queries return the right edits and plays with all of their performers, and the reply shows the right times, shortfalls and counts. Besides cases made by hand, the server on a real Postgres is compared with trying every sequence, while its songs, edits, log and policy change and its songs are merged at random (src/stations.tests).
 - Bookings are made, refused, replaced, cancelled and given a `problem` as a plain model says, while the station changes at random, and every fill that's offered can be booked (src/stations.tests). Bookings that are made at the same time keep the rules, and a refused one changes nothing (src/bookings.tests).
 - Two spellings of a name are matched (src/names.tests). The proofs take that matching as given, and take songs with different ids to be different songs.
