@@ -105,26 +105,32 @@ Each booking is judged again as it's shown. With a play every four minutes, a pa
 
 ### Proved
 
-**Every fill in an answer keeps the rules,** for the policy, edits and plays that were loaded (`answer` in src/fills.stet):
+**Every fill that's offered keeps these rules** (`answer` in src/fills.stet):
 - It has one to four songs. The first starts with the gap, each other starts exactly one overlap before the one before it ends, and the last ends as the bulletin starts.
 - Each song is heard by itself for at least a second, and stops at one of its edit's fade points or at its end.
 - No performer and no song comes twice, or within its spacing of a play.
 - No edit is unsuitable for mornings.
 - With `opens_with`, its first song is that one.
 
-That proof starts from the rows, and ends just before the answer is written as JSON. It takes for granted that no edit is loaded twice, that times are whole seconds and that the gap is before the year 9000. An answer with no fills would satisfy it, so that fills are found is only tested.
+An answer with no fills would keep them too. So it's only tested that the fills that exist are found, and that the best come first. Leaving withdrawn edits out of fills is only tested as well.
 
-**A sequence is accepted just when it keeps those same rules,** has no withdrawn edit and has a free gap (`Station.judge` in src/sequences.stet). It's then shown as that fill would be. Otherwise it's given the first problem that applies, and the first song at fault. This too is about the rows that were loaded, and takes the same things for granted. Finding whether the gap is free, leaving out a replaced booking's plays, saving the booking and writing a problem as its code and message are only tested.
+**A booking's songs are accepted just when they keep those same rules,** none of their edits is withdrawn, and the gap is free (`Station.judge` in src/sequences.stet). They're then shown as that fill would be. Otherwise the first problem that applies is given, with the first song at fault. Finding whether the gap is free, and saving, replacing or cancelling a booking, are only tested.
 
-**Enough of the log is asked for.** Whatever the policy, a play that starts outside the times that are worked out for the query can't affect spacing or the targets (`times_that_matter` in src/fills.stet). A booking has a query for each spacing, and the same holds of the times for a spacing (`times_within`). That each query is given the right spacing and songs is only tested.
+**The log is read far enough back and ahead.** Whatever the policy, a play outside the times that are asked for can't affect spacing or the targets (`times_that_matter` and `times_within` in src/fills.stet). That the queries use those times, and a booking's use the right spacing and songs, is only tested.
 
-**The last check refuses nothing that it shouldn't.** Each fill is checked on every call by `approve` (src/rules.stet), which passes exactly the sequences that keep the rules, and never panics. It can't refuse a fill that the search found (`suggest` in src/search.stet).
+**The search works out each fill's shortfall correctly.** It adds up the points by which the policy's targets would be missed, and rounds up to a hundredth (`best` in src/search.stet). It counts the fill, and just the plays that start in the window before the gap (`Station.standing` in src/fills.stet). A fill that does as well as another for every target never has the larger shortfall (src/targets.stet). That the reply shows this `shortfall`, with the right `counts`, is only tested.
 
-**A shortfall is the right size.** The targets are the policy's, and count just the loaded plays that start in the window and before the gap (`Station.standing` in src/fills.stet). The search gives each fill the sum of the points by which its songs would leave those targets missed, rounded up to a hundredth. A fill that does as well as another for every target never has the larger shortfall (src/targets.stet).
+**A merge takes nobody off an edit** (`guests_after_merge` in src/merges.stet). Everyone who was on the edit or on the duplicate is on the kept song or among the edit's new guests. Its own guests stay first and as they were, and each that's added comes from the duplicate and wasn't credited already. Saving the guests, moving the edits and the order of those added are only tested.
 
-**A merge takes nobody off an edit** (`guests_after_merge` in src/merges.stet). Given the people on the two songs, everyone who was on the edit or on the duplicate is on the kept song or among the edit's new guests. Its own guests stay first and as they were, and each that's added comes from the duplicate and wasn't credited already. Loading those people, saving the guests and the order of those added are only tested.
+**The last check on a fill refuses nothing that it shouldn't.** `approve` (src/rules.stet) checks each fill on every call. It passes exactly the sequences that keep the rules of timing, fades, spacing and mornings, never panics, and can't refuse a fill that the search found (`suggest` in src/search.stet).
 
-Apart from `approve`, these are about calls that return, and don't rule out other panics or running out of time. The lemmas are in src/proofs/.
+All of these proofs have the same limits:
+- They start from what was loaded from the database. Reading the request, loading the right policy, edits, performers and plays, leaving out a replaced booking's plays, and writing the reply are only tested.
+- Whether two names are the same performer is only tested. Songs with different ids count as different songs, even if one was recorded twice.
+- They assume that no edit is loaded twice, that times are whole seconds and that the gap is before the year 9000.
+- They don't promise an answer. A request could still panic outside `approve`, or run out of time or memory.
+
+The lemmas are in src/proofs/.
 
 ### Only tested
 
@@ -133,7 +139,7 @@ Apart from `approve`, these are about calls that return, and don't rule out othe
 - `opens_with` is read from the query, is refused unless it's a song's id, and works with the other parameters (src/promises.tests). The songs after it are varied (src/search.tests).
 - The gap starts when the producer said, the queries return the right edits and plays with all of their performers, and the reply shows the right times, shortfalls and counts. Besides cases made by hand, the server on a real Postgres is compared with trying every sequence, while its songs, edits, log and policy change and its songs are merged at random (src/stations.tests).
 - Bookings are made, refused, replaced, cancelled and given a `problem` as a plain model says, while the station changes at random, and every fill that's offered can be booked (src/stations.tests). Bookings that are made at the same time keep the rules, and a refused one changes nothing (src/bookings.tests).
-- Two spellings of a name are matched (src/names.tests). The proofs take that matching as given, and take songs with different ids to be different songs.
+- Two spellings of a name are matched (src/names.tests).
 - A song or a correction is refused just when it would make twins (src/twins.tests).
 - A merge gives both songs' edits one play history, loses nothing that's written at the same time, and changes nothing if it's refused (src/merges.tests).
 - The routes, the roles, the limits on sizes, simultaneous writes and retries.
