@@ -39,3 +39,43 @@ Each of these was seen. They look deliberate, but could hurt a user.
 - **A search that gives up may offer nothing, though one song fits the gap exactly.** That took 20,000 songs, ten language targets, a gap of 2,300 s, and two artists who have all the other long songs and are only clear after 1,400 s. The song that fits does badly for the targets. Would the producer rather be offered it?
 - **Another spelling of a name escapes spacing, with no warning.** "A$AP Rocky" and "ASAP Rocky" were offered back to back, and so were "Wizkid feat. Tems" and "Tems". Wizkid's "Essense" was offered 90 minutes after his "Essence".
 - **An artist can't have both Ọkọ and Oko,** which are different Yoruba words. The second gets 409 `song_exists`.
+
+## 2027-01-08, at a8aa954
+
+This looked where the review above didn't. The code is the same, so its two bugs are still open.
+
+### What was tried
+These found nothing, apart from what's listed below.
+- Two copies of the server started together on one database, with 16 callers racing: twins made by new songs and by corrections, three songs merged in a ring, two replacements and a cancellation of one booking, a booking against the same play logged by hand, and one retry key sent to both copies.
+- Ten years of log (1.3 million plays) with 20,000 songs. A question took under a second, with or without `replaces`, and 32 at once took 2.5 s.
+- 9,840 questions on libraries of 4 to 100 songs, with up to 8 edits of 30 fade points each, checked just for errors, time and giving up. All got 200, in under 3 s.
+- Names that look like SQL or an array's syntax, paged searches for `%`, `_` and `\`, empty and repeated parameters, nulls and repeated keys in bodies, bad cursors, and retries after a merge.
+- Restarting on libraries of up to 600,000 songs.
+
+### Bugs
+
+**1. With a very large library, the server runs until it's stopped, and then won't start again.** On an empty database, `POST /songs` 8,000 times, each with 10 artists and 30 guests. Make each title and name a different number followed by "Ọjọ́ Ìbùkún " repeated, cut to 200 characters. Give one song an edit of 246 s. Every song gets 201, and `GET /fills?seconds=246` gets its fill. Stop the server, and start it.
+- Right: it starts. Every song is within NOTES.md's sizes, and the only limit that README.md puts on the library is a 507 from `GET /fills`.
+- Seen: it exits with 1, saying "A transaction was rolled back, because it was idle for longer than its limit". No route can then be reached, even to merge or shorten the songs.
+- Ordinary names do it too, in far greater numbers. Those were loaded by SQL, with a title and four performers of about 20 characters each, and the server's first start on them worked. The sizes are from `tmp/main` on one four-core machine, and few stations would reach them.
+
+| Songs | Restarts that failed |
+|-|-|
+| 3,000 with the longest names | 0 of 3 |
+| 5,000 with the longest names | 2 of 3 |
+| 8,000 with the longest names | 5 of 5 |
+| 350,000 with ordinary names | 0 of 3 |
+| 400,000 with ordinary names | 3 of 4 |
+| 600,000 with ordinary names | 5 of 5 |
+
+**2. A retried write of an edit names a song that has been merged away.** This is minor, and nothing is written twice. Send `POST /songs/9/edits` with an `Idempotency-Key`, merge song 9 into song 2, and send the first request again.
+- Right: 409, since README.md says that a repeat gets "409 if a song in that reply has since been merged away". A retried booking does get that.
+- Seen: 201 with `"song_id": 9`, though that song is gone and the edit is song 2's. A retried `PATCH /edits/:id` gets 200 with the same id.
+
+### For the owner to decide
+Each of these was seen. The notes allow them, but they could hurt a user.
+- **Every fill that's offered can have the same song, though hundreds that rank the same don't.** With the starting policy, record the foreign "Hello" (246 s) first, and then 40 local songs by different artists, half of 180 s and half of 246 s. Log ten other local songs in the hour before the gap. All five fills for 423 s open with Hello, and so do the first 20 of 50, though 400 pairs without it also have a shortfall of 0. After a promised song of 150 s, all five for 570 s have Hello second. A station's only Hausa song did the same once its target was met. NOTES.md doesn't promise variety, but TICKET.md says that the songs after a promised one "are still varied among fills that rank the same". Should that be a rule?
+- **The search can give up on a library of seven songs.** With 8 edits of 30 fade points on each, various guests and ten language targets, a gap of 576 s got two of the five fills asked for, and `"is_complete": false`. Of the 9,840 questions above, 256 gave up, though each offered at least one fill.
+- **A booked song that's also logged by hand counts twice,** if it went out a second late. Logging it gets 201, `counts` has both plays, and the booking shows `too_soon`. Should the log warn of a play that overlaps another of the same edit?
+- **An empty `bulletin_at` counts as left out,** though an empty `opens_with`, `aired` or `limit` gets 400. So a blank field gets fills that are timed and spaced for a gap starting now. An empty `replaces` or `overlap_seconds` is ignored too.
+- **A target for a language that no song has is accepted with no warning.** With `{"yorba": 50}`, a Yoruba song ranks no higher than an English one, and both have a shortfall of 50.
