@@ -1,7 +1,8 @@
 // These tests send the real server a parameter that's misspelled, misplaced or blank. Times are UTC
 // on 2027-03-01.
+import json
 import keys
-import server/scenarios
+import server/scenarios { Reply, TestClient }
 import ./scenes { add_edit, add_song, admin, booking_body, offered_cuts, with_server }
 
 with scenarios
@@ -91,5 +92,106 @@ test "a question with a misspelled or blank parameter gets no fills for another 
     more = "overlap_seconds=3&limit=1&opens_with={essence}&replaces=1&aired=1"
     expect offered_cuts(admin().get("/fills?seconds=210&bulletin_at={at("07:00:30")}&{more}"))
       == [[(essence, 210)]]
+  })
+}
+
+// ## Every slip in every parameter
+
+// Its value is JSON, which is sent without quotes in a query.
+type Parameter { name: Text, value: Text, is_in_body: Bool = false }
+
+type Request { method: Text, path: Text, parameters: List<Parameter> }
+
+fn Request.send(self, client: TestClient) -> Reply {
+  var query = List<Text>(), fields = List<Text>()
+  for Parameter { name, value, is_in_body } in @parameters {
+    if is_in_body {
+      fields.push("{json.quote(name)}:{value}")
+    } else {
+      query.push("{name.percent_encode()}={value.trim_chars("\"").percent_encode()}")
+    }
+  }
+
+  body = if fields.is_empty() { "" } else { "\{{fields.join(",")}}" }
+  client.call(@method, "{@path}?{query.join("&")}", body)
+}
+
+fn Parameter.slips(self) -> List<Parameter> {
+  var names: List<Text> = ["", @name.upper_ascii(), "{@name} ", "{@name}[]", "?{@name}"]
+  for cut in 0..@name.size { names.push("{@name[..cut]}{@name[cut + 1..]}") }
+
+  names.map(name => Parameter { ..copy self, name }) + [
+    Parameter { ..copy self, value: `""` },
+    Parameter { ..copy self, is_in_body: not @is_in_body },
+  ]
+}
+
+// Returns a request to each route that can name this booking, with every parameter that it takes.
+fn requests_about(booking: Str) -> List<Request> {
+  common: List<Parameter> = [
+    Parameter { name: "seconds", value: "210" },
+    Parameter { name: "bulletin_at", value: json.quote(at("07:00:30")) },
+    Parameter { name: "overlap_seconds", value: "4" },
+    Parameter { name: "replaces", value: booking },
+    Parameter { name: "aired", value: "1" },
+  ]
+
+  question =
+    common + [Parameter { name: "limit", value: "1" }, Parameter { name: "opens_with", value: "2" }]
+  new_booking = (
+    common + [Parameter { name: "songs", value: `[{"edit_id":2,"seconds":210}]` }]
+  ).map(parameter => Parameter { ..copy parameter, is_in_body: true })
+  [
+    Request { method: "GET", path: "/fills", parameters: question },
+    Request { method: "POST", path: "/bookings", parameters: new_booking },
+    Request {
+      method: "DELETE",
+      path: "/bookings/{booking}",
+      parameters: [Parameter { name: "aired", value: "1" }],
+    },
+  ]
+}
+
+test "any slip in any parameter gets 400, before any 404 or 409, and changes nothing" {
+  // Only the first is a booking's id, and the last can't be an id at all.
+  (route, booking) = (each(0..3), each("1", "9", "1.5"))
+  with_two_songs(() => {
+    make_the_booking()
+    with_used_key = admin().with_header("idempotency-key", "k")
+    expect with_used_key.post("/songs", scenes.song("Calm Down", "Rema")).status() == 201
+
+    (meant, before) = (requests_about(booking)[route], bookings_and_log())
+    for position, parameter in meant.parameters {
+      for slip in parameter.slips() {
+        var sent = copy meant
+        sent.parameters[position] = slip
+        for client in [admin(), with_used_key] { expect sent.send(client).status() == 400 }
+      }
+    }
+
+    expect bookings_and_log() == before
+    if booking == "1" {
+      expect meant.send(admin()).status() == [200, 201, 204][route]
+    }
+
+    if booking == "9" { expect meant.send(admin()).status() == 404 }
+  })
+}
+
+test "a parameter with no = is blank, and one that's escaped is still itself" {
+  with_two_songs(() => {
+    expect admin().get("/fills?seconds=423&bulletin_at").status() == 400
+    expect offered_cuts(admin().get("/fills?seconds=423&opens%5Fwith={essence}&"))
+      == [[(essence, 180), (jailer, 246)]]
+  })
+}
+
+test "the other routes ignore a query parameter that they don't take, or that's blank" {
+  with_two_songs(() => {
+    for path in ["/songs?title=", "/plays?limt=1", "/bookings?after=", "/policy?x=1"] {
+      expect admin().get(path).body == admin().get(path.cut('?').0).body
+    }
+
+    expect admin().post("/songs?x=1", scenes.song("Calm Down", "Rema")).status() == 201
   })
 }
