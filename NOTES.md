@@ -18,6 +18,7 @@ None.
 12. A refused request changes nothing.
 13. An offered fill can be booked, if nothing has changed and its gap is free.
 14. With `opens_with`, every fill begins with that song, as the gap starts.
+15. A misspelled, misplaced or blank parameter never erases a play, and never gets fills for another question.
 
 ## Other rules
 - The station has one overlap, used between every two songs, and a producer may override it for one gap. Nothing overlaps the start of the gap or the bulletin.
@@ -32,7 +33,7 @@ None.
 - Among fills that rank the same, the search favors songs that it hasn't offered yet and those that have rested longest, but doesn't promise to.
 - The song in `opens_with` is one of a fill's songs, in any edit and at any stop, and counts in its shortfall. Only fills that open with it are ranked and count toward `limit`, and it's the songs after it that are varied.
 - A promised song is offered however badly it does for the targets, but keeps every other rule. If it's too soon, or has no edit that can be offered, there are no fills, and no other song opens in its place.
-- An `opens_with` that's empty, or isn't a whole number that fits in 64 bits, gets 400. Any other that's no song's id gets 404, once `replaces` and `aired` have been checked.
+- An `opens_with` that isn't a whole number that fits in 64 bits gets 400. Any other that's no song's id gets 404, once `replaces` and `aired` have been checked.
 - Asking for fills reserves and logs nothing, and is answered even for a gap that's taken. The producer books a sequence, or logs what's played by hand.
 - A booking logs each song at its place in the gap. It's judged as a fill is, against the library, policy and log as they stand. It needn't have been offered, may be in the past, and is never refused for the targets.
 - A booking gets 400 for bad input, then 404 for an unknown booking or edit, then 409 for the first of `not_playable`, `does_not_fit`, `gap_taken` and `too_soon`. The first and last name the first song at fault, which is the later of two that clash.

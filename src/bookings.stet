@@ -11,6 +11,7 @@ import server/row
 import server/verbs { Verbs }
 import ./access
 import ./fills { Choice, Choices, Problem, Sequence, SongView, Verdict }
+import ./inputs { Exact, NoBody, NoParameters }
 import ./plays
 import ./policy { Policy }
 import ./seconds { Length, Overlap, Time }
@@ -96,7 +97,12 @@ fn judge_again(edit tx: Tx, policy: Policy, booking: Booking) -> BookingView {
 
 // ## Booking
 
-fn book(caller: SignedIn<Text>, edit tx: Tx, new: NewBooking) -> Created<BookingView> {
+fn book(
+  caller: SignedIn<Text>,
+  edit tx: Tx,
+  _query: Exact<NoParameters>,
+  new: NewBooking,
+) -> Created<BookingView> {
   // If the new booking is refused, this is rolled back.
   remove(caller, edit tx, new.replaces, new.aired)
 
@@ -152,8 +158,9 @@ fn refusal(problem: Problem) -> error.Error {
 
 // ## Cancelling
 
-fn cancel(caller: SignedIn<Text>, edit tx: Tx, id: Int, cancellation: Cancellation) {
-  remove(caller, edit tx, id, cancellation.aired)
+// Inputs are read in order, so `id` is last for a 400 to come before its 404.
+fn cancel(caller: SignedIn<Text>, edit tx: Tx, sent: Exact<Cancellation>, _body: NoBody, id: Int) {
+  remove(caller, edit tx, id, sent.query.aired)
 }
 
 // Removes the booking, if one is named, and those of its plays that didn't go out.

@@ -9,6 +9,7 @@ import server/http { SignedIn }
 import server/row_ids { Id }
 import server/verbs { Verbs }
 import ./access { Plays, Songs }
+import ./inputs { Exact, NoBody }
 import ./names { key_of }
 import ./plays { unaired }
 import ./policy { Minutes, Policy }
@@ -32,17 +33,16 @@ data Question is http.Query {
   limit: Limit = 5,
   replaces: Int? = none,
   aired: Size = 0,
-  opens_with: Int?? = none,  // A song's id. An empty value is `some(none)`.
+  opens_with: Int? = none,  // A song's id.
 }
 
-fn Question.promised_song(self) -> Int? { try @opens_with }
-
-fn find_fills(_: SignedIn<Text>, request: http.Request, question: Question) -> Answer {
-  // If an empty value counted as left out, the fills would open with songs that weren't promised.
-  if question.opens_with is some(given) {
-    _ = error.check_field("opens_with", given, "it has to be an integer")
-  }
-
+fn find_fills(
+  _: SignedIn<Text>,
+  request: http.Request,
+  sent: Exact<Question>,
+  _body: NoBody,
+) -> Answer {
+  question = sent.query
   starts_at = match question.bulletin_at {
     some(bulletin_at) => bulletin_at - Duration.from_seconds(question.seconds)
     none => Clock.now().round_up(1s)
@@ -50,7 +50,7 @@ fn find_fills(_: SignedIn<Text>, request: http.Request, question: Question) -> A
 
   station = db.snapshot(tx => {
     ignored_plays = unaired(edit tx, question.replaces, question.aired)
-    if question.promised_song() is some(id) { check_song_exists(edit tx, id) }
+    if question.opens_with is some(id) { check_song_exists(edit tx, id) }
     load_station(edit tx, starts_at, question.seconds, ignored_plays)
   })
 
@@ -271,7 +271,7 @@ fn answer(station: Station, question: Question, starts_at: Moment) -> Answer {
       }
   }
 
-  claim if is_well_formed(station, starts_at) and question.opens_with is some(some(promised)) {
+  claim if is_well_formed(station, starts_at) and question.opens_with is some(promised) {
     every fill in result.fills {
       fill.songs.first() is some(first)
         and first.song_id.value == promised
@@ -282,7 +282,7 @@ fn answer(station: Station, question: Question, starts_at: Moment) -> Answer {
   overlap = question.overlap_seconds else station.policy.overlap_seconds
   (gap, standing) = (station.gap(starts_at, question.seconds, overlap), station.standing(starts_at))
   library = station.library()
-  outcome = search.best(library, gap, standing, question.limit, question.promised_song())
+  outcome = search.best(library, gap, standing, question.limit, question.opens_with)
   fills = outcome.suggestions.map(suggestion => FillView {
     shortfall: Points.units(suggestion.shortfall),
     counts: counts_after(standing, suggestion),
