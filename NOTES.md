@@ -19,6 +19,7 @@ None.
 13. An offered fill can be booked, if nothing has changed and its gap is free.
 14. With `opens_with`, every fill begins with that song, as the gap starts.
 15. A misspelled, misplaced or blank parameter never erases a play, and never gets fills for another question.
+16. Names that differ in a vowel sign are different, and those that differ only in case, accents, spaces or punctuation are the same.
 
 ## Other rules
 - The station has one overlap, used between every two songs, and a producer may override it for one gap. Nothing overlaps the start of the gap or the bulletin.
@@ -47,6 +48,7 @@ None.
 - The log takes plays that break the rules or overlap each other. It refuses one that's longer than its edit, or that has the same edit and start as another.
 - An edit is never deleted, and a song only by being merged into another. A withdrawn edit isn't offered, and its plays still count. A correction applies to past plays too.
 - Names are the same if they differ only in case, accents, spaces or punctuation, which includes the apostrophe of Hausa's ʼy, or in letters that are also typed as plain ones, such as ɗ, ǝ, ɔ and ø. A search for a title ignores the same differences.
+- A mark only counts after a letter, so a name that has nothing but marks is blank.
 - Performers have no aliases, so "&" and "and", or "2Baba" and "2face", make different performers. Titles that differ only in accents, such as Ọkọ and Oko, are the same.
 - Two songs are twins if they have the same title, and either the same artists or the same people, however those are divided between artists and the song's guests. An edit's own guests don't count. A new song or a correction that would make twins gets 409 `song_exists`. Misspellings aren't guessed at.
 - Twins that are already recorded stay until they're merged, each with its own plays. They can be corrected in any way that makes no new match, so two with the same people can't be given the same artists, and two with the same artists can't be given the same people.

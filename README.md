@@ -52,6 +52,8 @@ Every route but `/healthz` needs a bearer token. A librarian may do all that a p
 
 Give each performer an entry of their own in `artists` or `featured`, since "Wizkid feat. Tems" would be taken for one name. Names and titles are the same if they differ only in case, accents, spaces or punctuation, so an artist can't have both Ọkọ and Oko. Performers have no aliases, so keep to one name for each: "2Baba" and "2face" would be two people, and wouldn't be spaced from each other.
 
+In scripts such as Devanagari, Tamil and Thai, a vowel sign is part of the spelling, so सोनू and सोना differ for spacing, twins and searches. The rule for any mark is that a script's own marks count, such as a virama, a nukta, a Thai tone mark or a Japanese voicing mark, except in Latin, Greek, Cyrillic, Arabic and Hebrew, where none do. Accents that scripts share never count. Symbols such as ♭ are ignored, as punctuation is, so write "B flat".
+
 A new song or a correction gets 409 `song_exists` if another song has the same title and either the same artists, or the same people however they're divided between `artists` and `featured`. Other twins aren't recognized, such as one with a misspelled title. Those, and any that were recorded before they were refused, have two play histories until they're merged:
 
     api /songs --json '{"title": "Essense", "artists": ["Wizkid"], "is_local": true, "language": "pidgin"}'
@@ -142,7 +144,7 @@ The lemmas are in src/proofs/.
 - The gap starts when the producer said, the queries return the right edits and plays with all of their performers, and the reply shows the right times, shortfalls and counts. Besides cases made by hand, the server on a real Postgres is compared with trying every sequence, while its songs, edits, log and policy change and its songs are merged at random (src/stations.tests).
 - Bookings are made, refused, replaced, cancelled and given a `problem` as a plain model says, while the station changes at random, and every fill that's offered can be booked (src/stations.tests). Bookings that are made at the same time keep the rules, and a refused one changes nothing (src/bookings.tests).
 - A parameter that's misspelled, misplaced or blank is refused in a question, a booking or a cancellation (src/slips.tests).
-- Two spellings of a name are matched (src/names.tests).
+- Two spellings of a name are matched, and names that differ in a vowel sign aren't, even in songs that were recorded earlier (src/names.tests and src/vowel_signs.tests).
 - A song or a correction is refused just when it would make twins (src/twins.tests).
 - A merge gives both songs' edits one play history, loses nothing that's written at the same time, and changes nothing if it's refused (src/merges.tests).
 - The routes, the roles, the limits on sizes, simultaneous writes and retries.

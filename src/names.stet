@@ -11,14 +11,19 @@ pub type Language = Text
     "must be 2 to 40 lower-case letters or hyphens, such as yoruba"
 
 // Returns a key that ignores case, spaces and accents, since Aṣa is often typed as Asa, and Wizkid
-// as Wiz Kid. It ignores punctuation too, unless that's all there is to the name.
+// as Wiz Kid. It ignores punctuation too, unless that's all there is to the name. It keeps marks
+// that are part of the spelling, such as the vowel signs of सोनू and सोना.
 pub fn key(name: Str) -> Text {
   var letters = "", symbols = ""
+  var base: Char = ' '  // The latest letter or digit.
   for c in unicode.fold_full(unicode.nfkd(name)).chars {
     if unicode.is_default_ignorable(c) { continue }
     if is_punctuation(c) {
       symbols.push_char(c)
     } else if unicode.is_letter(c) or unicode.is_digit(c) {
+      letters.push_char(c)
+      base = c
+    } else if is_spelling_mark(c, after: base) {
       letters.push_char(c)
     }
   }
@@ -38,6 +43,20 @@ pub spec fn key_of(name: Text) -> [u8] {
 // also the stroke that stretches an Arabic word.
 fn is_punctuation(c: Char) -> Bool {
   unicode.is_punctuation_or_symbol(c) or c is '\u{2b9}'..='\u{2ff}' | 'ꞌ' | '\u{640}'
+}
+
+fn is_spelling_mark(c: Char, after: Char) -> Bool {
+  if not is_spelled_with_marks(after) or not unicode.is_letter(after) { return false }
+
+  // Japanese's two voicing marks have no script of their own, since both kinds of kana use them.
+  if c is '\u{3099}' | '\u{309a}' { return true }
+  is_spelled_with_marks(c) and unicode.category(c) is :nonspacing_mark | :spacing_mark
+}
+
+// Whether c's script is one whose marks can't be left out. Characters that scripts share, such as
+// accents, are `common` or `inherited`.
+fn is_spelled_with_marks(c: Char) -> Bool {
+  unicode.script(c) is not :latin | :greek | :cyrillic | :arabic | :hebrew | :common | :inherited
 }
 
 expect key("Aṣa") == key(" ASA ") and key("Adékúnlé Gold") == key("adekunle  gold")
