@@ -174,6 +174,29 @@ test "when one of those is renamed, the other isn't recorded again" {
   })
 }
 
+// The ids have gaps, as they do after merges, and the last song is a twin of the first.
+const many_songs_saved_earlier: Sql = """
+  insert into song (id, title, artists, featured, is_local, language, identity)
+  select 3 * n + 100, 'Song ' || n % 1200, array['Aṣa'], array['Tems'], true, 'english', int4send(n)
+  from generate_series(0, 1200) as n
+  """
+
+test "each of many songs has the right keys after a start, and after another" {
+  test_db.run(main, database.Migrations.steps, inserts: [many_songs_saved_earlier], () => {
+    for _ in 0..2 {
+      right = test_db.rows("""
+        select count(*) from song
+        where title_key = lower(replace(title, ' ', ''))
+          and people_identity = sha256(convert_to(concat_ws(chr(10), title_key, 'asa', 'tems'), 'utf8'))
+          and identity = sha256(convert_to(concat_ws(chr(10), title_key, 'asa'), 'utf8'))
+            || case when id = 3700 then '3700' else '' end::bytea
+        """)
+      expect right == [[some("1201")]]
+      start([])
+    }
+  })
+}
+
 test "songs are listed in pages, and found by part of a title" {
   with_server(() => {
     for title in ["Jailer", "Fire on the Mountain", "Bibanke"] { _ = add_song(title, "Asa") }

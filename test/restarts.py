@@ -26,18 +26,29 @@ def call(method, path, body=None):
         return refusal.code, json.load(refusal)
 
 
+def sql(statements):
+    psql = ["psql", "-qAt", "-v", "ON_ERROR_STOP=1", os.environ["DATABASE_URL"]]
+    return subprocess.check_output(psql, input=statements.encode()).decode().strip()
+
+
+def start(port):
+    environment = {**os.environ, "ADMIN_TOKEN": TOKEN, "PORT": str(port)}
+    return subprocess.Popen([os.environ["PROGRAM"]], env=environment, stdout=subprocess.PIPE)
+
+
 @contextmanager
-def serving(library):
+def serving(library, copies=1):
     began = time.monotonic()
-    environment = {**os.environ, "ADMIN_TOKEN": TOKEN}
-    server = subprocess.Popen([os.environ["PROGRAM"]], env=environment, stdout=subprocess.PIPE)
+    servers = [start(int(os.environ["PORT"]) + n) for n in range(copies)]
     try:
-        assert server.stdout.readline().startswith(b"ready"), f"it didn't start on {library}"
-        print(f"started on {library} in {time.monotonic() - began:.1f} s")
+        for server in servers:
+            assert server.stdout.readline().startswith(b"ready"), f"it didn't start on {library}"
+        print(f"started {copies} on {library} in {time.monotonic() - began:.1f} s")
         yield
     finally:
-        server.terminate()
-        server.wait()
+        for server in servers:
+            server.terminate()
+            server.wait()
 
 
 def song(names):
@@ -67,4 +78,26 @@ def restart_on_the_longest_names(count):
             check_is_recorded(with_longest_names(0))
 
 
+def start_on_stale_keys(count, names, ending, copies):
+    """Every song's keys are out of date, as they can be after a change to how names are matched."""
+    sql(f"""
+        delete from edit; delete from song; vacuum song;
+        insert into song (title, artists, featured, is_local, language, identity)
+        select names[1], names[2:11], names[12:], true, 'english', int4send(number)
+        from generate_series(1, {count}) as number, lateral (
+          select array_agg(number || 'n' || n || '{ending}' order by n) as names
+          from generate_series(1, {names}) as n) as named""")
+    for keys in ["stale", "fresh"]:
+        with serving(f"{count} songs with {keys} keys", copies):
+            for number in [1, count // 2, count]:
+                check_is_recorded(song([f"{number}n{n + 1}{ending}" for n in range(names)]))
+
+    is_fresh = "title_key <> '' and length(identity) = 32 and length(people_identity) = 32"
+    assert sql(f"select count(*) from song where {is_fresh}") == str(count)
+
+
 restart_on_the_longest_names(8000)
+
+# No character takes longer to match than this one, which stands for 18.
+start_on_stale_keys(800, names=41, ending="\ufdfa" * 190, copies=1)
+start_on_stale_keys(20_000, names=5, ending=" माला", copies=2)
