@@ -20,6 +20,7 @@ None.
 14. With `opens_with`, every fill begins with that song, as the gap starts.
 15. A misspelled, misplaced or blank parameter never erases a play, and never gets fills for another question.
 16. Names that differ in a vowel sign are different, and those that differ only in case, accents, spaces or punctuation are the same.
+17. The server starts on any library that it has accepted.
 
 ## Other rules
 - The station has one overlap, used between every two songs, and a producer may override it for one gap. Nothing overlaps the start of the gap or the bulletin.

@@ -12,6 +12,8 @@ Postgres 14 or later has to be installed.
 
 That serves http://127.0.0.1:8080 on a development database. For your own, set `DATABASE_URL` and run the program directly. `HOST` and `PORT` say where it listens, and `HOSTS` lists the names that it answers to.
 
+Each start checks how every song's names are matched before it listens, however many there are. That takes about 5 s for 8,000 songs with the longest names, or 7 s for 600,000 ordinary ones, and a second more for each 10,000 songs whose matching has changed since the last start.
+
 Record two songs, and fill a gap of 7:03 before the eight o'clock news:
 
     api() { curl -s -w '\n' -H "Authorization: Bearer $ADMIN_TOKEN" "127.0.0.1:8080$@"; }
@@ -148,7 +150,7 @@ The lemmas are in src/proofs/.
 - A song or a correction is refused just when it would make twins (src/twins.tests).
 - A merge gives both songs' edits one play history, loses nothing that's written at the same time, and changes nothing if it's refused (src/merges.tests).
 - The routes, the roles, the limits on sizes, simultaneous writes and retries.
-- The built server on libraries of 20,000 songs, and merging and booking among other writers (the scripts in test/, which need Python and psql).
+- The built server on libraries of 20,000 songs, starting again on large ones, and merging and booking among other writers (the scripts in test/, which need Python and psql).
 
 ### Checked by the database on every write
 

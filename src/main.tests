@@ -184,6 +184,7 @@ const many_songs_saved_earlier: Sql = """
 test "each of many songs has the right keys after a start, and after another" {
   test_db.run(main, database.Migrations.steps, inserts: [many_songs_saved_earlier], () => {
     for _ in 0..2 {
+      expect anonymous().get("/healthz").status() == 200  // It has finished starting.
       right = test_db.rows("""
         select count(*) from song
         where title_key = lower(replace(title, ' ', ''))

@@ -65,30 +65,55 @@ data Identified is Row {
   people_identity: List<u8>,
 }
 
-// A change to `names.key` leaves saved keys and identities out of date, and those songs could then
-// be missed or recorded again. If two songs turn out to have the same `identity`, which is unique
-// in the table, one of them gets its id's digits added to the end.
-pub fn refresh_keys(edit tx: Tx) {
-  songs = access.songs_at_startup()
-  for song in tx.all<Identified>("select * from {songs} order by id") {
-    title_key = names.key(song.title)
-    people_identity = identity_of(song.title, song.artists + song.featured)
-    if title_key != song.title_key or people_identity != song.people_identity {
-      tx.must_change("""
-        update {songs} set title_key = {title_key}, people_identity = {people_identity}
-        where id = {song.id}
-        """)
-    }
-
-    var identity = identity_of(song.title, song.artists)
-    if identity == song.identity { continue }
-    if tx.one<Int>("select id from {songs} where identity = {identity}") is some(other) {
-      tx.log_after_commit("song {song.id} is a duplicate of song {other}")
-      identity.extend("{song.id}")
-    }
-
-    tx.must_change("update {songs} set identity = {identity} where id = {song.id}")
+fn Identified.with_fresh_keys(self) -> Identified {
+  Identified {
+    ..copy self,
+    title_key: names.key(@title),
+    identity: identity_of(@title, @artists),
+    people_identity: identity_of(@title, @artists + @featured),
   }
+}
+
+// A change to `names.key` leaves saved keys and identities out of date, and those songs could then
+// be missed or recorded again. The library can be any size, so this takes a few songs at a time. It
+// works out their keys outside any transaction, since the database ends one that's left idle.
+pub fn refresh_keys() {
+  var last_id = Int.min_value()
+  loop {
+    batch = db.all<Identified>(
+      "select * from {access.songs()} where id > {last_id} order by id limit 100"
+    )
+    last_id = batch.last()?.id else return
+    changed = batch.filter_map(saved => {
+      fresh = saved.with_fresh_keys()
+      if fresh == saved { none } else { fresh }
+    })
+
+    if changed.is_empty() { continue }
+    db.transaction(tx => {
+      for song in changed { save_keys(edit tx, song) }
+    })
+  }
+}
+
+// If two songs turn out to have the same `identity`, which is unique in the table, one of them gets
+// its id's digits added to the end.
+fn save_keys(edit tx: Tx, song: Identified) {
+  songs = access.songs_at_startup()
+  var identity = copy song.identity
+  twin = tx.one<Int>("select id from {songs} where identity = {identity} and id <> {song.id}")
+  if twin is some(other) {
+    tx.log_after_commit("song {song.id} is a duplicate of song {other}")
+    identity.extend("{song.id}")
+  }
+
+  // Another copy of the server may have corrected or merged the song since it was read.
+  tx.execute("""
+    update {songs}
+    set title_key = {song.title_key}, identity = {identity}, people_identity = {song.people_identity}
+    where id = {song.id} and title = {song.title}
+      and artists = {song.artists}::text[] and featured = {song.featured}::text[]
+    """)
 }
 
 fn already_recorded() -> error.Error {
