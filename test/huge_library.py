@@ -26,15 +26,19 @@ def ask():
         return refusal.code, 0
 
 
-def load(songs):
-    """Each song has two edits of 200 to 299 s, with a fade point at 150 to 199 s."""
+def load(songs, guests=0, ending="", fade_points=1):
+    """Each song has two edits of 200 to 299 s, with fade points at 150 to 199 s."""
     statements = f"""
         delete from edit; delete from song; vacuum song, edit;
         insert into song (id, title, artists, featured, is_local, language, identity)
-        select n, 'S' || n, array['A' || n], array[]::text[], true, 'english', int4send(n)
+        select n, 'S' || n, array['A' || n],
+          array(select rpad(n || 'G' || guest, 200, '{ending}') from generate_series(1, {guests}) as guest),
+          true, 'english', int4send(n)
         from generate_series(1, {songs}) as n;
         insert into edit (song_id, name, seconds, fade_points, featured, suits_mornings, is_withdrawn)
-        select n / 2 + 1, 'Edit', 200 + n % 100, array[150 + n % 50], array[]::text[], true, false
+        select n / 2 + 1, 'Edit', 200 + n % 100,
+          array(select 150 + (n + point) % 50 from generate_series(1, {fade_points}) as point),
+          array[]::text[], true, false
         from generate_series(0, 2 * {songs} - 1) as n;
         analyze song, edit, play"""
     psql = ["psql", "-q", "-v", "ON_ERROR_STOP=1", os.environ["DATABASE_URL"]]
