@@ -61,7 +61,7 @@ A new song or a correction gets 409 `song_exists` if another song has the same t
     api /songs --json '{"title": "Essense", "artists": ["Wizkid"], "is_local": true, "language": "pidgin"}'
     api /songs/3/merge --json '{"into": 2}'
 
-That moves song 3's edits and their plays to song 2, and removes song 3. Anyone who was on song 3 and isn't on song 2 becomes a guest on the moved edits. It can't be undone. With the longest names, a song with 5,000 edits merges in about six seconds, and one with 10,000 runs out of memory and gets 500.
+That moves song 3's edits and their plays to song 2, and removes song 3. Anyone who was on song 3 and isn't on song 2 becomes a guest on the moved edits. It can't be undone. With the longest names, a song with 5,000 edits merges in under ten seconds, and one with 10,000 runs out of memory and gets 500.
 
 | The policy's field | At first | What it is |
 |-|-|-|
@@ -74,7 +74,15 @@ That moves song 3's edits and their plays to song 2, and removes song 3. Anyone 
 
 A fill's `shortfall` adds up the percentage points by which each target would be missed, over the window's plays and the fill together, and its `counts` are the numbers behind that. The smallest shortfall comes first, and then the fewest songs.
 
-With 20,000 songs, an answer takes about half a second. If a search is so hard that it gives up, which takes a few seconds, the answer has `"is_complete": false`. The fills that it does have are still the best, but there may be others even if it has none. Each question loads the whole library, and gets 507 if that takes over 256 MiB. With short names, 200,000 edits fit and 400,000 don't.
+With 20,000 songs, an answer takes about half a second. If a search is so hard that it gives up, which takes a few seconds, the answer has `"is_complete": false`. The fills that it does have are still the best, but there may be others even if it has none. Each question loads the whole library, and gets 507 if that and the search take over 256 MiB. These sizes are for songs of two edits, and the answers take one to five seconds:
+
+| Each edit has | Edits that fit | Edits that get 507 |
+|-|-|-|
+| A short title, one artist with a short name, and one fade point | 400,000 | 500,000 |
+| 30 fade points instead | 100,000 | 200,000 |
+| One fade point, and 30 guests with Yoruba names of 200 characters | 6,000 | 12,000 |
+
+A question that takes over 30 s gets 504, which the database's sorting alone could cause at around ten million edits. Dozens of questions at once on a library near the limit can get 503.
 
 ## A promised song
 
@@ -150,7 +158,7 @@ The lemmas are in src/proofs/.
 - A song or a correction is refused just when it would make twins (src/twins.tests).
 - A merge gives both songs' edits one play history, loses nothing that's written at the same time, and changes nothing if it's refused (src/merges.tests).
 - The routes, the roles, the limits on sizes, simultaneous writes and retries.
-- The built server on libraries of 20,000 songs, starting again on large ones, and merging and booking among other writers (the scripts in test/, which need Python and psql).
+- The built server on libraries of 20,000 to 300,000 songs, starting again on large ones, and merging and booking among other writers (the scripts in test/, which need Python and psql). The sizes that get 507 are tried by slow/library_sizes.py, which is run by hand.
 
 ### Checked by the database on every write
 

@@ -20,8 +20,12 @@ import ./stock { Item }
 import ./targets { Kind, Percent, Standing, Subject }
 
 pub fn add_routes(edit router: http.Router<Text>) {
-  // A hard search can take a few seconds.
-  router.with(http.Options { slow: :finish }, group => group.read("GET /fills", find_fills))
+  // A hard search can take a few seconds, and so can reading a large library, which `slow` doesn't
+  // cover. With as much CPU time as a request has time, it's memory that limits the library.
+  router.with(
+    http.Options { cpu: 30s, slow: :finish },
+    group => group.read("GET /fills", find_fills),
+  )
 }
 
 type Limit = Int where 1 <= it <= 50
