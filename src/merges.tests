@@ -175,6 +175,28 @@ test "the request that recorded a duplicate doesn't bring it back when it's repe
   })
 }
 
+test "a write of an edit that's repeated after its song is merged away gets 409" {
+  with_three_songs(() => {
+    adder = admin().with_header("idempotency-key", "add")
+    corrector = admin().with_header("idempotency-key", "correct")
+    duplicate = scenes.add_song("Esence", "Wizkid")
+    (path, body, correction) =
+      ("/songs/{duplicate}/edits", scenes.edit_body(200), `{"name":"Remix"}`)
+    added = adder.post(path, body)
+    edit_path = "/edits/{added.int_at("id")}"
+    corrected = corrector.patch(edit_path, correction)
+    expect adder.post(path, body).body == added.body
+    expect corrector.patch(edit_path, correction).body == corrected.body
+
+    expect merge(duplicate, into: essence).status() == 200
+    edits = admin().get("/songs/{essence}/edits")
+    expect adder.post(path, body).status() == 409
+    expect corrector.patch(edit_path, correction).status() == 409
+    expect edits.int_at("items.size") == 2
+    expect admin().get("/songs/{essence}/edits").body == edits.body
+  })
+}
+
 // ## Others writing at the same time
 
 test "a merge loses nothing that's written at the same time" {
