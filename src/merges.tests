@@ -197,6 +197,59 @@ test "a write of an edit that's repeated after its song is merged away gets 409"
   })
 }
 
+// `shows` has the songs that its reply names.
+type Write { method: Text, path: Text, body: Text = "", shows: List<Int> = [] }
+
+// Returns a request to each route that takes an idempotency key. The first adds song 4.
+fn one_of_each_write() -> List<Write> {
+  booking = scenes.booking_body([(essence, 248), (peaches, 198)], 443, "2027-03-01T07:00:00Z")
+  play = `{"edit_id":2,"starts_at":"2027-03-01T12:00:00Z","seconds":200}`
+  [
+    Write { method: "POST", path: "/songs", body: credited("Jailer", ["Aṣa"]), shows: [4] },
+    Write { method: "PATCH", path: "/songs/1", body: `{"is_local":false}`, shows: [essence] },
+    Write { method: "POST", path: "/songs/2/edits", body: scenes.edit_body(90), shows: [essense] },
+    Write { method: "PATCH", path: "/edits/3", body: `{"name":"Remix"}`, shows: [peaches] },
+    Write { method: "POST", path: "/songs/4/merge", body: `{"into":2}`, shows: [essense] },
+    Write { method: "POST", path: "/plays", body: play },
+    Write { method: "DELETE", path: "/plays/1" },
+    Write { method: "POST", path: "/bookings", body: booking, shows: [essence, peaches] },
+    Write { method: "DELETE", path: "/bookings/1?aired=1" },
+    Write { method: "PUT", path: "/policy", body: scenes.policy_body(50) },
+    Write { method: "POST", path: "/accounts", body: `{"name":"Bisi","role":"librarian"}` },
+  ]
+}
+
+fn everything_listed(song_id: Int) -> List<Text> {
+  paths: List<Text> = ["/songs", "/songs/{song_id}/edits", "/plays", "/bookings", "/accounts"]
+  paths.map(path => admin().get(path).body)
+}
+
+test "any repeated write gets 409 if a song in its reply is gone, and otherwise that reply" {
+  (gone, kept) = each((essence, essense), (essense, peaches), (peaches, essence))
+  with_three_songs(() => {
+    writes = one_of_each_write()
+    clients = List.filled_by(writes.size, n => admin().with_header("idempotency-key", "key-{n}"))
+    replies = List.filled_by(
+      writes.size,
+      n => clients[n].call(writes[n].method, writes[n].path, writes[n].body),
+    )
+    expect replies.all(reply => reply.status() is 200 | 201 | 204)
+    expect merge(gone, into: kept).status() == 200
+
+    before = everything_listed(kept)
+    for n, write in writes {
+      again = clients[n].call(write.method, write.path, write.body)
+      if write.shows.any(id => admin().get("/songs/{id}").status() == 404) {
+        expect again.status() == 409 and again.text_at("code") == "already_done"
+      } else {
+        expect again.status() == replies[n].status() and again.body == replies[n].body
+      }
+    }
+
+    expect everything_listed(kept) == before
+  })
+}
+
 // ## Others writing at the same time
 
 test "a merge loses nothing that's written at the same time" {
