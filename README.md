@@ -156,7 +156,7 @@ The lemmas are in src/proofs/.
 - A parameter that's misspelled, misplaced or blank is refused in a question, a booking or a cancellation (src/slips.tests).
 - Two spellings of a name are matched, and names that differ in a vowel sign aren't, even in songs that were recorded earlier (src/names.tests and src/vowel_signs.tests).
 - A song or a correction is refused just when it would make twins (src/twins.tests).
-- A merge gives both songs' edits one play history, loses nothing that's written at the same time, and changes nothing if it's refused (src/merges.tests).
+- A merge gives both songs' edits one play history, loses nothing that's written at the same time, and changes nothing if it's refused. No repeated write then names the song that's gone (src/merges.tests).
 - The routes, the roles, the limits on sizes, simultaneous writes and retries.
 - The built server on libraries of 20,000 to 300,000 songs, starting again on large ones, and merging and booking among other writers (the scripts in test/, which need Python and psql). The sizes that get 507 are tried by slow/library_sizes.py, which is run by hand.
 

@@ -8,7 +8,7 @@ import server/owned
 import server/row
 import server/row_ids { Id }
 import server/verbs { Verbs }
-import ./access { Edits, Librarian }
+import ./access { Edits, Librarian, Songs }
 import ./names { Name }
 import ./seconds { Length }
 import ./songs { Featured }
@@ -34,7 +34,7 @@ data Details is Json, Row {
 
 data Edit is Json, Row {
   id: Id<Edits>,
-  song_id: Int,
+  song_id: Id<Songs>,  // Being an Id makes a repeated write get 409 once the song is merged away.
   name: Text,
   seconds: Int,
   fade_points: List<Int>,
