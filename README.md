@@ -52,7 +52,7 @@ Every route but `/healthz` needs a bearer token. A librarian may do all that a p
 
 `GET /fills`, `POST /bookings` and `DELETE /bookings/:id` give 400 for a query parameter that they don't take, or that's empty. So does a cancellation or `GET /fills` whose body isn't empty. That comes before any 404 or 409, and changes nothing. The other routes ignore a query parameter that they don't take.
 
-Give each performer an entry of their own in `artists` or `featured`, since "Wizkid feat. Tems" would be taken for one name. Names and titles are the same if they differ only in case, accents, spaces or punctuation, so an artist can't have both Ọkọ and Oko. Performers have no aliases, so keep to one name for each: "2Baba" and "2face" would be two people, and wouldn't be spaced from each other.
+Give each performer an entry of their own in `artists` or `featured`, since "Wizkid feat. Tems" would be taken for one name. Names and titles are the same if they differ only in case, accents, spaces or punctuation, so an artist can't have both Ọkọ and Oko. Other spellings, such as A$AP and ASAP, are different names. Performers have no aliases, so keep to one name for each: "2Baba" and "2face" would be two people, and wouldn't be spaced from each other.
 
 In scripts such as Devanagari, Tamil and Thai, a vowel sign is part of the spelling, so सोनू and सोना differ for spacing, twins and searches. The rule for any mark is that a script's own marks count, such as a virama, a nukta, a Thai tone mark or a Japanese voicing mark, except in Latin, Greek, Cyrillic, Arabic and Hebrew, where none do. Accents that scripts share never count. Symbols such as ♭ are ignored, as punctuation is, so write "B flat".
 
@@ -72,9 +72,9 @@ That moves song 3's edits and their plays to song 2, and removes song 3. Anyone 
 | `local_percent` | 70 | The least share of songs that should be local |
 | `language_percents` | `{}` | The same for languages, as in `{"yoruba": 20, "hausa": 15}` |
 
-A fill's `shortfall` adds up the percentage points by which each target would be missed, over the window's plays and the fill together, and its `counts` are the numbers behind that. The smallest shortfall comes first, and then the fewest songs.
+A fill's `shortfall` adds up the percentage points by which each target would be missed, over the window's plays and the fill together, and its `counts` are the numbers behind that. The smallest shortfall comes first, and then the fewest songs. Variety isn't promised, so one song may be in every fill. A target may name a language that no song has, so check its spelling.
 
-With 20,000 songs, an answer takes about half a second. If a search is so hard that it gives up, which takes a few seconds, the answer has `"is_complete": false`. The fills that it does have are still the best, but there may be others even if it has none. Each question loads the whole library, and gets 507 if that and the search take over 256 MiB. These sizes are for songs of two edits, and the answers take one to five seconds:
+With 20,000 songs, an answer takes about half a second. If a search is so hard that it gives up, which takes a few seconds, the answer has `"is_complete": false`. That can happen even on a small library. It then offers only the fills that it knows are best, and there may be others even if it has none. Each question loads the whole library, and gets 507 if that and the search take over 256 MiB. These sizes are for songs of two edits, and the answers take one to five seconds:
 
 | Each edit has | Edits that fit | Edits that get 507 |
 |-|-|-|
@@ -101,6 +101,10 @@ A booking takes a gap and logs its songs. Book those two songs before the news a
     api /bookings --json '{"seconds": 210, "bulletin_at": "2027-03-01T12:00:30+01:00", "songs": [{"edit_id": 2, "seconds": 210}], "replaces": 1, "aired": 1}'
 
 `replaces` is the id of a booking to treat as gone. `aired` says how many of its first songs did go out, and their plays stay as ordinary ones. A booked play has a `booking_id`, and deleting it gets 409 `play_is_booked`, so cancel or replace its booking instead.
+
+- `aired` is 0 if it's left out, even for a booking in the past, so cancelling or replacing one without it erases its plays.
+- An aired play takes no gap, so a replacement can be booked over it.
+- A booked song that's also logged by hand, at another second, counts twice.
 
 A booking gets 409 with the first of these that applies. The first and last name the first song at fault, as in "song 2".
 

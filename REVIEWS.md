@@ -1,5 +1,7 @@
 # Reviews
 
+The four bugs from the two reviews of 2027-01-08 are fixed, and their questions are settled as README.md says.
+
 ## 2027-01-08, at cc3da83
 
 ### What was tried
