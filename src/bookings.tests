@@ -6,77 +6,37 @@ import server/scenarios { Reply, TestClient }
 import server/test_db
 import ./database
 import ./main
-import ./scenes { add_edit, add_song, admin, booking_body, hire, log_play, with_server }
+import ./scenes {
+  Logged, add_edit, add_song, admin, ask, at, book_songs, book_jailer_and_essence, booking_body,
+  cues, essence, expect_conflict, hire, jailer, log, log_play, offered_cuts, policy_body,
+  with_jailer_and_essence,
+}
 
 with scenarios
 with Keys, keys.KeyChecks = scenes.fake_keys()
 
 // Each of these is the id of a song, and of its edit.
-const jailer = 1
-const essence = 2
-const free_mind = 3
-const calm_down = 4
+const calm_down = 3
+const free_mind = 4
 
-fn with_four_songs(scene: fn()) {
-  with_server(() => {
-    _ = add_edit(add_song("Jailer", "Aṣa"), 246)
-    _ = add_edit(add_song("Essence", "Wizkid"), 248, [180, 210])
-    _ = admin().patch("/songs/{essence}", `{"featured":["Tems"]}`)
-    _ = add_edit(add_song("Free Mind", "Tems"), 200)
+fn with_songs_to_book(scene: fn()) {
+  with_jailer_and_essence(() => {
     _ = add_edit(add_song("Calm Down", "Rema"), 150)
+    _ = add_edit(add_song("Free Mind", "Tems"), 200)
     scene()
   })
 }
-
-fn at(time: Str) -> Text { "2027-03-01T{time}.000Z" }
-
-fn post(
-  songs: [(Int, Int)],
-  seconds: Int,
-  before: Str,
-  more: [(Text, Int)] = [],
-  client: TestClient = admin(),
-) -> Reply {
-  client.post("/bookings", booking_body(songs, seconds, at(before), more))
-}
-
-fn make_the_booking(client: TestClient = admin()) -> Reply {
-  post([(jailer, 246), (essence, 180)], 423, before: "07:00:00", client: client)
-}
-
-fn ask(seconds: Int, before: Str, more: Str = "") -> Reply {
-  admin().get("/fills?seconds={seconds}&bulletin_at={at(before)}{more}")
-}
-
-fn offered(seconds: Int, before: Str, more: Str = "") -> List<List<(Int, Int)>> {
-  scenes.offered_cuts(ask(seconds, before, more))
-}
-
-data PlayList is Json { items: List<Logged> }
-data Logged { id: Int, edit_id: Int, starts_at: Text, booking_id: Int? }
-
-// The earliest play is first.
-fn log() -> List<Logged> {
-  json.decode<PlayList>(admin().get("/plays").body).items.reversed()
-}
-
-fn cues() -> List<(Int, Text)> { log().map(play => (play.edit_id, play.starts_at)) }
 
 fn bulletins(query: Str = "") -> List<Text> {
   listed = admin().get("/bookings{query}")
   List.filled_by(listed.int_at("items.size"), n => listed.text_at("items.{n}.bulletin_at"))
 }
 
-fn expect_conflict(reply: Reply, code: Str, song: Int? = none) {
-  expect reply.status() == 409 and reply.text_at("code") == code
-  if song is some(place) { expect reply.text_at("error").starts_with("song {place} ") }
-}
-
 // ## Booking
 
 test "a booking logs each song at its place, and those plays count and can't be deleted" {
-  with_four_songs(() => {
-    booked = make_the_booking(hire("tunde", :producer))
+  with_songs_to_book(() => {
+    booked = book_jailer_and_essence(hire("tunde", :producer))
     expect booked.status() == 201
     expect booked.body
       == [
@@ -95,7 +55,7 @@ test "a booking logs each song at its place, and those plays count and can't be 
     }
 
     expect cues() == [(jailer, at("06:52:57")), (essence, at("06:57:00"))]
-    expect offered(200, before: "07:30:00") == []
+    expect offered_cuts(ask(200, before: "07:30:00")) == []
     expect ask(150, before: "07:30:00").int_at("fills.0.counts.songs") == 3
 
     by_hand = log_play(admin(), calm_down, at("08:00:00"), 150)
@@ -105,46 +65,45 @@ test "a booking logs each song at its place, and those plays count and can't be 
 }
 
 test "a sequence that breaks a rule is refused, and logs nothing" {
-  with_four_songs(() => {
-    before = "07:00:00"
-    expect_conflict(post([(jailer, 246), (essence, 181)], 423, before), "not_playable", song: 2)
-    expect_conflict(post([(essence, 180), (free_mind, 200)], 377, before), "too_soon", song: 2)
-    expect_conflict(post([(jailer, 246), (jailer, 246)], 489, before), "too_soon", song: 2)
-    expect_conflict(post([(jailer, 246), (essence, 180)], 424, before), "does_not_fit")
+  with_songs_to_book(() => {
+    expect_conflict(book_songs([(jailer, 246), (essence, 181)], 423), "not_playable", song: 2)
+    expect_conflict(book_songs([(essence, 180), (free_mind, 200)], 377), "too_soon", song: 2)
+    expect_conflict(book_songs([(jailer, 246), (jailer, 246)], 489), "too_soon", song: 2)
+    expect_conflict(book_songs([(jailer, 246), (essence, 180)], 424), "does_not_fit")
 
     _ = admin().patch("/edits/{calm_down}", `{"is_withdrawn":true}`)
-    expect_conflict(post([(calm_down, 150)], 150, before), "not_playable", song: 1)
-    expect post([(calm_down, 150), (9, 180)], 423, before).status() == 404
+    expect_conflict(book_songs([(calm_down, 150)], 150), "not_playable", song: 1)
+    expect book_songs([(calm_down, 150), (9, 180)], 423).status() == 404
     for bad in [
-      post([], 423, before),
-      post(List.filled(5, (9, 246)), 423, before),
-      post([(jailer, 0)], 246, before),
-      post([(jailer, 246)], 7201, before),
-      post([(jailer, 246)], 246, before, [("overlap_seconds", 61)]),
+      book_songs([], 423),
+      book_songs(List.filled(5, (9, 246)), 423),
+      book_songs([(jailer, 0)], 246),
+      book_songs([(jailer, 246)], 7201),
+      book_songs([(jailer, 246)], 246, more: [("overlap_seconds", 61)]),
       admin().post("/bookings", booking_body([(jailer, 246)], 246, "2027-03-01T07:00:00.5Z")),
     ] {
       expect bad.status() == 400
     }
 
     expect log() == []
-    expect post([(jailer, 246), (essence, 180)], 424, before, [("overlap_seconds", 2)]).status()
+    expect book_songs([(jailer, 246), (essence, 180)], 424, more: [("overlap_seconds", 2)]).status()
       == 201
   })
 }
 
 test "a gap can start as another ends, and a performer can return as the spacing does" {
-  with_four_songs(() => {
+  with_songs_to_book(() => {
     client = admin().with_header("idempotency-key", "k")
-    first = make_the_booking(client)
-    again = make_the_booking(client)
+    first = book_jailer_and_essence(client)
+    again = book_jailer_and_essence(client)
     expect again.status() == 201 and again.body == first.body and log().size == 2
-    expect_conflict(make_the_booking(), "gap_taken")
+    expect_conflict(book_jailer_and_essence(), "gap_taken")
 
-    expect_conflict(post([(calm_down, 150)], 150, before: "06:52:58"), "gap_taken")
-    expect_conflict(post([(calm_down, 150)], 150, before: "07:02:29"), "gap_taken")
-    expect post([(calm_down, 150)], 150, before: "06:52:57").status() == 201
-    expect_conflict(post([(free_mind, 200)], 200, before: "08:03:19"), "too_soon", song: 1)
-    expect post([(free_mind, 200)], 200, before: "08:03:20").status() == 201
+    expect_conflict(book_songs([(calm_down, 150)], 150, before: "06:52:58"), "gap_taken")
+    expect_conflict(book_songs([(calm_down, 150)], 150, before: "07:02:29"), "gap_taken")
+    expect book_songs([(calm_down, 150)], 150, before: "06:52:57").status() == 201
+    expect_conflict(book_songs([(free_mind, 200)], 200, before: "08:03:19"), "too_soon", song: 1)
+    expect book_songs([(free_mind, 200)], 200, before: "08:03:20").status() == 201
 
     expect bulletins() == [at("08:03:20"), at("07:00:00"), at("06:52:57")]
     expect not admin().get("/bookings").contains("problem")
@@ -152,15 +111,15 @@ test "a gap can start as another ends, and a performer can return as the spacing
 }
 
 test "a play that's logged by hand takes no gap, and the targets refuse nothing" {
-  with_four_songs(() => {
-    _ = admin().put("/policy", scenes.policy_body(100, [("hausa", 100)]))
+  with_songs_to_book(() => {
+    _ = admin().put("/policy", policy_body(100, [("hausa", 100)]))
     _ = log_play(admin(), calm_down, at("06:56:00"), 150)
-    expect post([(jailer, 246)], 246, before: "07:00:00").int_at("overlap_seconds") == 2
+    expect book_songs([(jailer, 246)], 246).int_at("overlap_seconds") == 2
   })
 }
 
 test "a fill that's offered before the first or the last possible bulletin can be booked" {
-  with_four_songs(() => {
+  with_songs_to_book(() => {
     for bulletin_at in ["1970-01-01T00:00:00Z", "8999-12-31T23:59:59Z"] {
       offer = admin().get("/fills?seconds=246&bulletin_at={bulletin_at}")
       expect admin().post("/bookings", booking_body([(jailer, 246)], 246, bulletin_at)).status()
@@ -173,10 +132,10 @@ test "a fill that's offered before the first or the last possible bulletin can b
 // ## Reading
 
 test "any producer reads a booking as it was made, and lists them in pages" {
-  with_four_songs(() => {
-    booked = make_the_booking(hire("tunde", :producer))
-    _ = post([(free_mind, 200)], 200, before: "09:00:00")
-    _ = post([(calm_down, 150)], 150, before: "06:00:00")
+  with_songs_to_book(() => {
+    booked = book_jailer_and_essence(hire("tunde", :producer))
+    _ = book_songs([(free_mind, 200)], 200, before: "09:00:00")
+    _ = book_songs([(calm_down, 150)], 150, before: "06:00:00")
 
     ngozi = hire("ngozi", :producer)
     expect ngozi.get("/bookings/1").body == booked.body and ngozi.get("/bookings/9").status() == 404
@@ -196,8 +155,8 @@ fn shown_problem() -> Text? {
 }
 
 test "a booking that goes stale shows its problem, and its plays never change" {
-  with_four_songs(() => {
-    _ = make_the_booking()
+  with_songs_to_book(() => {
+    _ = book_jailer_and_essence()
     logged = admin().get("/plays").body
 
     _ = admin().patch("/edits/{essence}", `{"suits_mornings":false}`)
@@ -221,8 +180,8 @@ test "a booking that goes stale shows its problem, and its plays never change" {
 }
 
 test "a booking keeps its times when an edit can no longer be played that way" {
-  with_four_songs(() => {
-    booked = make_the_booking()
+  with_songs_to_book(() => {
+    booked = book_jailer_and_essence()
     for correction in [`{"is_withdrawn":true}`, `{"seconds":100}`, `{"seconds":300}`] {
       expect admin().patch("/edits/{jailer}", correction).status() == 200
       shown = admin().get("/bookings/1")
@@ -238,21 +197,21 @@ test "a booking keeps its times when an edit can no longer be played that way" {
 // ## Cancelling and replacing
 
 test "any producer cancels a booking, which frees its gap and its songs" {
-  with_four_songs(() => {
-    _ = make_the_booking(hire("tunde", :producer))
+  with_songs_to_book(() => {
+    _ = book_jailer_and_essence(hire("tunde", :producer))
     ngozi = hire("ngozi", :producer)
     expect ngozi.delete("/bookings/1").status() == 204
     expect log() == [] and bulletins() == []
     expect ngozi.get("/bookings/1").status() == 404 and ngozi.delete("/bookings/1").status() == 404
-    expect offered(200, before: "07:30:00") == [[(free_mind, 200)]]
-    expect make_the_booking().int_at("id") == 2
+    expect offered_cuts(ask(200, before: "07:30:00")) == [[(free_mind, 200)]]
+    expect book_jailer_and_essence().int_at("id") == 2
   })
 }
 
 test "the songs that aired before a cancellation stay as ordinary plays" {
   aired = each(1, 2)
-  with_four_songs(() => {
-    _ = make_the_booking()
+  with_songs_to_book(() => {
+    _ = book_jailer_and_essence()
     booked = log()
     for bad in ["3", "-1", "one"] {
       expect admin().delete("/bookings/1?aired={bad}").status() == 400
@@ -261,52 +220,57 @@ test "the songs that aired before a cancellation stay as ordinary plays" {
     expect log() == booked
     expect admin().delete("/bookings/1?aired={aired}").status() == 204
     expect log() == booked[..aired].map(play => Logged { ..copy play, booking_id: none })
-    expect post([(calm_down, 150)], 150, before: "06:56:00").status() == 201
+    expect book_songs([(calm_down, 150)], 150, before: "06:56:00").status() == 201
   })
 }
 
 test "when the interview runs on, a booking is replaced as though it weren't there" {
-  with_four_songs(() => {
-    booked = make_the_booking(hire("tunde", :producer))
-    (logged, before) = (log(), "07:00:00")
-    expect offered(327, before) == []
-    expect offered(327, before, "&replaces=1").map(fill => fill.sorted())
+  with_songs_to_book(() => {
+    booked = book_jailer_and_essence(hire("tunde", :producer))
+    logged = log()
+    expect offered_cuts(ask(327)) == []
+    expect offered_cuts(ask(327, "&replaces=1")).map(fill => fill.sorted())
       == [[(essence, 180), (calm_down, 150)]]
-    expect ask(327, before, "&replaces=1").int_at("fills.0.counts.songs") == 2
+    expect ask(327, "&replaces=1").int_at("fills.0.counts.songs") == 2
 
     replacing: List<(Text, Int)> = [("replaces", 1)]
     expect_conflict(
-      post([(essence, 210), (calm_down, 150)], 327, before, replacing),
+      book_songs([(essence, 210), (calm_down, 150)], 327, more: replacing),
       "does_not_fit",
     )
     expect admin().get("/bookings/1").body == booked.body and log() == logged
 
-    new = post([(essence, 180), (calm_down, 150)], 327, before, replacing, hire("ngozi", :producer))
+    new = book_songs(
+      [(essence, 180), (calm_down, 150)],
+      327,
+      more: replacing,
+      client: hire("ngozi", :producer),
+    )
     expect new.status() == 201 and admin().get("/bookings").json_at("items") == "[{new.body}]"
     expect cues() == [(essence, at("06:54:33")), (calm_down, at("06:57:30"))]
     expect admin().get("/bookings/1").status() == 404
-    expect ask(327, before, "&replaces=1").status() == 404
-    expect post([(jailer, 246)], 246, before: "09:00:00", more: replacing).status() == 404
+    expect ask(327, "&replaces=1").status() == 404
+    expect book_songs([(jailer, 246)], 246, before: "09:00:00", more: replacing).status() == 404
   })
 }
 
 test "when the bulletin is put back, the song that aired stays and counts" {
-  with_four_songs(() => {
-    aired_id = make_the_booking().int_at("songs.0.play_id")
-    expect offered(246, "07:01:06", "&replaces=1") == [[(jailer, 246)]]
-    expect offered(246, "07:01:06", "&replaces=1&aired=1") == []
+  with_songs_to_book(() => {
+    aired_id = book_jailer_and_essence().int_at("songs.0.play_id")
+    expect offered_cuts(ask(246, "&replaces=1", before: "07:01:06")) == [[(jailer, 246)]]
+    expect offered_cuts(ask(246, "&replaces=1&aired=1", before: "07:01:06")) == []
     for bad in ["&replaces=1&aired=3", "&replaces=1&aired=-1", "&aired=1", "&replaces=one"] {
-      expect ask(246, "07:01:06", bad).status() == 400
+      expect ask(246, bad, before: "07:01:06").status() == 400
     }
 
-    expect offered(200, "07:00:20", "&aired=0") == []
-    expect offered(200, "07:00:20", "&replaces=1&aired=1") == [[(free_mind, 200)]]
-    expect ask(200, "07:00:20", "&replaces=1&aired=1").int_at("fills.0.counts.songs") == 2
+    expect offered_cuts(ask(200, "&aired=0", before: "07:00:20")) == []
+    expect offered_cuts(ask(200, "&replaces=1&aired=1", before: "07:00:20")) == [[(free_mind, 200)]]
+    expect ask(200, "&replaces=1&aired=1", before: "07:00:20").int_at("fills.0.counts.songs") == 2
 
     replacing: List<(Text, Int)> = [("replaces", 1), ("aired", 1)]
-    expect_conflict(post([(jailer, 246)], 246, "07:01:06", replacing), "too_soon", song: 1)
+    expect_conflict(book_songs([(jailer, 246)], 246, "07:01:06", replacing), "too_soon", song: 1)
 
-    new = post([(free_mind, 200)], 200, "07:00:20", replacing)
+    new = book_songs([(free_mind, 200)], 200, "07:00:20", replacing)
     expect new.status() == 201
     expect cues() == [(jailer, at("06:52:57")), (free_mind, at("06:57:00"))]
     expect log().map(play => (play.id, play.booking_id))
@@ -319,17 +283,17 @@ test "when the bulletin is put back, the song that aired stays and counts" {
 }
 
 test "a replacement that's refused changes nothing" {
-  with_four_songs(() => {
-    _ = make_the_booking()
-    _ = post([(calm_down, 150)], 150, before: "08:00:00")
+  with_songs_to_book(() => {
+    _ = book_jailer_and_essence()
+    _ = book_songs([(calm_down, 150)], 150, before: "08:00:00")
     (logged, listed) = (log(), admin().get("/bookings").body)
     for (refused, status) in [
-      (post([(jailer, 246)], 246, "12:00:00", [("aired", 1)]), 400),
-      (post([(jailer, 246)], 246, "12:00:00", [("replaces", 1), ("aired", -1)]), 400),
-      (post([(9, 246)], 246, "12:00:00", [("replaces", 1), ("aired", 3)]), 400),
-      (post([(9, 246)], 246, "12:00:00", [("replaces", 1), ("aired", 1)]), 404),
-      (post([(jailer, 245)], 246, "12:00:00", [("replaces", 9)]), 404),
-      (post([(jailer, 246)], 246, "08:00:00", [("replaces", 1)]), 409),
+      (book_songs([(jailer, 246)], 246, "12:00:00", [("aired", 1)]), 400),
+      (book_songs([(jailer, 246)], 246, "12:00:00", [("replaces", 1), ("aired", -1)]), 400),
+      (book_songs([(9, 246)], 246, "12:00:00", [("replaces", 1), ("aired", 3)]), 400),
+      (book_songs([(9, 246)], 246, "12:00:00", [("replaces", 1), ("aired", 1)]), 404),
+      (book_songs([(jailer, 245)], 246, "12:00:00", [("replaces", 9)]), 404),
+      (book_songs([(jailer, 246)], 246, "08:00:00", [("replaces", 1)]), 409),
     ] {
       expect refused.status() == status
     }
@@ -340,30 +304,30 @@ test "a replacement that's refused changes nothing" {
 
 test "asking with `replaces` gets the answer that cancelling would, in the same order" {
   aired = each(0..=2)
-  with_four_songs(() => {
+  with_songs_to_book(() => {
     // The search favors the songs that have rested longest, which the booking's plays would change.
     for id in 1..=4 { _ = admin().patch("/edits/{id}", `{"fade_points":[100]}`) }
-    _ = post([(jailer, 100), (essence, 100)], 197, before: "07:00:00")
+    _ = book_songs([(jailer, 100), (essence, 100)], 197)
 
-    as_though = ask(100, "12:00:00", "&replaces=1&aired={aired}")
+    as_though = ask(100, "&replaces=1&aired={aired}", before: "12:00:00")
     expect as_though.int_at("fills.size") == 4 and log().size == 2
     _ = admin().delete("/bookings/1?aired={aired}")
-    expect ask(100, "12:00:00").body == as_though.body
+    expect ask(100, before: "12:00:00").body == as_though.body
   })
 }
 
 // ## Retries
 
 test "a replacement or a cancellation that's retried gets its first reply, even if that was lost" {
-  with_four_songs(() => {
-    _ = make_the_booking()
+  with_songs_to_book(() => {
+    _ = book_jailer_and_essence()
     replacing: List<(Text, Int)> = [("replaces", 1), ("aired", 1)]
     client = admin().with_header("idempotency-key", "replace")
     _ = simulate(
       only: [:lost_reply],
-      () => post([(free_mind, 200)], 200, "07:00:20", replacing, client),
+      () => book_songs([(free_mind, 200)], 200, "07:00:20", replacing, client),
     )
-    new = post([(free_mind, 200)], 200, "07:00:20", replacing, client)
+    new = book_songs([(free_mind, 200)], 200, "07:00:20", replacing, client)
     expect admin().get("/bookings").json_at("items") == "[{new.body}]" and log().size == 2
 
     canceller = admin().with_header("idempotency-key", "cancel")
@@ -371,17 +335,17 @@ test "a replacement or a cancellation that's retried gets its first reply, even 
       expect canceller.delete("/bookings/{new.int_at("id")}").status() == 204
     }
 
-    expect post([(free_mind, 200)], 200, "07:00:20", replacing, client).body == new.body
+    expect book_songs([(free_mind, 200)], 200, "07:00:20", replacing, client).body == new.body
     expect bulletins() == [] and cues() == [(jailer, at("06:52:57"))]
   })
 }
 
 test "a booking that's retried after one of its songs is merged away gets 409, and stays" {
-  with_four_songs(() => {
+  with_songs_to_book(() => {
     client = admin().with_header("idempotency-key", "k")
-    _ = make_the_booking(client)
-    _ = admin().post("/songs/{jailer}/merge", `{"into":4}`)
-    expect_conflict(make_the_booking(client), "already_done")
+    _ = book_jailer_and_essence(client)
+    _ = admin().post("/songs/{jailer}/merge", "\{\"into\":{calm_down}}")
+    expect_conflict(book_jailer_and_essence(client), "already_done")
     expect shown_problem() is none and log().size == 2
   })
 }
@@ -398,7 +362,7 @@ fn at_once(count: Size, send: fn(Size, TestClient) -> Reply) -> List<Reply> {
 fn book_at_once(wanted: [(Int, Int, Str)], more: [(Text, Int)] = []) -> List<Reply> {
   at_once(wanted.size, (i, client) => {
     (edit_id, seconds, before) = wanted[i]
-    post([(edit_id, seconds)], seconds, before, more, client)
+    book_songs([(edit_id, seconds)], seconds, before, more, client)
   })
 }
 
@@ -417,7 +381,7 @@ fn winner_and_loser(replies: [Reply]) -> (Reply, Reply) {
 
 test "of two bookings with the same performer at the same time, one is too soon" {
   set_time_limit(120s)
-  with_four_songs(() => {
+  with_songs_to_book(() => {
     wanted = [(essence, 180, "07:00:00"), (free_mind, 200, "07:30:00")]
     expect_conflict(winner_and_loser(book_at_once(wanted)).1, "too_soon", song: 1)
   })
@@ -425,7 +389,7 @@ test "of two bookings with the same performer at the same time, one is too soon"
 
 test "of two bookings that share a second at the same time, one finds the gap taken" {
   set_time_limit(120s)
-  with_four_songs(() => {
+  with_songs_to_book(() => {
     wanted = [(jailer, 246, "07:00:00"), (calm_down, 150, "07:02:29")]
     expect_conflict(winner_and_loser(book_at_once(wanted)).1, "gap_taken")
   })
@@ -433,8 +397,8 @@ test "of two bookings that share a second at the same time, one finds the gap ta
 
 test "of two replacements of a booking at the same time, one finds it gone" {
   set_time_limit(120s)
-  with_four_songs(() => {
-    _ = post([(essence, 180)], 180, before: "07:00:00")
+  with_songs_to_book(() => {
+    _ = book_songs([(essence, 180)], 180)
     wanted = [(jailer, 246, "09:00:00"), (calm_down, 150, "10:00:00")]
     expect winner_and_loser(book_at_once(wanted, [("replaces", 1)])).1.status() == 404
   })
@@ -442,9 +406,9 @@ test "of two replacements of a booking at the same time, one finds it gone" {
 
 test "a play that's booked and logged by hand at the same time is in the log once" {
   set_time_limit(120s)
-  with_four_songs(() => {
+  with_songs_to_book(() => {
     replies = at_once(2, (i, client) => match i {
-      0 => make_the_booking(client)
+      0 => book_jailer_and_essence(client)
       else => log_play(client, essence, at("06:57:00"), 180)
     })
 
@@ -471,15 +435,15 @@ const saved_before_bookings: Sql = """
 test "a play that was logged before there were bookings is an ordinary play" {
   test_db.run(main.main, database.Migrations.steps[..9], inserts: [saved_before_bookings], () => {
     expect log() == [Logged { id: 1, edit_id: jailer, starts_at: at("06:00:00"), booking_id: none }]
-    expect_conflict(post([(jailer, 246)], 246, before: "07:00:00"), "too_soon", song: 1)
+    expect_conflict(book_songs([(jailer, 246)], 246), "too_soon", song: 1)
     expect admin().delete("/plays/1").status() == 204
-    expect post([(jailer, 246)], 246, before: "07:00:00").status() == 201
+    expect book_songs([(jailer, 246)], 246).status() == 201
   })
 }
 
 test "the database itself refuses to lose a booked play, or to book a second twice" {
-  with_four_songs(() => {
-    _ = make_the_booking()
+  with_songs_to_book(() => {
+    _ = book_jailer_and_essence()
     _ = log_play(admin(), calm_down, at("08:00:00"), 150)
     with db.Pool = db.new_pool(), db.Db = test_db.of_scene() {
       for id in 1..=3 {

@@ -2,25 +2,15 @@
 import keys
 import time
 import server/scenarios { Reply, anonymous, set_peer, wait }
-import ./scenes { add_edit, add_song, admin, hire, log_play, policy_body, with_server }
+import ./scenes {
+  add_edit, add_song, admin, ask, at, hire, log_play, news_time, offered_edits, policy_body,
+  with_jailer_and_essence, with_server,
+}
 
 with scenarios
 with Keys, keys.KeyChecks = scenes.fake_keys()
 
-const news_time: Moment = time.parse("2027-03-01T07:00:00Z") else panic("it's a valid time")
-
-fn ask(seconds: Int, more: Str = "") -> Reply {
-  admin().get("/fills?seconds={seconds}&bulletin_at={news_time}{more}")
-}
-
-// Returns each fill's edits, in the order that they'd be played.
-fn offered(reply: Reply) -> List<List<Int>> {
-  List.filled_by(reply.int_at("fills.size"), fill => {
-    List.filled_by(reply.int_at("fills.{fill}.songs.size"), song => {
-      reply.int_at("fills.{fill}.songs.{song}.edit_id")
-    })
-  })
-}
+fn news_moment() -> Moment { time.parse(at(news_time)) else panic("it's a valid time") }
 
 // These are in minutes.
 fn set_policy(artist_spacing: Int = 0, song_spacing: Int = 0, window: Int = 0) {
@@ -38,7 +28,7 @@ fn set_policy(artist_spacing: Int = 0, song_spacing: Int = 0, window: Int = 0) {
 
 // Asks about a gap of a minute, while the log has a play that starts this long after the gap does.
 fn ask_with_play(edit_id: Int, starts: Duration, seconds: Int) -> Reply {
-  starts_at = news_time - 60s + starts
+  starts_at = news_moment() - 60s + starts
   id = log_play(admin(), edit_id, "{starts_at}", seconds).int_at("id")
   reply = ask(60)
   expect admin().delete("/plays/{id}").status() == 204
@@ -46,10 +36,7 @@ fn ask_with_play(edit_id: Int, starts: Duration, seconds: Int) -> Reply {
 }
 
 test "a producer is told what to play, when, and where to fade it" {
-  with_server(() => {
-    _ = add_edit(add_song("Jailer", "Aṣa"), 246)
-    _ = add_edit(add_song("Essence", "Wizkid"), 248, [180, 210], ["Tems"])
-
+  with_jailer_and_essence(() => {
     reply =
       hire("tunde", :producer).get("/fills?seconds=423&bulletin_at=2027-03-01T08:00:00%2B01:00")
     expect reply.body
@@ -64,8 +51,8 @@ test "a producer is told what to play, when, and where to fade it" {
         `"starts_at":"2027-03-01T06:57:00.000Z","seconds":180,"is_faded":true}]}],"is_complete":true}`,
       ].join("")
 
-    expect offered(ask(422)) == [] and offered(ask(424)) == []
-    expect offered(ask(426, "&overlap_seconds=0")) == [[1, 2]]
+    expect offered_edits(ask(422)) == [] and offered_edits(ask(424)) == []
+    expect offered_edits(ask(426, "&overlap_seconds=0")) == [[1, 2]]
     expect admin().get("/plays").int_at("items.size") == 0
   })
 }
@@ -85,11 +72,11 @@ test "an edit that's unsuitable or withdrawn isn't offered, but the song's other
     song_id = add_song("Soapy", "Naira Marley")
     (explicit, clean) = (add_edit(song_id, 200), add_edit(song_id, 200))
     _ = admin().patch("/edits/{explicit}", `{"suits_mornings":false}`)
-    expect offered(ask(200)) == [[clean]]
+    expect offered_edits(ask(200)) == [[clean]]
 
     _ = admin().patch("/edits/{clean}", `{"is_withdrawn":true}`)
-    expect offered(ask(200)) == []
-    expect offered(admin().get("/fills?seconds=200&bulletin_at=2027-03-01T22:00:00Z")) == []
+    expect offered_edits(ask(200)) == []
+    expect offered_edits(ask(200, before: "22:00:00")) == []
   })
 }
 
@@ -110,7 +97,7 @@ test "spacing covers the guests on a song and on an edit, however they're spelle
     ]
     for (played, seconds, expected) in cases {
       id = log_play(admin(), played, "2027-03-01T06:30:00Z", 100).int_at("id")
-      expect offered(ask(seconds)).flat_map(fill => fill) == expected
+      expect offered_edits(ask(seconds)).flat_map(fill => fill) == expected
       _ = admin().delete("/plays/{id}")
     }
   })
@@ -131,7 +118,7 @@ test "a song's edits share one history, even a withdrawn one, and spacing is to 
       ("09:00:00", true),
     ] {
       id = log_play(admin(), long, "2027-03-01T{time}Z", 7200).int_at("id")
-      expect offered(ask(60)).has([short]) == is_clear
+      expect offered_edits(ask(60)).has([short]) == is_clear
       _ = admin().delete("/plays/{id}")
     }
   })
@@ -152,10 +139,10 @@ test "either spacing may be the longer, and reaches the longest play on both sid
     ] {
       set_policy(artist_spacing, song_spacing)
       (earliest, latest) = (-rest - 7200s, 60s + rest)
-      expect offered(ask_with_play(played, earliest, 7200)) == [[short]]
-      expect offered(ask_with_play(played, earliest + 1s, 7200)) == []
-      expect offered(ask_with_play(played, latest - 1s, 7200)) == []
-      expect offered(ask_with_play(played, latest, 7200)) == [[short]]
+      expect offered_edits(ask_with_play(played, earliest, 7200)) == [[short]]
+      expect offered_edits(ask_with_play(played, earliest + 1s, 7200)) == []
+      expect offered_edits(ask_with_play(played, latest - 1s, 7200)) == []
+      expect offered_edits(ask_with_play(played, latest, 7200)) == [[short]]
     }
   })
 }
@@ -166,7 +153,7 @@ test "a correction to a song's or an edit's performers applies to plays that are
     essence = add_song("Essence", "Wizkid")
     (played, unplayed) = (add_edit(essence, 248), add_edit(essence, 263))
     _ = log_play(admin(), played, "2027-03-01T06:30:00Z", 248)
-    expect offered(ask(60)) == [[free_mind]]
+    expect offered_edits(ask(60)) == [[free_mind]]
 
     for (path, correction, is_clear) in [
       ("/songs/{essence}", `{"artists":["Wizkid","Tems"]}`, false),
@@ -178,7 +165,7 @@ test "a correction to a song's or an edit's performers applies to plays that are
       ("/edits/{unplayed}", `{"featured":["Tems"]}`, true),
     ] {
       expect admin().patch(path, correction).status() == 200
-      expect offered(ask(60)).has([free_mind]) == is_clear
+      expect offered_edits(ask(60)).has([free_mind]) == is_clear
     }
   })
 }
@@ -191,9 +178,9 @@ test "an artist who becomes clear during the gap is played later in it" {
 
     // This ends an hour before 06:56:40, which is when the second song would start.
     _ = log_play(admin(), bibanke, "2027-03-01T05:52:40Z", 240)
-    expect offered(ask(300)) == [[calm_down, jailer]]
-    expect offered(ask(299, "&overlap_seconds=4")) == [[calm_down, jailer]]
-    expect offered(admin().get("/fills?seconds=300&bulletin_at=2027-03-01T06:59:59Z")) == []
+    expect offered_edits(ask(300)) == [[calm_down, jailer]]
+    expect offered_edits(ask(299, "&overlap_seconds=4")) == [[calm_down, jailer]]
+    expect offered_edits(ask(300, before: "06:59:59")) == []
   })
 }
 
@@ -208,11 +195,11 @@ test "fills are ranked by what the recent plays have left short" {
 
     // The window is the hour before 06:56:40.
     _ = log_play(admin(), other, "2027-03-01T05:56:39Z", 100)
-    expect offered(ask(200)) == [[hausa], [igbo], [english], [foreign]]
+    expect offered_edits(ask(200)) == [[hausa], [igbo], [english], [foreign]]
 
     _ = log_play(admin(), other, "2027-03-01T05:56:40Z", 100)
     reply = ask(200, "&limit=1")
-    expect offered(reply) == [[igbo]] and reply.json_at("fills.0.shortfall") == "0.00"
+    expect offered_edits(reply) == [[igbo]] and reply.json_at("fills.0.shortfall") == "0.00"
     expect reply.json_at("fills.0.counts")
       == `{"songs":2,"local":2,"languages":{"igbo":1,"hausa":1}}`
     expect ask(200).json_at("fills.1.shortfall") == "25.00"
@@ -263,7 +250,7 @@ test "between equal songs, the one that has rested longest comes first" {
     edits = ["Asa", "Rema", "Tems"].map(artist => add_edit(add_song("A song", artist), 200))
     _ = log_play(admin(), add_edit(1, 100), "2027-02-20T06:00:00Z", 100)
     _ = log_play(admin(), edits[1], "2027-02-10T06:00:00Z", 200)
-    expect offered(ask(200)) == [[edits[2]], [edits[1]], [edits[0]]]
+    expect offered_edits(ask(200)) == [[edits[2]], [edits[1]], [edits[0]]]
   })
 }
 
@@ -278,8 +265,8 @@ test "a performer is spaced whether or not their name is typed with its special 
   with_server(() => {
     own = add_edit(add_song("Their own song", recorded), 60)
     as_guest = add_edit(add_song("Lean On", "Major Lazer"), 200, featured: [typed])
-    expect offered(ask(60)) == [[own]]
-    expect offered(ask_with_play(as_guest, -200s, 200)) == []
+    expect offered_edits(ask(60)) == [[own]]
+    expect offered_edits(ask_with_play(as_guest, -200s, 200)) == []
   })
 }
 
@@ -291,7 +278,7 @@ test "while the database is down the producer gets an error, and isn't told that
 
     set_peer("sql", :ok)
     wait(1m)
-    expect offered(ask(200)) == [[jailer]]
+    expect offered_edits(ask(200)) == [[jailer]]
   })
 }
 
@@ -343,12 +330,18 @@ fn problem_with(songs: [(Int, Int)], seconds: Length, is_gap_taken: Bool) -> Pro
       row_by("Teni", 6),
     ],
     plays: [
-      PlayRow { starts_at: news_time - 10m, seconds: 100, credits: row_by("Teni", 6).credits },
+      PlayRow { starts_at: news_moment() - 10m, seconds: 100, credits: row_by("Teni", 6).credits },
     ],
   }
 
   choices = songs.map(song => Choice { edit_id: song.0, seconds: song.1 })
-  sequence = Sequence { starts_at: news_time - 1s * seconds, seconds, overlap: 3, songs: choices }
+  sequence = Sequence {
+    starts_at: news_moment() - 1s * seconds,
+    seconds,
+    overlap: 3,
+    songs: choices,
+  }
+
   station.judge(sequence, is_gap_taken).problem
 }
 

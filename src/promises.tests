@@ -2,35 +2,27 @@
 // 2027-03-01, and each gap is before 07:00.
 import keys
 import server/scenarios { Reply }
-import ./scenes { add_edit, add_song, admin, booking_body, log_play, offered_cuts, with_server }
+import ./scenes {
+  add_edit, add_song, admin, ask, book_songs, book_jailer_and_essence, essence, jailer, log_play,
+  offered_cuts, with_jailer_and_essence,
+}
 
 with scenarios
 with Keys, keys.KeyChecks = scenes.fake_keys()
 
 // Each of these is the id of a song, and of its first edit.
-const jailer = 1
-const essence = 2
 const calm_down = 3
 const hello = 4
 
 const hello_radio_edit = 5
 
-const news_time: Str = "2027-03-01T07:00:00Z"
-
-fn with_four_songs(scene: fn()) {
-  with_server(() => {
-    _ = add_edit(add_song("Jailer", "Aṣa"), 246)
-    _ = add_edit(add_song("Essence", "Wizkid"), 248, [180, 210])
-    _ = admin().patch("/songs/{essence}", `{"featured":["Tems"]}`)
+fn with_songs_to_promise(scene: fn()) {
+  with_jailer_and_essence(() => {
     _ = add_edit(add_song("Calm Down", "Rema"), 150)
     _ = add_edit(add_song("Hello", "Adele", is_local: false), 295)
     _ = add_edit(hello, 246, [150])
     scene()
   })
-}
-
-fn ask(seconds: Int, more: Str) -> Reply {
-  admin().get("/fills?seconds={seconds}&bulletin_at={news_time}{more}")
 }
 
 fn open_with(song_id: Int, seconds: Int, more: Str = "") -> Reply {
@@ -43,7 +35,7 @@ fn expect_no_fills(reply: Reply) {
 }
 
 test "every fill begins with the promised song, as the gap starts" {
-  with_four_songs(() => {
+  with_songs_to_promise(() => {
     one = open_with(jailer, 423)
     expect offered_cuts(one) == [[(jailer, 246), (essence, 180)]]
     expect one.text_at("fills.0.songs.0.starts_at") == "2027-03-01T06:52:57.000Z"
@@ -60,7 +52,7 @@ test "every fill begins with the promised song, as the gap starts" {
 }
 
 test "a promised song is offered however badly it does for the targets, and may be alone" {
-  with_four_songs(() => {
+  with_songs_to_promise(() => {
     usual = ask(246, "&limit=1")
     expect offered_cuts(usual) == [[(jailer, 246)]]
     expect open_with(jailer, 246).body == usual.body
@@ -73,14 +65,14 @@ test "a promised song is offered however badly it does for the targets, and may 
 }
 
 test "it's played in whichever edit, and to whichever stop, makes the gap" {
-  with_four_songs(() => {
+  with_songs_to_promise(() => {
     expect offered_cuts(open_with(hello, 442)) == [[(hello, 295), (calm_down, 150)]]
     expect offered_cuts(open_with(hello, 297)) == [[(hello_radio_edit, 150), (calm_down, 150)]]
   })
 }
 
 test "a set of songs is offered once, and no other song opens if the promised one can't" {
-  with_four_songs(() => {
+  with_songs_to_promise(() => {
     reply = open_with(calm_down, 717)
     fills = offered_cuts(reply)
     expect fills.size == 1 and reply.json_at("fills.0.shortfall") == "0.00"
@@ -92,20 +84,18 @@ test "a set of songs is offered once, and no other song opens if the promised on
 }
 
 test "a fill with its own overlap is booked like any other, and asking reserves nothing" {
-  with_four_songs(() => {
+  with_songs_to_promise(() => {
     fills = offered_cuts(open_with(essence, 424, "&overlap_seconds=2&limit=1"))
     expect fills == [[(essence, 180), (jailer, 246)]]
     expect admin().get("/plays").int_at("items.size") == 0
 
-    booking = booking_body(fills[0], 424, news_time, [("overlap_seconds", 2)])
-    expect admin().post("/bookings", booking).status() == 201
+    expect book_songs(fills[0], 424, more: [("overlap_seconds", 2)]).status() == 201
   })
 }
 
 test "a booked song can open the fill that replaces its booking, unless it has aired" {
-  with_four_songs(() => {
-    booking = booking_body([(jailer, 246), (essence, 180)], 423, news_time)
-    id = admin().post("/bookings", booking).int_at("id")
+  with_songs_to_promise(() => {
+    id = book_jailer_and_essence().int_at("id")
 
     reply = open_with(jailer, 393, "&replaces={id}")
     expect offered_cuts(reply)
@@ -119,7 +109,7 @@ test "a booked song can open the fill that replaces its booking, unless it has a
 }
 
 test "a promised song has to be given by an id that a song still has" {
-  with_four_songs(() => {
+  with_songs_to_promise(() => {
     for value in ["Jailer", "1.5", "1,2", "", "%20", "9223372036854775808"] {
       reply = ask(246, "&opens_with={value}")
       expect reply.status() == 400 and reply.text_at("field") == "opens_with"
@@ -138,7 +128,7 @@ test "a promised song has to be given by an id that a song still has" {
 }
 
 test "a promised song that has no edit to offer gets no fills, and isn't unknown" {
-  with_four_songs(() => {
+  with_songs_to_promise(() => {
     expect_no_fills(open_with(add_song("Free Mind", "Tems"), 246))
 
     _ = admin().patch("/edits/{jailer}", `{"is_withdrawn":true}`)
@@ -151,7 +141,7 @@ test "a promised song that has no edit to offer gets no fills, and isn't unknown
 }
 
 test "a promised song whose guest is only clear later in the gap isn't moved there" {
-  with_four_songs(() => {
+  with_songs_to_promise(() => {
     // This ends an hour before 06:53:20, and the gap starts at 06:52:57.
     _ = log_play(admin(), add_edit(add_song("Free Mind", "Tems"), 200), "2027-03-01T05:50:00Z", 200)
     expect offered_cuts(ask(423, "&limit=1")) == [[(jailer, 246), (essence, 180)]]
@@ -160,7 +150,7 @@ test "a promised song whose guest is only clear later in the gap isn't moved the
 }
 
 test "a promised song can open a gap that starts now" {
-  with_four_songs(() => {
+  with_songs_to_promise(() => {
     reply = admin().get("/fills?seconds=246&opens_with={hello}")
     expect offered_cuts(reply) == [[(hello_radio_edit, 246)]]
     expect reply.text_at("fills.0.songs.0.starts_at") == reply.text_at("starts_at")

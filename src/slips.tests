@@ -3,30 +3,13 @@
 import json
 import keys
 import server/scenarios { Reply, TestClient }
-import ./scenes { add_edit, add_song, admin, booking_body, offered_cuts, with_server }
+import ./scenes {
+  admin, ask, at, book_jailer_and_essence, booking_body, cues, essence, jailer, offered_cuts, song,
+  with_jailer_and_essence,
+}
 
 with scenarios
 with Keys, keys.KeyChecks = scenes.fake_keys()
-
-// Each of these is the id of a song, and of its edit.
-const jailer = 1
-const essence = 2
-
-fn with_two_songs(scene: fn()) {
-  with_server(() => {
-    _ = add_edit(add_song("Jailer", "Aṣa"), 246)
-    _ = add_edit(add_song("Essence", "Wizkid"), 248, [180, 210])
-    _ = admin().patch("/songs/{essence}", `{"featured":["Tems"]}`)
-    scene()
-  })
-}
-
-fn at(time: Str) -> Text { "2027-03-01T{time}.000Z" }
-
-fn make_the_booking() {
-  body = booking_body([(jailer, 246), (essence, 180)], 423, at("07:00:00"))
-  expect admin().post("/bookings", body).int_at("id") == 1
-}
 
 fn replacement(more: [(Text, Int)]) -> Text {
   booking_body([(essence, 210)], 210, at("07:00:30"), more)
@@ -36,17 +19,9 @@ fn bookings_and_log() -> (Text, Text) {
   (admin().get("/bookings").body, admin().get("/plays").body)
 }
 
-// Returns each play's edit and start, latest first.
-fn cues() -> List<(Int, Text)> {
-  log = admin().get("/plays")
-  List.filled_by(log.int_at("items.size"), n => {
-    (log.int_at("items.{n}.edit_id"), log.text_at("items.{n}.starts_at"))
-  })
-}
-
 test "a cancellation whose `aired` is misspelled, or in its body, erases no play" {
-  with_two_songs(() => {
-    make_the_booking()
+  with_jailer_and_essence(() => {
+    expect book_jailer_and_essence().int_at("id") == 1
     before = bookings_and_log()
     expect admin().delete("/bookings/1?aird=1").status() == 400
     expect admin().call("DELETE", "/bookings/1", `{"aired": 1}`).status() == 400
@@ -55,24 +30,24 @@ test "a cancellation whose `aired` is misspelled, or in its body, erases no play
 
     expect admin().with_header("content-length", "0").delete("/bookings/1?aired=1").status() == 204
     expect cues() == [(jailer, at("06:52:57"))]
-    expect offered_cuts(admin().get("/fills?seconds=246&bulletin_at={at("07:30:00")}")) == []
+    expect offered_cuts(ask(246, before: "07:30:00")) == []
   })
 }
 
 test "a replacement whose `aired` is in its query erases no play" {
-  with_two_songs(() => {
-    make_the_booking()
+  with_jailer_and_essence(() => {
+    expect book_jailer_and_essence().int_at("id") == 1
     before = bookings_and_log()
     expect admin().post("/bookings?aired=1", replacement([("replaces", 1)])).status() == 400
     expect bookings_and_log() == before
 
     expect admin().post("/bookings", replacement([("replaces", 1), ("aired", 1)])).status() == 201
-    expect cues() == [(essence, at("06:57:00")), (jailer, at("06:52:57"))]
+    expect cues() == [(jailer, at("06:52:57")), (essence, at("06:57:00"))]
   })
 }
 
 test "a question with a misspelled or blank parameter gets no fills for another question" {
-  with_two_songs(() => {
+  with_jailer_and_essence(() => {
     reply = admin().get("/fills?seconds=423")
     expect reply.int_at("fills.size") == 1
     expect reply.text_at("starts_at").starts_with("2027-03-01T09:00:")
@@ -88,10 +63,9 @@ test "a question with a misspelled or blank parameter gets no fills for another 
       expect refused.status() == 400 and refused.text_at("field") == slip.cut('=').0
     }
 
-    make_the_booking()
-    more = "overlap_seconds=3&limit=1&opens_with={essence}&replaces=1&aired=1"
-    expect offered_cuts(admin().get("/fills?seconds=210&bulletin_at={at("07:00:30")}&{more}"))
-      == [[(essence, 210)]]
+    expect book_jailer_and_essence().int_at("id") == 1
+    more = "&overlap_seconds=3&limit=1&opens_with={essence}&replaces=1&aired=1"
+    expect offered_cuts(ask(210, more, before: "07:00:30")) == [[(essence, 210)]]
   })
 }
 
@@ -155,10 +129,10 @@ fn requests_about(booking: Str) -> List<Request> {
 test "any slip in any parameter gets 400, before any 404 or 409, and changes nothing" {
   // Only the first is a booking's id, and the last can't be an id at all.
   (route, booking) = (each(0..3), each("1", "9", "1.5"))
-  with_two_songs(() => {
-    make_the_booking()
+  with_jailer_and_essence(() => {
+    expect book_jailer_and_essence().int_at("id") == 1
     with_used_key = admin().with_header("idempotency-key", "k")
-    expect with_used_key.post("/songs", scenes.song("Calm Down", "Rema")).status() == 201
+    expect with_used_key.post("/songs", song("Calm Down", "Rema")).status() == 201
 
     (meant, before) = (requests_about(booking)[route], bookings_and_log())
     for position, parameter in meant.parameters {
@@ -179,7 +153,7 @@ test "any slip in any parameter gets 400, before any 404 or 409, and changes not
 }
 
 test "a parameter with no = is blank, and one that's escaped is still itself" {
-  with_two_songs(() => {
+  with_jailer_and_essence(() => {
     expect admin().get("/fills?seconds=423&bulletin_at").status() == 400
     expect offered_cuts(admin().get("/fills?seconds=423&opens%5Fwith={essence}&"))
       == [[(essence, 180), (jailer, 246)]]
@@ -187,11 +161,11 @@ test "a parameter with no = is blank, and one that's escaped is still itself" {
 }
 
 test "the other routes ignore a query parameter that they don't take, or that's blank" {
-  with_two_songs(() => {
+  with_jailer_and_essence(() => {
     for path in ["/songs?title=", "/plays?limt=1", "/bookings?after=", "/policy?x=1"] {
       expect admin().get(path).body == admin().get(path.cut('?').0).body
     }
 
-    expect admin().post("/songs?x=1", scenes.song("Calm Down", "Rema")).status() == 201
+    expect admin().post("/songs?x=1", song("Calm Down", "Rema")).status() == 201
   })
 }

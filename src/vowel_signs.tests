@@ -6,18 +6,15 @@ import server/scenarios { Reply }
 import server/test_db
 import ./database
 import ./main
-import ./scenes { add_edit, add_song, admin, booking_body, log_play, offered_cuts, with_server }
+import ./scenes {
+  add_edit, add_song, admin, ask, book_songs, expect_conflict, log_play, offered_cuts, song,
+  with_server,
+}
 
 with scenarios
 with Keys, keys.KeyChecks = scenes.fake_keys()
 
-const news_time: Str = "2027-03-01T07:00:00Z"
-
-fn offered(seconds: Int) -> List<List<(Int, Int)>> {
-  offered_cuts(admin().get("/fills?seconds={seconds}&bulletin_at={news_time}"))
-}
-
-fn record(title: Str) -> Reply { admin().post("/songs", scenes.song(title, "Sonu")) }
+fn record(title: Str) -> Reply { admin().post("/songs", song(title, "Sonu")) }
 
 fn titles_found(part: Str) -> List<Text> {
   found = admin().get("/songs?title={part.percent_encode()}")
@@ -27,11 +24,11 @@ fn titles_found(part: Str) -> List<Text> {
 test "performers whose names differ in a vowel sign aren't spaced from each other" {
   with_server(() => {
     (one, two) = (add_edit(add_song("One", "सोनू"), 200), add_edit(add_song("Two", "सोना"), 246))
-    expect offered(443).map(fill => fill.sorted()) == [[(one, 200), (two, 246)]]
+    expect offered_cuts(ask(443)).map(fill => fill.sorted()) == [[(one, 200), (two, 246)]]
 
     _ = log_play(admin(), one, "2027-03-01T06:20:00Z", 200)
-    expect offered(246) == [[(two, 246)]]
-    expect admin().post("/bookings", booking_body([(two, 246)], 246, news_time)).status() == 201
+    expect offered_cuts(ask(246)) == [[(two, 246)]]
+    expect book_songs([(two, 246)], 246).status() == 201
   })
 }
 
@@ -39,12 +36,11 @@ test "those that differ only in accents or Arabic vowel marks are" {
   (ours, theirs) = each(("Aṣa", "ASA"), ("مُحَمَّد", "محمد"))
   with_server(() => {
     (one, two) = (add_edit(add_song("One", ours), 200), add_edit(add_song("Two", theirs), 246))
-    expect offered(443) == []
+    expect offered_cuts(ask(443)) == []
 
     _ = log_play(admin(), one, "2027-03-01T06:20:00Z", 200)
-    expect offered(246) == []
-    refused = admin().post("/bookings", booking_body([(two, 246)], 246, news_time))
-    expect refused.status() == 409 and refused.text_at("code") == "too_soon"
+    expect offered_cuts(ask(246)) == []
+    expect_conflict(book_songs([(two, 246)], 246), "too_soon")
   })
 }
 
