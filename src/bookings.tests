@@ -7,9 +7,9 @@ import server/test_db
 import ./database
 import ./main
 import ./scenes {
-  Logged, add_edit, add_song, admin, ask, at, book_songs, book_jailer_and_essence, booking_body,
+  Logged, add_edit, add_song, admin, ask, at, book_jailer_and_essence, book_songs, booking_body,
   cues, essence, expect_conflict, hire, jailer, log, log_play, offered_cuts, policy_body,
-  with_jailer_and_essence,
+  put_policy, with_jailer_and_essence,
 }
 
 with scenarios
@@ -112,7 +112,7 @@ test "a gap can start as another ends, and a performer can return as the spacing
 
 test "a play that's logged by hand takes no gap, and the targets refuse nothing" {
   with_songs_to_book(() => {
-    _ = admin().put("/policy", policy_body(100, [("hausa", 100)]))
+    put_policy(policy_body(overlap: 2, local_percent: 100, languages: [("hausa", 100)]))
     _ = log_play(admin(), calm_down, at("06:56:00"), 150)
     expect book_songs([(jailer, 246)], 246).int_at("overlap_seconds") == 2
   })
@@ -163,8 +163,8 @@ test "a booking that goes stale shows its problem, and its plays never change" {
     expect shown_problem() == some("not_playable")
 
     _ = admin().patch("/edits/{essence}", `{"suits_mornings":true}`)
-    wider = admin().get("/policy").body.replace(`"overlap_seconds":3`, `"overlap_seconds":5`)
-    expect admin().put("/policy", wider).status() == 204 and shown_problem() is none
+    put_policy(policy_body(overlap: 5))
+    expect shown_problem() is none
 
     by_hand = log_play(admin(), free_mind, at("06:00:00"), 200)
     expect by_hand.status() == 201 and shown_problem() == some("too_soon")

@@ -4,27 +4,13 @@ import time
 import server/scenarios { Reply, anonymous, set_peer, wait }
 import ./scenes {
   add_edit, add_song, admin, ask, at, hire, log_play, news_time, offered_edits, policy_body,
-  with_jailer_and_essence, with_server,
+  put_policy, with_jailer_and_essence, with_server,
 }
 
 with scenarios
 with Keys, keys.KeyChecks = scenes.fake_keys()
 
 fn news_moment() -> Moment { time.parse(at(news_time)) else panic("it's a valid time") }
-
-// These are in minutes.
-fn set_policy(artist_spacing: Int = 0, song_spacing: Int = 0, window: Int = 0) {
-  policy = Policy {
-    artist_spacing_minutes: artist_spacing,
-    song_spacing_minutes: song_spacing,
-    overlap_seconds: 3,
-    target_window_minutes: window,
-    local_percent: 100,
-    language_percents: json.AsText(Map()),
-  }
-
-  expect admin().put("/policy", json.encode(policy)).status() == 204
-}
 
 // Asks about a gap of a minute, while the log has a play that starts this long after the gap does.
 fn ask_with_play(edit_id: Int, starts: Duration, seconds: Int) -> Reply {
@@ -105,7 +91,7 @@ test "spacing covers the guests on a song and on an edit, however they're spelle
 
 test "a song's edits share one history, even a withdrawn one, and spacing is to the second" {
   with_server(() => {
-    _ = admin().put("/policy", policy_body(0))
+    put_policy(policy_body(song_spacing: 120))
     song_id = add_song("Zombie", "Fela Kuti")
     (long, short) = (add_edit(song_id, 7200), add_edit(song_id, 60))
     _ = admin().patch("/edits/{long}", `{"is_withdrawn":true,"suits_mornings":false}`)
@@ -137,7 +123,7 @@ test "either spacing may be the longer, and reaches the longest play on both sid
       (1, 10_080, same_song, 10_080m),
       (0, 0, same_artist, 0m),
     ] {
-      set_policy(artist_spacing, song_spacing)
+      put_policy(policy_body(artist_spacing, song_spacing, window: 0))
       (earliest, latest) = (-rest - 7200s, 60s + rest)
       expect offered_edits(ask_with_play(played, earliest, 7200)) == [[short]]
       expect offered_edits(ask_with_play(played, earliest + 1s, 7200)) == []
@@ -186,7 +172,7 @@ test "an artist who becomes clear during the gap is played later in it" {
 
 test "fills are ranked by what the recent plays have left short" {
   with_server(() => {
-    _ = admin().put("/policy", policy_body(50, [("hausa", 50), ("igbo", 25)]))
+    put_policy(policy_body(window: 60, local_percent: 50, languages: [("hausa", 50), ("igbo", 25)]))
     foreign = add_edit(add_song("Hello", "Adele", is_local: false), 200)
     english = add_edit(add_song("Jailer", "Asa"), 200)
     igbo = add_edit(add_song("Ada Ada", "Flavour", language: "igbo"), 200)
@@ -213,7 +199,7 @@ test "the targets count the plays from the window's start until just before the 
 
     // The window reaches much further back than the spacing, then much less far, and then is empty.
     for (spacing, window) in [(1, 10_080), (10_080, 1), (60, 0)] {
-      set_policy(spacing, spacing, window)
+      put_policy(policy_body(spacing, spacing, window: window, local_percent: 100))
       for (starts, is_counted) in [
         (-1m * window - 1s, false),
         (-1m * window, window > 0),
@@ -232,7 +218,7 @@ test "the targets count the plays from the window's start until just before the 
 
 test "the targets count a play as its song is now recorded, even if the edit is withdrawn" {
   with_server(() => {
-    _ = admin().put("/policy", policy_body(50, [("hausa", 50)]))
+    put_policy(policy_body(languages: [("hausa", 50)]))
     _ = add_edit(add_song("Hello", "Adele", is_local: false), 60)
     jaruma = add_song("Jaruma", "Hamisu Breaker", is_local: false)
     played = add_edit(jaruma, 200)
@@ -320,7 +306,7 @@ fn row_by(artist: Str, id: Int) -> EditRow {
 // has just been played.
 fn problem_with(songs: [(Int, Int)], seconds: Length, is_gap_taken: Bool) -> Problem? {
   station = Station {
-    policy: json.decode<Policy>(policy_body(70)),
+    policy: json.decode<Policy>(policy_body()),
     edits: [
       row_by("Aṣa", 1),
       row_by("Tems", 2),

@@ -8,7 +8,8 @@ import server/db { Schema }
 import server/scenarios { anonymous, kill, start }
 import server/test_db
 import ./scenes {
-  add_edit, add_song, admin, credited, edit_body, hire, log_play, policy_body, song, with_server,
+  add_edit, add_song, admin, booking_body, edit_body, hire, log_play, policy_body, song_body,
+  with_server,
 }
 
 with scenarios
@@ -21,7 +22,7 @@ test "only an admin hands out tokens, and a new token ends the last one" {
     bisi = hire("bisi", :librarian)
     expect bisi.post("/accounts/2/token", "").status() == 403
     expect admin().post("/accounts/2/token", "").status() == 201
-    expect bisi.post("/songs", song("Jailer", "Asa")).status() == 401
+    expect bisi.post("/songs", song_body("Jailer", ["Asa"])).status() == 401
   })
 }
 
@@ -59,7 +60,7 @@ test "an admin lists the accounts in pages, with nothing of their tokens" {
 
 test "a librarian records a song, and a producer can't" {
   with_server(() => {
-    body = song("Jailer", "Aṣa")
+    body = song_body("Jailer", ["Aṣa"])
     expect anonymous().post("/songs", body).status() == 401
     expect hire("tunde", :producer).post("/songs", body).status() == 403
 
@@ -71,9 +72,9 @@ test "a librarian records a song, and a producer can't" {
 test "a song needs a title, an artist and a language" {
   with_server(() => {
     for body in [
-      song(" ", "Asa"),
-      song("Jailer", ""),
-      song("Jailer", "Asa", language: "Yorùbá"),
+      song_body(" ", ["Asa"]),
+      song_body("Jailer", [""]),
+      song_body("Jailer", ["Asa"], language: "Yorùbá"),
       `{"title":"Jailer","artists":[],"is_local":true,"language":"english"}`,
     ] {
       expect admin().post("/songs", body).status() == 400
@@ -84,10 +85,10 @@ test "a song needs a title, an artist and a language" {
 test "a song is recorded once, even if two librarians spell it differently at the same time" {
   with_server(() => {
     librarians = [hire("bisi", :librarian), hire("emeka", :librarian)]
-    bodies = [song("Jailer", "Aṣa"), song("JAILER", "Asa")]
+    bodies = [song_body("Jailer", ["Aṣa"]), song_body("JAILER", ["Asa"])]
     statuses = tasks.map_index(2, i => librarians[i].post("/songs", bodies[i]).status())
     expect statuses.has(201) and statuses.has(409)
-    expect admin().post("/songs", song("Jailer", "Tems")).status() == 201
+    expect admin().post("/songs", song_body("Jailer", ["Tems"])).status() == 201
   })
 }
 
@@ -107,17 +108,17 @@ test "a song is the same whatever the order of its artists, and whoever is featu
 
 test "a song is the same however its people are divided between artists and guests" {
   with_server(() => {
-    expect admin().post("/songs", credited("Essence", ["Wizkid"], ["Tems"])).status() == 201
+    expect admin().post("/songs", song_body("Essence", ["Wizkid"], ["Tems"])).status() == 201
     for twin in [
-      credited("Essence", ["Wizkid", "Tems"]),
-      credited("essence", ["Tems", "Wiz Kid"]),
-      credited("Essence", ["Tems"], ["Wizkid"]),
+      song_body("Essence", ["Wizkid", "Tems"]),
+      song_body("essence", ["Tems", "Wiz Kid"]),
+      song_body("Essence", ["Tems"], ["Wizkid"]),
     ] {
       refused = admin().post("/songs", twin)
       expect refused.status() == 409 and refused.text_at("code") == "song_exists"
     }
 
-    solo = admin().post("/songs", credited("Essence", ["Tems"]))
+    solo = admin().post("/songs", song_body("Essence", ["Tems"]))
     expect solo.status() == 201
 
     path = "/songs/{solo.int_at("id")}"
@@ -132,8 +133,8 @@ test "twins aren't made by a new song and a correction at the same time" {
     path = "/songs/{add_song("Essence", "Tems")}"
     librarians = [hire("bisi", :librarian), hire("emeka", :librarian), hire("ada", :librarian)]
     statuses = tasks.map_index(3, i => match i {
-      0 => librarians[i].post("/songs", credited("Essence", ["Wizkid"], ["Tems"])).status()
-      1 => librarians[i].post("/songs", credited("Essence", ["Wizkid", "Tems"])).status()
+      0 => librarians[i].post("/songs", song_body("Essence", ["Wizkid"], ["Tems"])).status()
+      1 => librarians[i].post("/songs", song_body("Essence", ["Wizkid", "Tems"])).status()
       else => librarians[i].patch(path, `{"featured":["Wizkid"]}`).status()
     })
 
@@ -151,7 +152,7 @@ const songs_saved_earlier: Sql = """
 test "a song that was saved before the matching of names changed isn't recorded again" {
   test_db.run(main, database.Migrations.steps, inserts: [songs_saved_earlier], () => {
     for title in ["ʼYar Gata", "'Yar Gata", "ʼYan Mata", "Yan Mata"] {
-      expect admin().post("/songs", song(title, "Ala")).status() == 409
+      expect admin().post("/songs", song_body(title, ["Ala"])).status() == 409
     }
 
     expect admin().get("/songs").int_at("items.size") == 3
@@ -170,7 +171,7 @@ test "when one of those is renamed, the other isn't recorded again" {
   id = each(2, 3)
   test_db.run(main, database.Migrations.steps, inserts: [songs_saved_earlier], () => {
     expect admin().patch("/songs/{id}", `{"title":"Yan Maza"}`).status() == 200
-    expect admin().post("/songs", credited("Yan Mata", ["Ala"], ["Simi"])).status() == 409
+    expect admin().post("/songs", song_body("Yan Mata", ["Ala"], ["Simi"])).status() == 409
   })
 }
 
@@ -218,7 +219,7 @@ test "songs are listed in pages, and found by part of a title" {
 test "a song is found without typing its title's accents" {
   with_server(() => {
     _ = add_song("Ọjọ́ Àìkú", "Aṣa")
-    expect admin().post("/songs", song("Ojo Aiku", "Asa")).status() == 409
+    expect admin().post("/songs", song_body("Ojo Aiku", ["Asa"])).status() == 409
     expect admin().get("/songs?title=ojo").int_at("items.size") == 1
   })
 }
@@ -271,7 +272,7 @@ test "a correction changes only what it names, and can't make a duplicate" {
 
     saved = admin().get(path)
     expect saved.text_at("title") == "Jailer" and saved.text_at("featured.0") == "Cobhams"
-    expect admin().post("/songs", song("Jailer", "Asa")).status() == 409
+    expect admin().post("/songs", song_body("Jailer", ["Asa"])).status() == 409
   })
 }
 
@@ -399,10 +400,13 @@ test "a retry with the same key gets the first reply, even if that was lost" {
 test "only an admin replaces the policy, and anyone who is signed in reads it" {
   with_server(() => {
     bisi = hire("bisi", :librarian)
-    expect bisi.get("/policy").int_at("local_percent") == 70
-    expect bisi.put("/policy", policy_body(0)).status() == 403
+    expect bisi.get("/policy").body == policy_body()
+    expect bisi.put("/policy", policy_body(local_percent: 0)).status() == 403
 
-    for body in [policy_body(50, [("hausa", 100)]), policy_body(80, [("igbo", 25)])] {
+    for body in [
+      policy_body(30, 120, overlap: 2, window: 60, local_percent: 50, languages: [("hausa", 100)]),
+      policy_body(local_percent: 80, languages: [("igbo", 25)]),
+    ] {
       expect admin().put("/policy", body).status() == 204
       expect bisi.get("/policy").body == body
     }
@@ -412,10 +416,10 @@ test "only an admin replaces the policy, and anyone who is signed in reads it" {
 test "targets that can't be met are refused" {
   with_server(() => {
     for body in [
-      policy_body(101),
-      policy_body(50, [("hausa", -1)]),
-      policy_body(50, [("Hausa", 10)]),
-      policy_body(50, [("hausa", 50), ("igbo", 51)]),
+      policy_body(local_percent: 101),
+      policy_body(languages: [("hausa", -1)]),
+      policy_body(languages: [("Hausa", 10)]),
+      policy_body(languages: [("hausa", 50), ("igbo", 51)]),
     ] {
       expect admin().put("/policy", body).status() == 400
     }
@@ -435,13 +439,13 @@ test "each size is accepted at its limit, and refused just over it" {
   over = each(0, 1)
   (created, replaced) = if over == 0 { (201, 204) } else { (400, 400) }
   with_server(() => {
-    (jailer, policy, radio_edit) = (song("Jailer", "Asa"), policy_body(70), edit_body(200))
+    (jailer, policy, radio_edit) = (song_body("Jailer", ["Asa"]), policy_body(), edit_body(200))
     guests = List.filled_by(30 + over, n => "Guest {n}")
     for body in [
       with_field(jailer, "title", "ṣ".repeat(200 + over)),
       with_field(jailer, "artists", List.filled_by(10 + over, n => "Artist {n}")),
       with_field(jailer, "featured", guests),
-      song("Bibanke", "Asa", language: "a".repeat(40 + over)),
+      song_body("Bibanke", ["Asa"], language: "a".repeat(40 + over)),
     ] {
       expect admin().post("/songs", body).status() == created
     }
@@ -460,7 +464,7 @@ test "each size is accepted at its limit, and refused just over it" {
       with_field(policy, "song_spacing_minutes", 10_080 + over),
       with_field(policy, "target_window_minutes", 10_080 + over),
       with_field(policy, "overlap_seconds", 60 + over),
-      policy_body(70, List.filled_by(10 + over, n => ("a".repeat(2 + n), 1))),
+      policy_body(languages: List.filled_by(10 + over, n => ("a".repeat(2 + n), 1))),
     ] {
       expect admin().put("/policy", body).status() == replaced
     }
@@ -471,16 +475,16 @@ test "each size is accepted at its limit, and refused just over it" {
 
 fn set_up_team(name: Str) -> Customer {
   (librarian, producer) = (hire("{name} librarian", :librarian), hire("{name} producer", :producer))
-  song_id = librarian.post("/songs", song(name, name)).int_at("id")
+  song_id = librarian.post("/songs", song_body(name, [name])).int_at("id")
   _ = librarian.patch("/songs/{song_id}", `{"is_local":false}`)
   edit_id = librarian.post("/songs/{song_id}/edits", edit_body(200)).int_at("id")
   _ = log_play(producer, edit_id, "2027-02-01T06:00:00Z", 200)
   _ = producer.get("/fills?seconds=200")
   _ = producer.post(
     "/bookings",
-    scenes.booking_body([(edit_id, 200)], 200, "{Moment.epoch() + 24h * edit_id}"),
+    booking_body([(edit_id, 200)], 200, "{Moment.epoch() + 24h * edit_id}"),
   )
-  _ = admin().put("/policy", policy_body(70, [("hausa", 10), ("igbo", 10)]))
+  _ = admin().put("/policy", policy_body(languages: [("hausa", 10), ("igbo", 10)]))
   Customer {
     people: [librarian, producer],
     staff: [admin()],

@@ -3,8 +3,8 @@ import keys
 import tasks
 import server/scenarios { Reply, TestClient }
 import ./scenes {
-  add_edit, add_song, admin, ask, booking_body, credited, edit_body, hire, log_play, offered_edits,
-  policy_body, with_server,
+  add_edit, add_song, admin, ask, booking_body, edit_body, hire, log_play, offered_edits,
+  policy_body, put_policy, song_body, with_server,
 }
 
 with scenarios
@@ -18,9 +18,9 @@ const peaches = 3
 fn with_a_misspelled_twin(scene: fn()) {
   with_server(() => {
     for (body, seconds) in [
-      (credited("Essence", ["Wizkid"], ["Tems"]), 248),
-      (credited("Essense", ["Wizkid"], ["Justin Bieber"]), 200),
-      (credited("Peaches", ["Justin Bieber"]), 198),
+      (song_body("Essence", ["Wizkid"], ["Tems"]), 248),
+      (song_body("Essense", ["Wizkid"], ["Justin Bieber"]), 200),
+      (song_body("Peaches", ["Justin Bieber"]), 198),
     ] {
       _ = add_edit(admin().post("/songs", body).int_at("id"), seconds)
     }
@@ -90,7 +90,7 @@ test "a merge leaves the kept song as it was, with both edits, and the duplicate
       expect refused.status() == 404
     }
 
-    expect admin().post("/songs", credited("Essense", ["Wizkid"])).status() == 201
+    expect admin().post("/songs", song_body("Essense", ["Wizkid"])).status() == 201
   })
 }
 
@@ -124,7 +124,7 @@ test "a correction can't move an edit to another song" {
 
 test "the duplicate's people follow an edit's guests, once each, artists first and as spelled" {
   with_a_misspelled_twin(() => {
-    body = credited("Esence", ["Ṣeun", "WIZ KID", "Aṣa"], ["Rema", "tems", "Asa", "Simi"])
+    body = song_body("Esence", ["Ṣeun", "WIZ KID", "Aṣa"], ["Rema", "tems", "Asa", "Simi"])
     duplicate = admin().post("/songs", body).int_at("id")
     withdrawn = add_edit(duplicate, 210, [180], featured: ["SIMI", "Tems"])
     before = admin().patch("/edits/{withdrawn}", `{"is_withdrawn":true,"suits_mornings":false}`)
@@ -139,13 +139,13 @@ test "the duplicate's people follow an edit's guests, once each, artists first a
 
 test "a merge changes the locality and language of the duplicate's plays" {
   with_a_misspelled_twin(() => {
-    _ = admin().put("/policy", policy_body(70, [("pidgin", 50)]))
-    _ = admin().patch("/songs/{misspelled}", `{"is_local":false,"language":"english"}`)
+    put_policy(policy_body(artist_spacing: 30, languages: [("english", 50)]))
+    _ = admin().patch("/songs/{misspelled}", `{"is_local":false,"language":"pidgin"}`)
     _ = log_play(admin(), misspelled, "2027-03-01T06:00:00Z", 200)
-    expect ask(198).json_at("fills.0.counts") == `{"songs":2,"local":1,"languages":{"pidgin":1}}`
+    expect ask(198).json_at("fills.0.counts") == `{"songs":2,"local":1,"languages":{"english":1}}`
 
     expect merge(misspelled, into: original).status() == 200
-    expect ask(198).json_at("fills.0.counts") == `{"songs":2,"local":2,"languages":{"pidgin":2}}`
+    expect ask(198).json_at("fills.0.counts") == `{"songs":2,"local":2,"languages":{"english":2}}`
   })
 }
 
@@ -160,7 +160,7 @@ test "a merge that's retried with the same key gets the first reply" {
 
 test "the request that recorded a duplicate doesn't bring it back when it's repeated" {
   with_a_misspelled_twin(() => {
-    (client, body) = (admin().with_header("idempotency-key", "k"), credited("Esence", ["Wizkid"]))
+    (client, body) = (admin().with_header("idempotency-key", "k"), song_body("Esence", ["Wizkid"]))
     expect merge(client.post("/songs", body).int_at("id"), into: original).status() == 200
     expect client.post("/songs", body).status() == 409
     expect admin().get("/songs").int_at("items.size") == 3
@@ -196,7 +196,7 @@ fn one_of_each_write() -> List<Write> {
   booking = booking_body([(original, 248), (peaches, 198)], 443, "2027-03-01T07:00:00Z")
   play = `{"edit_id":2,"starts_at":"2027-03-01T12:00:00Z","seconds":200}`
   [
-    Write { method: "POST", path: "/songs", body: credited("Jailer", ["Aṣa"]), shows: [4] },
+    Write { method: "POST", path: "/songs", body: song_body("Jailer", ["Aṣa"]), shows: [4] },
     Write { method: "PATCH", path: "/songs/1", body: `{"is_local":false}`, shows: [original] },
     Write { method: "POST", path: "/songs/2/edits", body: edit_body(90), shows: [misspelled] },
     Write { method: "PATCH", path: "/edits/3", body: `{"name":"Remix"}`, shows: [peaches] },
@@ -205,7 +205,7 @@ fn one_of_each_write() -> List<Write> {
     Write { method: "DELETE", path: "/plays/1" },
     Write { method: "POST", path: "/bookings", body: booking, shows: [original, peaches] },
     Write { method: "DELETE", path: "/bookings/1?aired=1" },
-    Write { method: "PUT", path: "/policy", body: policy_body(50) },
+    Write { method: "PUT", path: "/policy", body: policy_body(local_percent: 50) },
     Write { method: "POST", path: "/accounts", body: `{"name":"Bisi","role":"librarian"}` },
   ]
 }

@@ -34,28 +34,24 @@ pub fn hire(name: Str, role: Role) -> TestClient {
 
 // ## The library, the log and the policy
 
-pub fn song(title: Str, artist: Str, is_local: Bool = true, language: Str = "english") -> Text {
+pub fn song_body(
+  title: Str,
+  artists: [Str],
+  featured: [Str] = [],
+  is_local: Bool = true,
+  language: Str = "english",
+) -> Text {
   json.object()
     .put("title", title)
-    .put("artists", [artist])
+    .put("artists", artists)
+    .put("featured", featured)
     .put("is_local", is_local)
     .put("language", language)
     .finish()
 }
 
-// A local song in Pidgin.
-pub fn credited(title: Str, artists: [Str], featured: [Str] = []) -> Text {
-  json.object()
-    .put("title", title)
-    .put("artists", artists)
-    .put("featured", featured)
-    .put("is_local", true)
-    .put("language", "pidgin")
-    .finish()
-}
-
 pub fn add_song(title: Str, artist: Str, is_local: Bool = true, language: Str = "english") -> Int {
-  admin().post("/songs", song(title, artist, is_local, language)).int_at("id")
+  admin().post("/songs", song_body(title, [artist], [], is_local, language)).int_at("id")
 }
 
 pub fn edit_body(seconds: Int, fade_points: [Int] = [], featured: [Str] = []) -> Text {
@@ -104,16 +100,26 @@ pub fn log() -> List<Logged> {
 // Returns each play's edit and start, earliest first.
 pub fn cues() -> List<(Int, Text)> { log().map(play => (play.edit_id, play.starts_at)) }
 
-pub fn policy_body(local_percent: Int, languages: [(Text, Int)] = []) -> Text {
+// Whatever isn't given is as in the starting policy. The spacings and the window are in minutes.
+pub fn policy_body(
+  artist_spacing: Int = 60,
+  song_spacing: Int = 180,
+  overlap: Int = 3,
+  window: Int = 180,
+  local_percent: Int = 70,
+  languages: [(Text, Int)] = [],
+) -> Text {
   json.object()
-    .put("artist_spacing_minutes", 30)
-    .put("song_spacing_minutes", 120)
-    .put("overlap_seconds", 2)
-    .put("target_window_minutes", 60)
+    .put("artist_spacing_minutes", artist_spacing)
+    .put("song_spacing_minutes", song_spacing)
+    .put("overlap_seconds", overlap)
+    .put("target_window_minutes", window)
     .put("local_percent", local_percent)
     .put("language_percents", Map.of(languages, target => target))
     .finish()
 }
+
+pub fn put_policy(body: Str) { expect admin().put("/policy", body).status() == 204 }
 
 // ## Fills and bookings
 

@@ -4,8 +4,8 @@ import json
 import keys
 import server/scenarios { Reply, TestClient }
 import ./scenes {
-  admin, ask, at, book_jailer_and_essence, booking_body, cues, essence, jailer, offered_cuts, song,
-  with_jailer_and_essence,
+  admin, ask, at, book_jailer_and_essence, booking_body, cues, essence, jailer, offered_cuts,
+  song_body, with_jailer_and_essence,
 }
 
 with scenarios
@@ -132,7 +132,7 @@ test "any slip in any parameter gets 400, before any 404 or 409, and changes not
   with_jailer_and_essence(() => {
     expect book_jailer_and_essence().int_at("id") == 1
     with_used_key = admin().with_header("idempotency-key", "k")
-    expect with_used_key.post("/songs", song("Calm Down", "Rema")).status() == 201
+    expect with_used_key.post("/songs", song_body("Calm Down", ["Rema"])).status() == 201
 
     (meant, before) = (requests_about(booking)[route], bookings_and_log())
     for position, parameter in meant.parameters {
@@ -166,6 +166,6 @@ test "the other routes ignore a query parameter that they don't take, or that's 
       expect admin().get(path).body == admin().get(path.cut('?').0).body
     }
 
-    expect admin().post("/songs?x=1", song("Calm Down", "Rema")).status() == 201
+    expect admin().post("/songs?x=1", song_body("Calm Down", ["Rema"])).status() == 201
   })
 }

@@ -6,7 +6,7 @@ import random { Rng }
 import server/scenarios
 import ./model { Pick, World }
 import ./rules { Gap, Play, Track }
-import ./scenes { admin, log_play, with_server }
+import ./scenes { admin, log_play, put_policy, song_body, with_server }
 import ./seconds { Length }
 import ./stock { Item }
 import ./targets { Kind, Percent, Subject }
@@ -91,7 +91,7 @@ fn spell(edit rng: Rng, performers: [Int]) -> List<Text> {
   performers.map(performer => one_of(edit rng, spellings[performer]))
 }
 
-fn put_policy(edit rng: Rng) -> Policy {
+fn put_some_policy(edit rng: Rng) -> Policy {
   minutes = [0, 1, 3, 200, 500, 10_080]
   policy = Policy {
     artist_spacing_minutes: one_of(edit rng, minutes),
@@ -102,7 +102,7 @@ fn put_policy(edit rng: Rng) -> Policy {
     language_percents: Map.of(rng.sample(languages, rng.below(3)), name => (name, rng.below(51))),
   }
 
-  expect admin().put("/policy", json.encode(policy)).status() == 204
+  put_policy(json.encode(policy))
   policy
 }
 
@@ -115,13 +115,8 @@ fn Station.save_song(edit self, edit rng: Rng, id: Int) {
     language: one_of(edit rng, languages),
   }
 
-  body = json.object()
-    .put("title", "Song {id}")
-    .put("artists", spell(edit rng, song.artists))
-    .put("featured", spell(edit rng, song.featured))
-    .put("is_local", song.is_local)
-    .put("language", song.language)
-    .finish()
+  (artists, featured) = (spell(edit rng, song.artists), spell(edit rng, song.featured))
+  body = song_body("Song {id}", artists, featured, song.is_local, song.language)
   reply = if @songs.has(id) {
     admin().patch("/songs/{id}", body)
   } else {
@@ -191,7 +186,7 @@ fn Station.replace_log(edit self, edit rng: Rng) {
 }
 
 fn Station.new(edit rng: Rng) -> Station {
-  var station = Station { policy: put_policy(edit rng) }
+  var station = Station { policy: put_some_policy(edit rng) }
   for id in 1..=7 {
     station.save_song(edit rng, id)
     station.save_edit(edit rng, id, song_id: id)
@@ -216,7 +211,7 @@ fn Station.change(edit self, edit rng: Rng) {
       @save_edit(edit rng, id, @edits[id].song_id)
     }
     :replace_log => @replace_log(edit rng)
-    :replace_policy => @policy = put_policy(edit rng)
+    :replace_policy => @policy = put_some_policy(edit rng)
   }
 }
 

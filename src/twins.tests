@@ -9,7 +9,7 @@ import server/scenarios
 import server/test_db
 import ./database
 import ./main
-import ./scenes { admin }
+import ./scenes { admin, expect_conflict, song_body }
 
 with scenarios
 with Keys, keys.KeyChecks = scenes.fake_keys()
@@ -80,13 +80,7 @@ fn write_a_song(edit rng: Rng, edit songs: Map<Int, Song>) -> Bool {
     language: spell(edit rng, ["pidgin", "yoruba"]),
   }
 
-  body = json.object()
-    .put("title", details.title)
-    .put("artists", details.artists)
-    .put("featured", details.featured)
-    .put("language", details.language)
-    .put("is_local", true)
-    .finish()
+  body = song_body(details.title, details.artists, details.featured, language: details.language)
   listed = admin().get("/songs").body
   reply = match id {
     some(known) => admin().patch("/songs/{known}", body)
@@ -94,7 +88,7 @@ fn write_a_song(edit rng: Rng, edit songs: Map<Int, Song>) -> Bool {
   }
 
   if songs.any((other_id, other) => id != other_id and song.becomes_twin_of(other, before)) {
-    expect reply.status() == 409 and reply.text_at("code") == "song_exists"
+    expect_conflict(reply, "song_exists")
     expect admin().get("/songs").body == listed
     return false
   }

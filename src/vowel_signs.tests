@@ -7,14 +7,14 @@ import server/test_db
 import ./database
 import ./main
 import ./scenes {
-  add_edit, add_song, admin, ask, book_songs, expect_conflict, log_play, offered_cuts, song,
+  add_edit, add_song, admin, ask, book_songs, expect_conflict, log_play, offered_cuts, song_body,
   with_server,
 }
 
 with scenarios
 with Keys, keys.KeyChecks = scenes.fake_keys()
 
-fn record(title: Str) -> Reply { admin().post("/songs", song(title, "Sonu")) }
+fn record(title: Str) -> Reply { admin().post("/songs", song_body(title, ["Sonu"])) }
 
 fn titles_found(part: Str) -> List<Text> {
   found = admin().get("/songs?title={part.percent_encode()}")
