@@ -10,7 +10,8 @@ import sys
 from pathlib import Path
 
 sys.path.append(str(Path(__file__).parent.parent / "test"))
-from huge_library import FIVE_FILLS, TOO_LARGE, check, serving
+from harness import serving
+from memory_limit import FIVE_FILLS, TOO_LARGE, check
 
 # How many songs fit, how many don't, and what they're like. README.md gives the first three.
 LIBRARIES = [

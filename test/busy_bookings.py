@@ -1,41 +1,12 @@
 #!/usr/bin/env python3
 """Runs the built server, and books among other producers, beside a long log and at full size."""
-import json
-import os
-import subprocess
 import time
-import urllib.error
-import urllib.request
-from concurrent.futures import ThreadPoolExecutor
 from datetime import datetime, timedelta
 
-TOKEN = "the admin's token for this script"
+from harness import at_once, call, expect, serving, sql
+
 BULLETIN = datetime(2027, 3, 1, 7)
 WEEK = 10_080  # in minutes
-
-
-def call(method, path, body=None):
-    request = urllib.request.Request(
-        os.environ["URL"] + path,
-        method=method,
-        data=body and json.dumps(body).encode(),
-        headers={"authorization": f"Bearer {TOKEN}", "content-type": "application/json"},
-    )
-    try:
-        with urllib.request.urlopen(request) as reply:
-            return reply.status, json.loads(reply.read() or "{}")
-    except urllib.error.HTTPError as refusal:
-        return refusal.code, json.load(refusal)
-
-
-def at_once(requests):
-    with ThreadPoolExecutor(len(requests)) as clients:
-        return list(clients.map(lambda request: call(*request), requests))
-
-
-def run_sql(script):
-    psql = ["psql", "-q", "-v", "ON_ERROR_STOP=1", os.environ["DATABASE_URL"]]
-    subprocess.run(psql, input=script + "; analyze song, edit, play", text=True, check=True)
 
 
 def load_library(count, name, artists=1, guests=0):
@@ -43,19 +14,20 @@ def load_library(count, name, artists=1, guests=0):
     def people(first, size):
         return f"array(select {name} from generate_series({first}, {first + size - 1}) p)"
 
-    run_sql(f"""
+    sql(f"""
         delete from booking; delete from play; delete from edit; delete from song;
         insert into song (id, title, artists, featured, is_local, language, identity)
         select n, 'Song', {people(0, artists)}, {people(10, guests)}, true, 'igbo', int4send(n)
         from generate_series(1, {count}) n;
         insert into edit select n, n, 'Edit', 200, '{{}}', {people(40, guests)}, true, false
-        from generate_series(1, {count}) n""")
+        from generate_series(1, {count}) n;
+        analyze song, edit, play""")
 
 
 def set_policy(artist_spacing, song_spacing, window):
     policy = call("GET", "/policy")[1]
     policy.update(artist_spacing_minutes=artist_spacing, song_spacing_minutes=song_spacing)
-    assert call("PUT", "/policy", {**policy, "target_window_minutes": window})[0] == 204
+    expect(204, "PUT", "/policy", {**policy, "target_window_minutes": window})
 
 
 def booking(edits, minutes, **more):
@@ -123,10 +95,11 @@ def run():
 
     # Other songs play every four minutes, for a year up to the bulletin and a week after it.
     load_library(20_000, "'Artist ' || n || ' no. ' || p", guests=1)
-    run_sql(f"""
+    sql(f"""
         insert into play (edit_id, starts_at, seconds)
         select 401 + abs(n) % 19600, '{BULLETIN}Z'::timestamptz + n * interval '4 minutes', 200
-        from generate_series({-52 * WEEK // 4}, {WEEK // 4}) n""")
+        from generate_series({-52 * WEEK // 4}, {WEEK // 4}) n;
+        analyze song, edit, play""")
     set_policy(60, WEEK, WEEK)
     page = book_a_page("a long log")
     list_the_page("a week between songs", page, producers=1)
@@ -148,11 +121,5 @@ def run():
     assert call("DELETE", f"/bookings/{made['id']}?aired=4")[0] == 204
 
 
-environment = {**os.environ, "ADMIN_TOKEN": TOKEN}
-server = subprocess.Popen([os.environ["PROGRAM"]], env=environment, stdout=subprocess.PIPE)
-try:
-    assert server.stdout.readline().startswith(b"ready")
+with serving():
     run()
-finally:
-    server.terminate()
-    server.wait()

@@ -1,29 +1,10 @@
 #!/usr/bin/env python3
 """Runs the built server, and merges songs while others write to them, and a song with many edits."""
-import json
-import os
-import subprocess
 import time
-import urllib.error
-import urllib.request
-from concurrent.futures import ThreadPoolExecutor
 
-TOKEN = "the admin's token for this script"
+from harness import at_once, call, expect, serving, sql
+
 EDIT = {"name": "Edit", "seconds": 200, "suits_mornings": True}
-
-
-def call(method, path, body=None):
-    request = urllib.request.Request(
-        os.environ["URL"] + path,
-        method=method,
-        data=body and json.dumps(body, ensure_ascii=False).encode(),
-        headers={"authorization": f"Bearer {TOKEN}", "content-type": "application/json"},
-    )
-    try:
-        with urllib.request.urlopen(request) as reply:
-            return reply.status, json.load(reply)
-    except urllib.error.HTTPError as refusal:
-        return refusal.code, json.load(refusal)
 
 
 def song(title, artists, featured=()):
@@ -31,9 +12,7 @@ def song(title, artists, featured=()):
 
 
 def add(path, body):
-    status, added = call("POST", path, body)
-    assert status == 201, added
-    return added["id"]
+    return expect(201, "POST", path, body)["id"]
 
 
 def listed(path):
@@ -42,11 +21,6 @@ def listed(path):
     while "next" in page:
         page = call("GET", f"{path}?limit=100&after={page['next']}")[1]
         yield from page["items"]
-
-
-def at_once(requests):
-    with ThreadPoolExecutor(len(requests)) as clients:
-        return list(clients.map(lambda request: call(*request), requests))
 
 
 def record_twins_at_once(title):
@@ -91,8 +65,7 @@ def merge_the_largest_songs(count):
     edit = add(f"/songs/{duplicate}/edits", {**EDIT, "featured": names[41:70]})
     columns = "song_id, name, seconds, fade_points, featured, suits_mornings, is_withdrawn"
     copies = f"select {columns} from edit, generate_series(2, {count}) where id = {edit}"
-    psql = ["psql", "-q", "-v", "ON_ERROR_STOP=1", os.environ["DATABASE_URL"]]
-    subprocess.run(psql, input=f"insert into edit ({columns}) {copies}", text=True, check=True)
+    sql(f"insert into edit ({columns}) {copies}")
 
     began = time.monotonic()
     status, reply = call("POST", f"/songs/{duplicate}/merge", {"into": kept})
@@ -111,11 +84,5 @@ def run():
     merge_the_largest_songs(1000)
 
 
-environment = {**os.environ, "ADMIN_TOKEN": TOKEN}
-server = subprocess.Popen([os.environ["PROGRAM"]], env=environment, stdout=subprocess.PIPE)
-try:
-    assert server.stdout.readline().startswith(b"ready")
+with serving():
     run()
-finally:
-    server.terminate()
-    server.wait()

@@ -1,54 +1,19 @@
 #!/usr/bin/env python3
 """Starts the built server again on libraries whose names take many seconds to match."""
-import json
-import os
-import subprocess
 import time
-import urllib.error
-import urllib.request
 from concurrent.futures import ThreadPoolExecutor
 from contextlib import contextmanager
 
-TOKEN = "the admin's token for this script"
-
-
-def call(method, path, body=None):
-    request = urllib.request.Request(
-        os.environ["URL"] + path,
-        method=method,
-        data=body and json.dumps(body, ensure_ascii=False).encode(),
-        headers={"authorization": f"Bearer {TOKEN}", "content-type": "application/json"},
-    )
-    try:
-        with urllib.request.urlopen(request) as reply:
-            return reply.status, json.load(reply)
-    except urllib.error.HTTPError as refusal:
-        return refusal.code, json.load(refusal)
-
-
-def sql(statements):
-    psql = ["psql", "-qAt", "-v", "ON_ERROR_STOP=1", os.environ["DATABASE_URL"]]
-    return subprocess.check_output(psql, input=statements.encode()).decode().strip()
-
-
-def start(port):
-    environment = {**os.environ, "ADMIN_TOKEN": TOKEN, "PORT": str(port)}
-    return subprocess.Popen([os.environ["PROGRAM"]], env=environment, stdout=subprocess.PIPE)
+from harness import call, serving, sql
 
 
 @contextmanager
-def serving(library, copies=1):
+def timed_start(library, copies=1):
+    print(f"starting {copies} on {library}")
     began = time.monotonic()
-    servers = [start(int(os.environ["PORT"]) + n) for n in range(copies)]
-    try:
-        for server in servers:
-            assert server.stdout.readline().startswith(b"ready"), f"it didn't start on {library}"
-        print(f"started {copies} on {library} in {time.monotonic() - began:.1f} s")
+    with serving(copies):
+        print(f"ready in {time.monotonic() - began:.1f} s")
         yield
-    finally:
-        for server in servers:
-            server.terminate()
-            server.wait()
 
 
 def song(names):
@@ -66,13 +31,13 @@ def check_is_recorded(details):
 
 
 def restart_on_the_longest_names(count):
-    with serving("no songs"), ThreadPoolExecutor(2) as librarians:
+    with timed_start("no songs"), ThreadPoolExecutor(2) as librarians:
         record = lambda number: call("POST", "/songs", with_longest_names(number))[0]
         assert record(0) == 201 and set(librarians.map(record, range(1, count))) == {201}
         call("POST", "/songs/1/edits", {"name": "Edit", "seconds": 246, "suits_mornings": True})
 
     for _ in range(2):
-        with serving(f"{count} songs with the longest names"):
+        with timed_start(f"{count} songs with the longest names"):
             fills = call("GET", "/fills?seconds=246")[1]["fills"]
             assert [[each["song_id"] for each in fill["songs"]] for fill in fills] == [[1]]
             check_is_recorded(with_longest_names(0))
@@ -88,7 +53,7 @@ def start_on_stale_keys(count, names, ending, copies):
           select array_agg(number || 'n' || n || '{ending}' order by n) as names
           from generate_series(1, {names}) as n) as named""")
     for keys in ["stale", "fresh"]:
-        with serving(f"{count} songs with {keys} keys", copies):
+        with timed_start(f"{count} songs with {keys} keys", copies):
             for number in [1, count // 2, count]:
                 check_is_recorded(song([f"{number}n{n + 1}{ending}" for n in range(names)]))
 

@@ -1,34 +1,24 @@
 #!/usr/bin/env python3
 """Asks the built server for fills from libraries that take most of a question's memory, or more."""
-import json
-import os
-import subprocess
 import time
-import urllib.error
-import urllib.request
-from contextlib import contextmanager
 
-TOKEN = "the admin's token for this script"
+from harness import call, serving, sql
+
 FIVE_FILLS, TOO_LARGE = (200, 5), (507, 0)
 
 
 def ask():
     """Returns the status, and the number of fills."""
-    request = urllib.request.Request(
-        os.environ["URL"] + "/fills?seconds=423&bulletin_at=2027-03-01T07:00:00Z",
-        headers={"authorization": f"Bearer {TOKEN}"},
-    )
-    try:
-        with urllib.request.urlopen(request) as reply:
-            return reply.status, len(json.load(reply)["fills"])
-    except urllib.error.HTTPError as refusal:
-        print(json.load(refusal))
-        return refusal.code, 0
+    status, reply = call("GET", "/fills?seconds=423&bulletin_at=2027-03-01T07:00:00Z")
+    if status != 200:
+        print(reply)
+        return status, 0
+    return status, len(reply["fills"])
 
 
 def load(songs, guests=0, ending="", fade_points=1):
     """Each song has two edits of 200 to 299 s, with fade points at 150 to 199 s."""
-    statements = f"""
+    sql(f"""
         delete from edit; delete from song; vacuum song, edit;
         insert into song (id, title, artists, featured, is_local, language, identity)
         select n, 'S' || n, array['A' || n],
@@ -40,9 +30,7 @@ def load(songs, guests=0, ending="", fade_points=1):
           array(select 150 + (n + point) % 50 from generate_series(1, {fade_points}) as point),
           array[]::text[], true, false
         from generate_series(0, 2 * {songs} - 1) as n;
-        analyze song, edit, play"""
-    psql = ["psql", "-q", "-v", "ON_ERROR_STOP=1", os.environ["DATABASE_URL"]]
-    subprocess.run(psql, input=statements.encode(), check=True)
+        analyze song, edit, play""")
 
 
 def check(expected, times, **library):
@@ -51,18 +39,6 @@ def check(expected, times, **library):
     answers = [ask() for _ in range(times)]
     print(f"{library}: {answers[0]} in {(time.monotonic() - began) / times:.1f} s")
     assert answers == [expected] * times, answers
-
-
-@contextmanager
-def serving():
-    environment = {**os.environ, "ADMIN_TOKEN": TOKEN}
-    server = subprocess.Popen([os.environ["PROGRAM"]], env=environment, stdout=subprocess.PIPE)
-    try:
-        assert server.stdout.readline().startswith(b"ready")
-        yield
-    finally:
-        server.terminate()
-        server.wait()
 
 
 if __name__ == "__main__":

@@ -1,31 +1,17 @@
 #!/usr/bin/env python3
-"""Runs the built server on libraries of 20,000 songs, and checks each fill that it offers."""
-import json
-import os
+"""Asks the built server about hard gaps in libraries of 20,000 songs, and checks each fill."""
 import random
-import subprocess
 import time
-import urllib.request
 from concurrent.futures import ThreadPoolExecutor
 from datetime import datetime, timedelta, timezone
 
-TOKEN = "the admin's token for this script"
+from harness import expect, serving, sql
+
 BULLETIN = datetime(2027, 3, 1, 7, tzinfo=timezone.utc)
 LANGUAGES = "english pidgin yoruba igbo hausa efik tiv edo kanuri ijaw french".split()
 ARTIST_SPACING, SONG_SPACING, OVERLAP = 3600, 7 * 86400, 3
 PLAY_COLUMNS = "play (id, edit_id, starts_at, seconds)"
 rng = random.Random(1)
-
-
-def call(method, path, body=None):
-    request = urllib.request.Request(
-        os.environ["URL"] + path,
-        method=method,
-        data=body and json.dumps(body, ensure_ascii=False).encode(),
-        headers={"authorization": f"Bearer {TOKEN}", "content-type": "application/json"},
-    )
-    with urllib.request.urlopen(request) as reply:
-        return json.loads(reply.read() or "null")
 
 
 def column(value):
@@ -60,18 +46,18 @@ class Library:
         for table, rows in [("song", songs), ("edit", edits), (PLAY_COLUMNS, plays)]:
             lines = "".join("\t".join(map(column, row)) + "\n" for row in rows)
             script += f"copy {table} from stdin;\n{lines}\\.\n"
-        psql = ["psql", "-q", "-v", "ON_ERROR_STOP=1", os.environ["DATABASE_URL"]]
-        subprocess.run(psql, input=script + "analyze song, edit, play;", text=True, check=True)
+        sql(script + "analyze song, edit, play;")
 
     def log_play(self, edit, ends):
         starts_at = BULLETIN + timedelta(seconds=ends - 60)
-        call("POST", "/plays", {"edit_id": edit, "starts_at": f"{starts_at:%FT%TZ}", "seconds": 60})
+        play = {"edit_id": edit, "starts_at": f"{starts_at:%FT%TZ}", "seconds": 60}
+        expect(201, "POST", "/plays", play)
         self.plays.append((edit, ends - 60, ends))
 
     def ask(self, seconds, expected, is_complete=True, opens_with=None):
         query = f"seconds={seconds}" + (f"&opens_with={opens_with}" if opens_with else "")
         began = time.monotonic()
-        answer = call("GET", f"/fills?{query}&limit=50&bulletin_at={BULLETIN:%FT%TZ}")
+        answer = expect(200, "GET", f"/fills?{query}&limit=50&bulletin_at={BULLETIN:%FT%TZ}")
         fills = answer["fills"]
         print(f"{self.name}, {query}: {len(fills)} fills in {time.monotonic() - began:.2f} s")
         assert (len(fills), answer["is_complete"]) == (expected, is_complete)
@@ -115,16 +101,18 @@ def one_short_player(song):
 def record_the_largest_song():
     names = [chr(0x20000 + n) * 200 for n in range(41)]
     details = {"title": names[0], "artists": names[1:11], "featured": names[11:]}
-    song = call("POST", "/songs", {**details, "is_local": True, "language": "a" * 40})
+    song = expect(201, "POST", "/songs", {**details, "is_local": True, "language": "a" * 40})
     details = {"name": names[0], "featured": names[11:], "fade_points": list(range(1, 31))}
-    call("POST", f"/songs/{song['id']}/edits", {**details, "seconds": 7200, "suits_mornings": True})
+    details.update(seconds=7200, suits_mornings=True)
+    expect(201, "POST", f"/songs/{song['id']}/edits", details)
     for query in ["seconds=7200", f"seconds=7200&opens_with={song['id']}"]:
-        assert len(call("GET", f"/fills?{query}")["fills"][0]["songs"][0]["performers"]) == 70
+        fills = expect(200, "GET", f"/fills?{query}")["fills"]
+        assert len(fills[0]["songs"][0]["performers"]) == 70
 
 
 def run():
     record_the_largest_song()
-    call("PUT", "/policy", {
+    expect(204, "PUT", "/policy", {
         "artist_spacing_minutes": ARTIST_SPACING // 60,
         "song_spacing_minutes": SONG_SPACING // 60,
         "overlap_seconds": OVERLAP,
@@ -178,11 +166,5 @@ def run():
     library.ask(7200, 50, opens_with=1)
 
 
-environment = {**os.environ, "ADMIN_TOKEN": TOKEN}
-server = subprocess.Popen([os.environ["PROGRAM"]], env=environment, stdout=subprocess.PIPE)
-try:
-    assert server.stdout.readline().startswith(b"ready")
+with serving():
     run()
-finally:
-    server.terminate()
-    server.wait()
