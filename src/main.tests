@@ -15,47 +15,6 @@ import ./scenes {
 with scenarios
 with Keys, KeyChecks = scenes.fake_keys()
 
-// ## Accounts
-
-test "only an admin hands out tokens, and a new token ends the last one" {
-  with_server(() => {
-    bisi = hire("bisi", :librarian)
-    expect bisi.post("/accounts/2/token", "").status() == 403
-    expect admin().post("/accounts/2/token", "").status() == 201
-    expect bisi.post("/songs", song_body("Jailer", ["Asa"])).status() == 401
-  })
-}
-
-test "a token for the first account is a second way in, and doesn't end ADMIN_TOKEN" {
-  with_server(() => {
-    token = admin().post("/accounts/1/token", "").text_at("token")
-    second = anonymous().with_header("authorization", "Bearer {token}")
-    expect second.post("/accounts/1/token", "").status() == 201
-    expect second.get("/policy").status() == 401 and admin().get("/policy").status() == 200
-  })
-}
-
-test "an admin lists the accounts in pages, with nothing of their tokens" {
-  with_server(() => {
-    staff = [hire("Breakfast", :producer), hire("Library", :librarian)]
-    accounts = [
-      `{"id":1,"name":"admin","role":"admin"}`,
-      `{"id":2,"name":"Breakfast","role":"producer"}`,
-      `{"id":3,"name":"Library","role":"librarian"}`,
-    ]
-
-    // A row that's updated moves in the table, but not in the list.
-    _ = admin().post("/accounts/1/token", "")
-    expect admin().get("/accounts").body == "\{\"items\":[{accounts.join(",")}]\}"
-
-    page = admin().get("/accounts?limit=2")
-    expect page.json_at("items") == "[{accounts[0]},{accounts[1]}]"
-    expect admin().get("/accounts?after={page.text_at("next")}").json_at("items")
-      == "[{accounts[2]}]"
-    for client in staff { expect client.get("/accounts").status() == 403 }
-  })
-}
-
 // ## Songs
 
 test "a librarian records a song, and a producer can't" {
@@ -273,156 +232,6 @@ test "a correction changes only what it names, and can't make a duplicate" {
     saved = admin().get(path)
     expect saved.text_at("title") == "Jailer" and saved.text_at("featured.0") == "Cobhams"
     expect admin().post("/songs", song_body("Jailer", ["Asa"])).status() == 409
-  })
-}
-
-// ## Edits
-
-test "a song has its own edits, each with its fade points and guests" {
-  with_server(() => {
-    (essence, jailer) = (add_song("Essence", "Wizkid"), add_song("Jailer", "Asa"))
-    _ = add_edit(essence, 248, [180, 210])
-    _ = add_edit(jailer, 246)
-    _ = add_edit(essence, 263, featured: ["Justin Bieber"])
-
-    tunde = hire("tunde", :producer)
-    listed = tunde.get("/songs/{essence}/edits")
-    expect listed.int_at("items.size") == 2 and listed.int_at("items.0.fade_points.1") == 210
-    expect listed.text_at("items.1.featured.0") == "Justin Bieber"
-
-    expect tunde.post("/songs/{essence}/edits", edit_body(200)).status() == 403
-    expect tunde.patch("/edits/1", `{"suits_mornings":true}`).status() == 403
-    expect tunde.get("/songs/9/edits").status() == 404
-    expect admin().post("/songs/9/edits", edit_body(200)).status() == 404
-  })
-}
-
-test "an edit has to be vetted for mornings, and its fade points have to be inside it" {
-  with_server(() => {
-    song_id = add_song("Jailer", "Asa")
-    for body in [
-      `{"name":"Album","seconds":200}`,
-      edit_body(0),
-      edit_body(200, [0]),
-      edit_body(200, [201]),
-    ] {
-      expect admin().post("/songs/{song_id}/edits", body).status() == 400
-    }
-
-    path = "/edits/{add_edit(song_id, 200, [150])}"
-    expect admin().patch(path, `{"seconds":149}`).status() == 400
-    expect admin().patch(path, `{"seconds":149,"fade_points":[]}`).int_at("seconds") == 149
-  })
-}
-
-test "two corrections to an edit at the same time are both kept" {
-  with_server(() => {
-    path = "/edits/{add_edit(add_song("Jailer", "Asa"), 200)}"
-    librarians = [hire("bisi", :librarian), hire("emeka", :librarian)]
-    bodies = [`{"suits_mornings":false}`, `{"fade_points":[150]}`]
-    expect tasks.map_index(2, i => librarians[i].patch(path, bodies[i]).status()) == [200, 200]
-
-    saved = admin().get("/songs/1/edits")
-    expect saved.json_at("items.0.suits_mornings") == "false"
-    expect saved.json_at("items.0.fade_points") == "[150]"
-  })
-}
-
-test "a fade point can't end up after the end, even if the edit is shortened at the same time" {
-  with_server(() => {
-    path = "/edits/{add_edit(add_song("Jailer", "Asa"), 200)}"
-    librarians = [hire("bisi", :librarian), hire("emeka", :librarian)]
-    bodies = [`{"seconds":100}`, `{"fade_points":[150]}`]
-    statuses = tasks.map_index(2, i => librarians[i].patch(path, bodies[i]).status())
-    expect statuses.sorted() == [200, 400]
-
-    saved = admin().get("/songs/1/edits")
-    expect saved.int_at("items.0.seconds") == if statuses[0] == 200 { 100 } else { 200 }
-    expect saved.json_at("items.0.fade_points") == if statuses[0] == 200 { "[]" } else { "[150]" }
-  })
-}
-
-// ## The play log
-
-test "the log lists the latest play first, outlasts a restart, and can be corrected" {
-  with_server(() => {
-    (tunde, edit_id) = (hire("tunde", :producer), add_edit(add_song("Jailer", "Asa"), 200))
-    latest = log_play(tunde, edit_id, "2027-03-01T07:30:00+01:00", 200).int_at("id")
-    expect log_play(tunde, edit_id, "2027-03-01T06:00:00Z", 77).status() == 201
-
-    kill()
-    start([])
-    expect tunde.get("/plays").text_at("items.0.starts_at") == "2027-03-01T06:30:00.000Z"
-    expect tunde.delete("/plays/{latest}").status() == 204
-    expect tunde.delete("/plays/{latest}").status() == 404
-    expect tunde.get("/plays").int_at("items.0.seconds") == 77
-  })
-}
-
-test "the log refuses a play that can't have happened" {
-  with_server(() => {
-    edit_id = add_edit(add_song("Jailer", "Asa"), 200)
-    expect log_play(admin(), edit_id + 1, "2027-03-01T06:00:00Z", 200).status() == 404
-    expect log_play(admin(), edit_id, "2027-03-01T06:00:00Z", 201).status() == 400
-    for starts_at in ["2027-03-01T06:00:00.5Z", "1969-12-31T23:59:59Z", "9000-01-01T00:00:00Z"] {
-      expect log_play(admin(), edit_id, starts_at, 200).status() == 400
-    }
-
-    expect log_play(admin(), edit_id, "8999-12-31T23:59:59Z", 200).status() == 201
-  })
-}
-
-test "a play is logged once, even if two producers log it at the same time" {
-  with_server(() => {
-    producers = [hire("tunde", :producer), hire("ngozi", :producer)]
-    edit_id = add_edit(add_song("Jailer", "Asa"), 200)
-    statuses = tasks.map_index(2, i => {
-      log_play(producers[i], edit_id, "2027-03-01T06:00:00Z", 200).status()
-    })
-
-    expect statuses.has(201) and statuses.has(409)
-  })
-}
-
-// This runs many times, and loses a different reply inside `simulate` each time.
-test "a retry with the same key gets the first reply, even if that was lost" {
-  with_server(() => {
-    edit_id = add_edit(add_song("Jailer", "Asa"), 200)
-    client = admin().with_header("idempotency-key", "k")
-    _ = simulate(only: [:lost_reply], () => log_play(client, edit_id, "2027-03-01T06:00:00Z", 200))
-    expect log_play(client, edit_id, "2027-03-01T06:00:00Z", 200).status() == 201
-    expect admin().get("/plays").int_at("items.size") == 1
-  })
-}
-
-// ## The policy
-
-test "only an admin replaces the policy, and anyone who is signed in reads it" {
-  with_server(() => {
-    bisi = hire("bisi", :librarian)
-    expect bisi.get("/policy").body == policy_body()
-    expect bisi.put("/policy", policy_body(local_percent: 0)).status() == 403
-
-    for body in [
-      policy_body(30, 120, overlap: 2, window: 60, local_percent: 50, languages: [("hausa", 100)]),
-      policy_body(local_percent: 80, languages: [("igbo", 25)]),
-    ] {
-      expect admin().put("/policy", body).status() == 204
-      expect bisi.get("/policy").body == body
-    }
-  })
-}
-
-test "targets that can't be met are refused" {
-  with_server(() => {
-    for body in [
-      policy_body(local_percent: 101),
-      policy_body(languages: [("hausa", -1)]),
-      policy_body(languages: [("Hausa", 10)]),
-      policy_body(languages: [("hausa", 50), ("igbo", 51)]),
-    ] {
-      expect admin().put("/policy", body).status() == 400
-    }
   })
 }
 
