@@ -3,8 +3,8 @@ import keys
 import time
 import server/scenarios { Reply, anonymous, set_peer, wait }
 import ./scenes {
-  add_edit, add_song, admin, ask, at, hire, log_play, news_time, offered_edits, policy_body,
-  put_policy, with_jailer_and_essence, with_server,
+  add_edit, add_song, admin, ask, at, book_songs, expect_conflict, hire, log_play, news_time,
+  offered_cuts, offered_edits, policy_body, put_policy, with_jailer_and_essence, with_server,
 }
 
 with scenarios
@@ -253,6 +253,29 @@ test "a performer is spaced whether or not their name is typed with its special 
     as_guest = add_edit(add_song("Lean On", "Major Lazer"), 200, featured: [typed])
     expect offered_edits(ask(60)) == [[own]]
     expect offered_edits(ask_with_play(as_guest, -200s, 200)) == []
+  })
+}
+
+test "performers whose names differ in a vowel sign aren't spaced from each other" {
+  with_server(() => {
+    (one, two) = (add_edit(add_song("One", "सोनू"), 200), add_edit(add_song("Two", "सोना"), 246))
+    expect offered_cuts(ask(443)).map(fill => fill.sorted()) == [[(one, 200), (two, 246)]]
+
+    _ = log_play(admin(), one, "2027-03-01T06:20:00Z", 200)
+    expect offered_cuts(ask(246)) == [[(two, 246)]]
+    expect book_songs([(two, 246)], 246).status() == 201
+  })
+}
+
+test "performers whose names differ only in accents or Arabic vowel marks are spaced as one" {
+  (ours, theirs) = each(("Aṣa", "ASA"), ("مُحَمَّد", "محمد"))
+  with_server(() => {
+    (one, two) = (add_edit(add_song("One", ours), 200), add_edit(add_song("Two", theirs), 246))
+    expect offered_cuts(ask(443)) == []
+
+    _ = log_play(admin(), one, "2027-03-01T06:20:00Z", 200)
+    expect offered_cuts(ask(246)) == []
+    expect_conflict(book_songs([(two, 246)], 246), "too_soon")
   })
 }
 

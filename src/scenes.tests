@@ -2,6 +2,7 @@
 // clock. A helper that two files need belongs here.
 import json
 import keys { FakeKeys }
+import sql
 import server/db { Schema }
 import server/scenarios { Reply, TestClient, as_user }
 import server/test_db
@@ -19,6 +20,11 @@ pub fn fake_keys() -> FakeKeys {
 }
 
 pub fn with_server(scene: fn()) { test_db.run(main.main, database.Migrations.steps, scene) }
+
+// Starts the server on a database that already has these rows.
+pub fn with_saved_rows(inserts: Sql, scene: fn()) {
+  test_db.run(main.main, database.Migrations.steps, inserts: [inserts], scene)
+}
 
 fn with_token(name: Str, token: Str) -> TestClient {
   as_user(name).with_header("authorization", "Bearer {token}")
@@ -52,6 +58,11 @@ pub fn song_body(
 
 pub fn add_song(title: Str, artist: Str, is_local: Bool = true, language: Str = "english") -> Int {
   admin().post("/songs", song_body(title, [artist], [], is_local, language)).int_at("id")
+}
+
+pub fn titles_found(part: Str) -> List<Text> {
+  found = admin().get("/songs?title={part.percent_encode()}")
+  List.filled_by(found.int_at("items.size"), n => found.text_at("items.{n}.title"))
 }
 
 pub fn edit_body(seconds: Int, fade_points: [Int] = [], featured: [Str] = []) -> Text {

@@ -1,18 +1,78 @@
-// Records and corrects songs at random, among so few titles and people that many would be twins.
-// The model knows titles and performers by number, and not by name.
+// These tests give the real server a song that it already has.
 import json { Json }
 import keys
 import random { Rng }
 import sql
-import server/db { Schema }
+import tasks
 import server/scenarios
-import server/test_db
-import ./database
-import ./main
-import ./scenes { admin, expect_conflict, song_body }
+import ./scenes {
+  add_song, admin, essence, expect_conflict, hire, song_body, with_saved_rows, with_server,
+}
 
 with scenarios
 with Keys, keys.KeyChecks = scenes.fake_keys()
+
+test "a song is recorded once, even if two librarians spell it differently at the same time" {
+  with_server(() => {
+    librarians = [hire("bisi", :librarian), hire("emeka", :librarian)]
+    bodies = [song_body("Jailer", ["Aṣa"]), song_body("JAILER", ["Asa"])]
+    statuses = tasks.map_index(2, i => librarians[i].post("/songs", bodies[i]).status())
+    expect statuses.has(201) and statuses.has(409)
+    expect admin().post("/songs", song_body("Jailer", ["Tems"])).status() == 201
+  })
+}
+
+test "a song is the same whatever the order of its artists, and whoever is featured" {
+  with_server(() => {
+    for (credits, status) in [
+      (`"artists":["Wizkid","Tems"]`, 201),
+      (`"artists":["Tems","Wizkid"]`, 409),
+      (`"artists":["Tems","Wiz Kid","TEMS"]`, 409),
+      (`"artists":["Wizkid","Tems"],"featured":["Justin Bieber"]`, 409),
+    ] {
+      body = `{"title":"Essence","is_local":true,"language":"english",` + credits + "}"
+      expect admin().post("/songs", body).status() == status
+    }
+  })
+}
+
+test "a song is the same however its people are divided between artists and guests" {
+  with_server(() => {
+    expect admin().post("/songs", song_body("Essence", ["Wizkid"], ["Tems"])).status() == 201
+    for twin in [
+      song_body("Essence", ["Wizkid", "Tems"]),
+      song_body("essence", ["Tems", "Wiz Kid"]),
+      song_body("Essence", ["Tems"], ["Wizkid"]),
+    ] {
+      expect_conflict(admin().post("/songs", twin), "song_exists")
+    }
+
+    solo = admin().post("/songs", song_body("Essence", ["Tems"]))
+    expect solo.status() == 201
+
+    path = "/songs/{solo.int_at("id")}"
+    expect_conflict(admin().patch(path, `{"featured":["Wizkid"]}`), "song_exists")
+    expect admin().get(path).body == solo.body
+  })
+}
+
+test "twins aren't made by a new song and a correction at the same time" {
+  with_server(() => {
+    path = "/songs/{add_song("Essence", "Tems")}"
+    librarians = [hire("bisi", :librarian), hire("emeka", :librarian), hire("ada", :librarian)]
+    statuses = tasks.map_index(3, i => match i {
+      0 => librarians[i].post("/songs", song_body("Essence", ["Wizkid"], ["Tems"])).status()
+      1 => librarians[i].post("/songs", song_body("Essence", ["Wizkid", "Tems"])).status()
+      else => librarians[i].patch(path, `{"featured":["Wizkid"]}`).status()
+    })
+
+    expect statuses == [201, 409, 409] or statuses == [409, 201, 409] or statuses == [409, 409, 200]
+  })
+}
+
+// ## Random writes
+// These record and correct songs among so few titles and people that many would be twins. The model
+// knows titles and performers by number, and not by name.
 
 // Each row is one title, or one performer.
 const titles: List<List<Text>> = [["Essence", "ESSENCE!"], ["Ọjọ́", "Ojo"]]
@@ -102,7 +162,7 @@ fn write_a_song(edit rng: Rng, edit songs: Map<Int, Song>) -> Bool {
 // Returns how many of the writes were accepted.
 fn try_library(seed: u64, writes: Size) -> Int {
   var accepted = 0
-  test_db.run(main.main, database.Migrations.steps, inserts: [twins_saved_earlier], () => {
+  with_saved_rows(twins_saved_earlier, () => {
     var rng = random.new(seed), songs = songs_saved_earlier()
     for _ in 0..writes {
       if write_a_song(edit rng, edit songs) { accepted += 1 }
@@ -117,7 +177,7 @@ test "a song is refused just when it would become another's twin" (seed: u64) {
   _ = try_library(seed, writes: 20)
 }
 
-test "that holds through 300 writes to one library, of which many are refused and many aren't" {
+test "just the twins are refused in 300 writes to one library, of which many are and many aren't" {
   set_time_limit(120s)
   expect 75 <= try_library(1, writes: 300) <= 225
 }
