@@ -1,4 +1,4 @@
-// These tests run the real server. stations.tests also merges songs at random.
+// These tests run the real server. random_stations.tests also merges songs at random.
 import keys
 import tasks
 import server/scenarios { Reply, TestClient }

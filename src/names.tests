@@ -63,7 +63,7 @@ fn alphabets() -> List<(Char, List<Char>)> {
   found
 }
 
-test "in other scripts, names with different marks match just if Unicode says they're equal" {
+test "in a script that's spelled with marks, names match just if Unicode says they're equal" {
   expect alphabets().size > 80
   for (letter, marks) in alphabets() {
     names = marks.map(mark => "{letter}{mark}{letter}") + ["{letter}{letter}"]
@@ -79,7 +79,7 @@ test "in other scripts, names with different marks match just if Unicode says th
   }
 }
 
-test "accents, spaces, punctuation and symbols are ignored on either side of such a mark" {
+test "accents, spaces, punctuation and symbols are ignored on either side of a mark that counts" {
   extra = each("\u{301}", " ", "-", "ʼ", "।", "♭", "\u{200d}", "\u{fe0f}")
   for (letter, marks) in alphabets() {
     for mark in marks {

@@ -64,7 +64,7 @@ test "a promised song is offered however badly it does for the targets, and may 
   })
 }
 
-test "it's played in whichever edit, and to whichever stop, makes the gap" {
+test "a promised song is played in whichever edit, and to whichever stop, makes the gap" {
   with_songs_to_promise(() => {
     expect offered_cuts(open_with(hello, 442)) == [[(hello, 295), (calm_down, 150)]]
     expect offered_cuts(open_with(hello, 297)) == [[(hello_radio_edit, 150), (calm_down, 150)]]

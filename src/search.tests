@@ -86,7 +86,7 @@ test "the search finds what trying every sequence does" (seed: u64, wanted: u8) 
   _ = compare_with_model(some_world(seed), wanted)
 }
 
-test "it does so in 2,000 fixed worlds, which have fills of every size" {
+test "the search agrees with the model in 2,000 fixed worlds, which have fills of every size" {
   set_time_limit(120s)
   var counts = Map<Size, Int>()
   for seed in 0..2000 {
@@ -97,7 +97,7 @@ test "it does so in 2,000 fixed worlds, which have fills of every size" {
   expect [1, 2, 3, 4].all(size => (counts.get(size) else 0) >= 100)
 }
 
-test "it does so when any song is promised, even one that isn't in the library" (
+test "the search agrees with the model when any song is promised, even one that isn't in the library" (
   seed: u64,
   wanted: u8,
 ) {
@@ -106,7 +106,7 @@ test "it does so when any song is promised, even one that isn't in the library" 
   }
 }
 
-test "it does so in 2,000 fixed worlds with a promised song, which have fills of every size" {
+test "the search agrees with the model on promised fills of every size, in 2,000 fixed worlds" {
   set_time_limit(120s)
   var sizes = List<Size>()
   for seed in 0..2000 {

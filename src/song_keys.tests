@@ -34,7 +34,7 @@ test "both of two songs that turned out to be the same can have their other deta
   })
 }
 
-test "when one of two songs that turned out to be the same is renamed, the other isn't recorded again" {
+test "when one of two twins that were found at startup is renamed, the other isn't recorded again" {
   id = each(2, 3)
   with_saved_rows(songs_saved_earlier, () => {
     expect admin().patch("/songs/{id}", `{"title":"Yan Maza"}`).status() == 200

@@ -160,7 +160,7 @@ test "a parameter with no = is blank, and one that's escaped is still itself" {
   })
 }
 
-test "the other routes ignore a query parameter that they don't take, or that's blank" {
+test "listing, reading the policy and recording a song ignore an unknown or blank query parameter" {
   with_jailer_and_essence(() => {
     for path in ["/songs?title=", "/plays?limt=1", "/bookings?after=", "/policy?x=1"] {
       expect admin().get(path).body == admin().get(path.cut('?').0).body

@@ -375,7 +375,7 @@ test "the server offers what trying every sequence does" (seed: u64) {
   with_server(() => { _ = try_station(seed, changes: 15) })
 }
 
-test "it does so through 400 changes to one station, which has fills of every size" {
+test "the server agrees with the model on fills of every size, through 400 changes to one station" {
   set_time_limit(120s)
   with_server(() => {
     sizes = try_station(1, changes: 400)
@@ -383,7 +383,9 @@ test "it does so through 400 changes to one station, which has fills of every si
   })
 }
 
-test "it does so while a station's songs are merged, until one is left" (seed: u64) {
+test "the server agrees with the model while a station's songs are merged, until one is left" (
+  seed: u64,
+) {
   set_time_limit(120s)
   with_server(() => {
     var rng = random.new(seed)
@@ -398,7 +400,7 @@ test "it does so while a station's songs are merged, until one is left" (seed: u
   })
 }
 
-test "it does so whichever song is promised, while the station changes and its songs are merged" {
+test "the server agrees with the model whichever song is promised, through changes and merges" {
   set_time_limit(120s)
   with_server(() => {
     var rng = random.new(1), sizes = List<Size>()
@@ -578,7 +580,7 @@ test "bookings are made, refused, replaced and shown as the model says" (seed: u
   with_server(() => { _ = try_bookings(seed, tries: 20) })
 }
 
-test "they are through 400 tries at one station, which end in every way" {
+test "bookings agree with the model through 400 tries at one station, which end in every way" {
   set_time_limit(120s)
   with_server(() => {
     outcomes = try_bookings(1, tries: 400)
