@@ -190,6 +190,18 @@ test "a booking keeps its times when an edit can no longer be played that way" {
   })
 }
 
+test "a booked song that's also logged by hand, a second later, counts twice" {
+  with_jailer_and_essence(() => {
+    _ = book_songs([(jailer, 246)], 246)
+    expect log_play(admin(), jailer, at("06:55:55"), 246).status() == 201
+    expect shown_problem() == some("too_soon")
+
+    reply = ask(180, before: "07:30:00")
+    expect offered_cuts(reply) == [[(essence, 180)]]
+    expect reply.json_at("fills.0.counts") == `{"songs":3,"local":3,"languages":{}}`
+  })
+}
+
 // ## Cancelling and replacing
 
 test "any producer cancels a booking, which frees its gap and its songs" {
@@ -217,6 +229,17 @@ test "the songs that aired before a cancellation stay as ordinary plays" {
     expect admin().delete("/bookings/1?aired={aired}").status() == 204
     expect log() == booked[..aired].map(play => Logged { ..copy play, booking_id: none })
     expect book_songs([(calm_down, 150)], 150, before: "06:56:00").status() == 201
+  })
+}
+
+test "cancelling a booking without `aired` erases its plays, even if it's in the past" {
+  with_jailer_and_essence(() => {
+    _ = admin().post("/bookings", booking_body([(jailer, 246)], 246, "2020-03-01T07:00:00Z"))
+    later_gap = "/fills?seconds=246&bulletin_at=2020-03-01T07:30:00Z"
+    expect offered_cuts(admin().get(later_gap)) == []
+
+    expect admin().delete("/bookings/1").status() == 204 and log() == []
+    expect offered_cuts(admin().get(later_gap)) == [[(jailer, 246)]]
   })
 }
 
@@ -275,6 +298,16 @@ test "when the bulletin is put back, the song that aired stays and counts" {
     expect admin().delete("/bookings/{new.int_at("id")}?aired=1").status() == 204
     expect bulletins() == [] and log().size == 2
     for play in log() { expect admin().delete("/plays/{play.id}").status() == 204 }
+  })
+}
+
+test "a replacement can be booked over a song that aired" {
+  with_jailer_and_essence(() => {
+    _ = book_songs([(jailer, 246)], 246)
+    new = book_songs([(essence, 210)], 210, more: [("replaces", 1), ("aired", 1)])
+    expect new.status() == 201 and not new.contains("problem")
+    expect cues() == [(jailer, at("06:55:54")), (essence, at("06:56:30"))]
+    expect log().map(play => play.booking_id) == [none, some(new.int_at("id"))]
   })
 }
 

@@ -231,6 +231,16 @@ test "the targets count a play as its song is now recorded, even if the edit is 
   })
 }
 
+test "a target may name a language that no song has, and is then missed" {
+  with_jailer_and_essence(() => {
+    put_policy(policy_body(languages: [("yorba", 50)]))
+    reply = ask(246)
+    expect offered_cuts(reply) == [[(scenes.jailer, 246)]]
+    expect reply.json_at("fills.0.shortfall") == "50.00"
+    expect reply.json_at("fills.0.counts.languages") == `{"yorba":0}`
+  })
+}
+
 test "between equal songs, the one that has rested longest comes first" {
   with_server(() => {
     edits = ["Asa", "Rema", "Tems"].map(artist => add_edit(add_song("A song", artist), 200))
@@ -276,6 +286,14 @@ test "performers whose names differ only in accents or Arabic vowel marks are sp
     _ = log_play(admin(), one, "2027-03-01T06:20:00Z", 200)
     expect offered_cuts(ask(246)) == []
     expect_conflict(book_songs([(two, 246)], 246), "too_soon")
+  })
+}
+
+test "A$AP Rocky and ASAP Rocky are different performers" {
+  with_jailer_and_essence(() => {
+    one = add_edit(add_song("One", "A$AP Rocky"), 100)
+    two = add_edit(add_song("Two", "ASAP Rocky"), 110)
+    expect offered_cuts(ask(207)).map(fill => fill.sorted()) == [[(one, 100), (two, 110)]]
   })
 }
 

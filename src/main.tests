@@ -1,14 +1,43 @@
-// These tests run the real server, and each covers all of its routes. A route's own tests are
+// These tests run the real server, and each covers many routes. A route's own tests are
 // beside its module.
 import json
 import server/access_test { Customer }
 import server/scenarios
 import ./scenes {
-  add_song, admin, booking_body, edit_body, hire, log_play, policy_body, song_body, with_server,
+  add_song, admin, ask, at, book_songs, booking_body, edit_body, essence, expect_bad_request,
+  expect_not_found, hire, jailer, log, log_play, policy_body, song_body, with_jailer_and_essence,
+  with_server,
 }
 
 with scenarios
 with Keys, KeyChecks = scenes.fake_keys()
+
+// ## Refusals
+
+test "each route has its own words for a song, an edit or a booking that's unknown" {
+  with_jailer_and_essence(() => {
+    expect_not_found(ask(246, "&opens_with=99"), "there's no such song")
+    expect_not_found(admin().get("/songs/99/edits"), "it wasn't found")
+    expect_not_found(admin().post("/songs/99/edits", edit_body(200, [201])), "it wasn't found")
+    expect_not_found(log_play(admin(), 99, at("06:00:00"), 246), "there's no such edit")
+    expect_not_found(book_songs([(99, 246)], 246), "there's no such edit")
+    expect_not_found(admin().delete("/bookings/99"), "there's no such booking")
+  })
+}
+
+test "an edit, a play or a policy that can't be right is refused with its own code" {
+  with_jailer_and_essence(() => {
+    policy = admin().get("/policy").body
+    late_fade = edit_body(200, [201])
+    expect_bad_request(admin().post("/songs/{jailer}/edits", late_fade), "fade_after_end")
+    expect_bad_request(admin().patch("/edits/{essence}", `{"seconds":209}`), "fade_after_end")
+    expect_bad_request(log_play(admin(), jailer, at("06:00:00"), 247), "play_too_long")
+
+    too_high = policy_body(languages: [("hausa", 50), ("igbo", 51)])
+    expect_bad_request(admin().put("/policy", too_high), "targets_over_100")
+    expect log() == [] and admin().get("/policy").body == policy
+  })
+}
 
 // ## Sizes
 
@@ -23,12 +52,12 @@ test "each size is accepted at its limit, and refused just over it" {
   over = each(0, 1)
   (created, replaced) = if over == 0 { (201, 204) } else { (400, 400) }
   with_server(() => {
-    (jailer, policy, radio_edit) = (song_body("Jailer", ["Asa"]), policy_body(), edit_body(200))
+    (song, policy, radio_edit) = (song_body("Jailer", ["Asa"]), policy_body(), edit_body(200))
     guests = List.filled_by(30 + over, n => "Guest {n}")
     for body in [
-      with_field(jailer, "title", "ṣ".repeat(200 + over)),
-      with_field(jailer, "artists", List.filled_by(10 + over, n => "Artist {n}")),
-      with_field(jailer, "featured", guests),
+      with_field(song, "title", "ṣ".repeat(200 + over)),
+      with_field(song, "artists", List.filled_by(10 + over, n => "Artist {n}")),
+      with_field(song, "featured", guests),
       song_body("Bibanke", ["Asa"], language: "a".repeat(40 + over)),
     ] {
       expect admin().post("/songs", body).status() == created

@@ -189,6 +189,16 @@ pub fn book_jailer_and_essence(client: TestClient = admin()) -> Reply {
   book_songs([(jailer, 246), (essence, 180)], 423, client: client)
 }
 
+// ## Refusals
+
+pub fn expect_not_found(reply: Reply, message: Str) {
+  expect reply.status() == 404 and reply.text_at("error") == message
+}
+
+pub fn expect_bad_request(reply: Reply, code: Str) {
+  expect reply.status() == 400 and reply.text_at("code") == code
+}
+
 // `song` is the place that the message has to name, from 1.
 pub fn expect_conflict(reply: Reply, code: Str, song: Int? = none) {
   expect reply.status() == 409 and reply.text_at("code") == code

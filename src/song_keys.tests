@@ -66,7 +66,7 @@ test "each of many songs has the right keys after a start, and after another" {
   })
 }
 
-fn record(title: Str) -> Reply { admin().post("/songs", song_body(title, ["Sonu"])) }
+fn record_by_sonu(title: Str) -> Reply { admin().post("/songs", song_body(title, ["Sonu"])) }
 
 // Its keys are as they were saved when vowel signs were ignored.
 const mala_saved_earlier: Sql = """
@@ -77,14 +77,15 @@ const mala_saved_earlier: Sql = """
 
 test "titles that differ in a vowel sign aren't twins, even if one was recorded earlier" {
   with_saved_rows(mala_saved_earlier, () => {
-    expect_conflict(record("माला"), "song_exists")
+    expect_conflict(record_by_sonu("माला"), "song_exists")
 
     for title in ["मेला", "मल", "दिन", "दान", "காதல்", "கதல", "กิน", "กัน"] {
-      expect record(title).status() == 201 and titles_found(title) == [title]
+      expect record_by_sonu(title).status() == 201 and titles_found(title) == [title]
     }
 
     expect titles_found("माला") == ["माला"]
-    expect record("Prelude in B").status() == 201 and record("Prelude in B flat").status() == 201
-    expect record("Prelude in B♭").status() == 409
+    expect record_by_sonu("Prelude in B").status() == 201
+      and record_by_sonu("Prelude in B flat").status() == 201
+    expect record_by_sonu("Prelude in B♭").status() == 409
   })
 }

@@ -4,13 +4,18 @@ import keys
 import random { Rng }
 import sql
 import tasks
-import server/scenarios
+import server/scenarios { Reply, kill, start }
 import ./scenes {
-  add_song, admin, essence, expect_conflict, hire, song_body, with_saved_rows, with_server,
+  add_song, admin, essence, expect_conflict, hire, jailer, song_body, with_jailer_and_essence,
+  with_saved_rows, with_server,
 }
 
 with scenarios
 with Keys, keys.KeyChecks = scenes.fake_keys()
+
+fn record(title: Str, artists: [Str], featured: [Str] = []) -> Reply {
+  admin().post("/songs", song_body(title, artists, featured))
+}
 
 test "a song is recorded once, even if two librarians spell it differently at the same time" {
   with_server(() => {
@@ -18,7 +23,7 @@ test "a song is recorded once, even if two librarians spell it differently at th
     bodies = [song_body("Jailer", ["Aṣa"]), song_body("JAILER", ["Asa"])]
     statuses = tasks.map_index(2, i => librarians[i].post("/songs", bodies[i]).status())
     expect statuses.has(201) and statuses.has(409)
-    expect admin().post("/songs", song_body("Jailer", ["Tems"])).status() == 201
+    expect record("Jailer", ["Tems"]).status() == 201
   })
 }
 
@@ -38,7 +43,7 @@ test "a song is the same whatever the order of its artists, and whoever is featu
 
 test "a song is the same however its people are divided between artists and guests" {
   with_server(() => {
-    expect admin().post("/songs", song_body("Essence", ["Wizkid"], ["Tems"])).status() == 201
+    expect record("Essence", ["Wizkid"], ["Tems"]).status() == 201
     for twin in [
       song_body("Essence", ["Wizkid", "Tems"]),
       song_body("essence", ["Tems", "Wiz Kid"]),
@@ -47,12 +52,38 @@ test "a song is the same however its people are divided between artists and gues
       expect_conflict(admin().post("/songs", twin), "song_exists")
     }
 
-    solo = admin().post("/songs", song_body("Essence", ["Tems"]))
+    solo = record("Essence", ["Tems"])
     expect solo.status() == 201
 
     path = "/songs/{solo.int_at("id")}"
     expect_conflict(admin().patch(path, `{"featured":["Wizkid"]}`), "song_exists")
     expect admin().get(path).body == solo.body
+  })
+}
+
+test "an artist can't have two titles that differ only in accents" {
+  with_jailer_and_essence(() => {
+    expect record("Ọkọ", ["Aṣa"]).status() == 201
+    expect_conflict(record("Oko", ["Aṣa"]), "song_exists")
+  })
+}
+
+test "a corrected song is matched as it now is, and not as it was, even after a restart" {
+  with_jailer_and_essence(() => {
+    expect admin().patch("/songs/{jailer}", `{"title":"माला"}`).status() == 200
+    expect_conflict(record("माला", ["ASA"]), "song_exists")
+    expect record("Jailer", ["Aṣa"]).status() == 201
+
+    swapped = `{"artists":["Tems"],"featured":["Wizkid"]}`
+    expect admin().patch("/songs/{essence}", swapped).status() == 200
+    expect_conflict(record("Essence", ["Tems"]), "song_exists")
+    expect_conflict(record("Essence", ["Wizkid"], ["Tems"]), "song_exists")
+    expect record("Essence", ["Wizkid"]).status() == 201
+
+    kill()
+    start([])
+    expect_conflict(record("माला", ["ASA"]), "song_exists")
+    expect_conflict(record("Essence", ["Tems"]), "song_exists")
   })
 }
 
