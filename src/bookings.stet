@@ -10,11 +10,12 @@ import server/owned
 import server/row
 import server/verbs { Verbs }
 import ./access
-import ./fills { Choice, Choices, Problem, Sequence, SongView, Verdict }
+import ./fills { Choice, Choices, Problem, Sequence, Verdict }
 import ./inputs { Exact, NoBody, NoParameters }
 import ./plays
 import ./policy { Policy }
 import ./seconds { Length, Overlap, Time }
+import ./song_views { SongView }
 
 pub fn add_routes(edit router: http.Router<Text>) {
   // With the longest names and spacing, matching the log's performers can take seconds.

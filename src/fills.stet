@@ -1,27 +1,26 @@
 // The producer's question: what fits the gap before the bulletin? Asking changes nothing.
-part sequences, proofs/fills, proofs/sequences
+part sequences, proofs/sequences
 
 import error
 import json { Json }
 import sql { Row }
 import server/db { Tx }
 import server/http { SignedIn }
-import server/row_ids { Id }
 import server/verbs { Verbs }
-import ./access { Plays, Songs }
+import ./access { Plays }
 import ./inputs { Exact, NoBody }
-import ./names { key_of }
 import ./on_air {
-  are_unrelated, can_go_on_air, describes, has_rested, is_cued, is_heard_alone, is_permitted_cut,
-  is_recent, is_spaced, is_well_formed, micros_after,
+  are_unrelated, can_go_on_air, has_rested, is_cued, is_heard_alone, is_permitted_cut, is_recent,
+  is_spaced, is_well_formed, micros_after,
 }
 import ./plays { unaired }
 import ./policy { Minutes, Policy }
-import ./rules { Cut, Gap, Play, Slot, Track, max_songs }
+import ./rules { Cut, Gap, Slot, max_songs }
 import ./search { Suggestion }
+import ./search_input { are_keys_of, is_gap_of, is_track_of }
 import ./seconds { Length, Overlap, Time, max_length }
-import ./stock { Item }
-import ./targets { Kind, Percent, Standing, Subject }
+import ./song_views { SongView, shows, views_keep_the_rules }
+import ./targets { Standing }
 
 pub fn add_routes(edit router: http.Router<Text>) {
   // A hard search can take a few seconds, and so can reading a large library, which `slow` doesn't
@@ -169,78 +168,6 @@ fn times_within(spacing: Minutes, starts_at: Moment, gap_seconds: Length) -> (Mo
   (starts_at - (1m * spacing + 1s * max_length), starts_at + 1s * gap_seconds + 1m * spacing)
 }
 
-// ## What the search is given
-
-fn Credits.performer_keys(self) -> List<Text> {
-  claim are_keys_of(result, @performers)
-
-  @performers.map(name => names.key(name))
-}
-
-fn Station.kind_of(self, credits: Credits) -> Kind {
-  claim is_kind_of(result, credits, @policy)
-
-  has_target = @policy.language_percents.value.any((language, _) => language == credits.language)
-  Kind { is_local: credits.is_local, language: if has_target { credits.language } else { none } }
-}
-
-fn EditRow.track(self) -> Track {
-  Track {
-    edit_id: @edit_id,
-    song_id: @credits.song_id,
-    performers: @credits.performer_keys(),
-    seconds: @seconds,
-    fade_points: @fade_points,
-    suits_mornings: @suits_mornings,
-  }
-}
-
-fn Station.library(self) -> List<Item> {
-  claim is_library_of(result, self)
-
-  @edits.map(row => Item { track: row.track(), kind: @kind_of(row.credits) })
-}
-
-fn Station.gap(self, starts_at: Moment, seconds: Length, overlap: Overlap) -> Gap {
-  claim result.seconds == seconds and result.overlap == overlap
-  claim if is_well_formed(self, starts_at) { is_gap_of(result, self, starts_at) }
-
-  Gap {
-    seconds,
-    overlap,
-    artist_spacing: 60 * @policy.artist_spacing_minutes,
-    song_spacing: 60 * @policy.song_spacing_minutes,
-    log: @plays.map(row => Play {
-      song_id: row.credits.song_id,
-      performers: row.credits.performer_keys(),
-      starts: (row.starts_at - starts_at).seconds(),
-      seconds: row.seconds,
-    }),
-  }
-}
-
-fn Station.standing(self, starts_at: Moment) -> Standing {
-  claim counts_recent_plays(result, self, starts_at)
-  claim has_the_targets(result, @policy)
-
-  var wanted: List<(Subject, Percent)> = [(:local, @policy.local_percent)]
-  for language, percent in @policy.language_percents.value {
-    wanted.push((:language(language), percent))
-  }
-
-  from = starts_at - 1m * @policy.target_window_minutes
-  recent = @plays.filter(row => from <= row.starts_at < starts_at)
-  kinds = recent.map(row => @kind_of(row.credits))
-  standing = Standing.of(wanted, kinds)
-  prove every target in standing.targets {
-    target.played == recent.count(play => counts_toward(play.credits, target.subject))
-  } by {
-    kinds_count_as_plays(kinds, recent, target.subject, @policy)
-  }
-
-  standing
-}
-
 // ## The answer
 
 data Answer is Json {
@@ -257,17 +184,6 @@ type Points = Decimal(2)
 data FillView is Json { shortfall: Points, counts: Counts, songs: List<SongView> }
 
 data Counts { songs: Int, local: Int = 0, languages: Map<Text, Int> = Map() }
-
-pub data SongView {
-  song_id: Id<Songs>,
-  edit_id: Int,
-  title: Text,
-  edit_name: Text,
-  performers: List<Text>,
-  starts_at: Moment,
-  seconds: Int,
-  is_faded: Bool,
-}
 
 fn answer(station: Station, question: Question, starts_at: Moment) -> Answer {
   claim result.starts_at == starts_at
@@ -288,13 +204,14 @@ fn answer(station: Station, question: Question, starts_at: Moment) -> Answer {
   }
 
   overlap = question.overlap_seconds else station.policy.overlap_seconds
-  (gap, standing) = (station.gap(starts_at, question.seconds, overlap), station.standing(starts_at))
-  library = station.library()
+  gap = search_input.gap_of(station, starts_at, question.seconds, overlap)
+  standing = search_input.standing_of(station, starts_at)
+  library = search_input.library_of(station)
   outcome = search.best(library, gap, standing, question.limit, question.opens_with)
   fills = outcome.suggestions.map(suggestion => FillView {
     shortfall: Points.units(suggestion.shortfall),
     counts: counts_after(standing, suggestion),
-    songs: suggestion.fill.slots.map(slot => station.song_view(slot, starts_at)),
+    songs: suggestion.fill.slots.map(slot => song_views.of_slot(slot, station, starts_at)),
   })
 
   prove every at, fill in fills {
@@ -327,59 +244,6 @@ fn counts_after(standing: Standing, suggestion: Suggestion) -> Counts {
   counts
 }
 
-fn Station.edit_row(self, edit_id: Int) -> read EditRow {
+pub fn Station.edit_row(self, edit_id: Int) -> read EditRow {
   @edits.first_where(row => row.edit_id == edit_id) else panic("the edit was loaded")
-}
-
-fn Station.song_view(self, slot: Slot, gap_starts_at: Moment) -> SongView {
-  claim if is_well_formed(self, gap_starts_at) { shows(result, slot, self, gap_starts_at) }
-
-  row = @edit_row(slot.track.edit_id)
-  SongView {
-    song_id: Id<Songs>(row.credits.song_id),
-    edit_id: row.edit_id,
-    title: row.title,
-    edit_name: row.edit_name,
-    performers: row.credits.performers,
-    starts_at: gap_starts_at + 1s * slot.starts,
-    seconds: slot.seconds,
-    is_faded: slot.seconds < row.seconds,
-  }
-}
-
-// ## What's promised
-// These are about the rows and the clock, and call none of the code above.
-
-spec fn counts_toward(credits: Credits, subject: Subject) -> Bool {
-  match subject {
-    :local => credits.is_local
-    :language(name) => credits.language == name
-  }
-}
-
-spec fn is_kind_of(kind: Kind, credits: Credits, policy: Policy) -> Bool {
-  kind.is_local == credits.is_local and match kind.language {
-    some(name) => name == credits.language
-    none => not policy.language_percents.value.any((name, _) => name == credits.language)
-  }
-}
-
-spec fn counts_recent_plays(standing: Standing, station: Station, starts_at: Moment) -> Bool {
-  recent = station.plays.filter(play => is_recent(play, starts_at, station.policy))
-  standing.played == recent.size and every target in standing.targets {
-    target.played == recent.count(play => counts_toward(play.credits, target.subject))
-  }
-}
-
-spec fn has_the_targets(standing: Standing, policy: Policy) -> Bool {
-  languages = policy.language_percents.value.entry_list()
-  standing.targets.size == 1 + languages.size and every at, target in standing.targets {
-    if at == 0 {
-      target.subject is :local and target.percent == policy.local_percent
-    } else {
-      target.subject is :language(name)
-        and name == languages[at - 1].key
-        and target.percent == languages[at - 1].value
-    }
-  }
 }

@@ -71,15 +71,15 @@ fn Station.judge(self, sequence: Sequence, is_gap_taken: Bool) -> Verdict {
     }
   }
 
-  gap = @gap(sequence.starts_at, sequence.seconds, sequence.overlap)
+  gap = search_input.gap_of(self, sequence.starts_at, sequence.seconds, sequence.overlap)
   cuts = sequence.songs.map(song => Cut {
-    track: @edit_row(song.edit_id).track(),
+    track: search_input.track_of(@edit_row(song.edit_id)),
     seconds: song.seconds,
   })
 
   slots = rules.lay_out(cuts, gap.overlap)
   verdict = Verdict {
-    songs: slots.map(slot => @song_view(slot, sequence.starts_at)),
+    songs: slots.map(slot => song_views.of_slot(slot, self, sequence.starts_at)),
     problem: @first_problem(slots, gap, is_gap_taken),
   }
 
