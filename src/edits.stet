@@ -51,22 +51,18 @@ fn Details.check_fade_points(self) {
   )
 }
 
-fn check_song_exists(edit tx: Tx, song_id: Int) {
-  _ = error.found(tx.one<Int>("select id from {access.songs()} where id = {song_id}"))
-}
-
 fn list_edits(
   _: SignedIn<Text>,
   edit tx: Tx,
   song_id: Int,
   paging: owned.Wanted<100>,
 ) -> Page<Edit> {
-  check_song_exists(edit tx, song_id)
+  songs.check_exists(edit tx, song_id, "it wasn't found")
   tx.page<Edit>(access.edits().where("song_id = {song_id}"), "id", paging.page())
 }
 
 fn add_edit(librarian: Librarian, edit tx: Tx, song_id: Int, new: Details) -> Created<Edit> {
-  check_song_exists(edit tx, song_id)
+  songs.check_exists(edit tx, song_id, "it wasn't found")
   new.check_fade_points()
   Created(row.required(tx.execute_one<Edit>("""
     insert into {access.edits_to_change(librarian)}

@@ -1,25 +1,24 @@
 // The producer's question: what fits the gap before the bulletin? Asking changes nothing.
 part sequences, proofs/sequences
 
-import error
 import json { Json }
-import sql { Row }
 import server/db { Tx }
 import server/http { SignedIn }
 import server/verbs { Verbs }
-import ./access { Plays }
 import ./inputs { Exact, NoBody }
 import ./on_air {
-  are_unrelated, can_go_on_air, has_rested, is_cued, is_heard_alone, is_permitted_cut, is_recent,
-  is_spaced, is_well_formed, micros_after,
+  are_unrelated, can_go_on_air, has_rested, is_cued, is_heard_alone, is_permitted_cut,
+  is_well_formed, micros_after,
 }
 import ./plays { unaired }
-import ./policy { Minutes, Policy }
+import ./policy { Policy }
 import ./rules { Cut, Gap, Slot, max_songs }
 import ./search { Suggestion }
 import ./search_input { are_keys_of, is_gap_of, is_track_of }
 import ./seconds { Length, Overlap, Time, max_length }
 import ./song_views { SongView, shows, views_keep_the_rules }
+import ./songs
+import ./station { Station }
 import ./targets { Standing }
 
 pub fn add_routes(edit router: http.Router<Text>) {
@@ -57,115 +56,11 @@ fn find_fills(
 
   station = db.snapshot(tx => {
     ignored_plays = unaired(edit tx, question.replaces, question.aired)
-    if question.opens_with is some(id) { check_song_exists(edit tx, id) }
-    load_station(edit tx, starts_at, question.seconds, ignored_plays)
+    if question.opens_with is some(id) { songs.check_exists(edit tx, id, "there's no such song") }
+    Station.for_question(edit tx, starts_at, question.seconds, ignored_plays)
   })
 
   request.compute(() => answer(station, question, starts_at))
-}
-
-// ## What's read from the database
-
-pub data Credits is Row { song_id: Int, performers: List<Text>, is_local: Bool, language: Text }
-
-pub data EditRow is Row {
-  edit_id: Int,
-  title: Text,
-  edit_name: Text,
-  seconds: Length,
-  fade_points: List<Length>,
-  suits_mornings: Bool,
-  is_withdrawn: Bool,
-  credits: Credits,
-}
-
-pub data PlayRow is Row { starts_at: Moment, seconds: Length, credits: Credits }
-
-pub data Station { policy: Policy, edits: List<EditRow>, plays: List<PlayRow> }
-
-const edit_columns: Sql = """
-  edit.id as edit_id, song.title, edit.name as edit_name, edit.seconds, edit.fade_points,
-  edit.suits_mornings, edit.is_withdrawn
-  """
-
-const credit_columns: Sql = """
-  edit.song_id, song.artists || song.featured || edit.featured as performers,
-  song.is_local, song.language
-  """
-
-fn check_song_exists(edit tx: Tx, id: Int) {
-  found = tx.one<Int>("select id from {access.songs()} where id = {id}")
-  if found is none { fail error.not_found("there's no such song") }
-}
-
-fn load_station(
-  edit tx: Tx,
-  starts_at: Moment,
-  gap_seconds: Length,
-  ignored_plays: [Int],
-) -> Station {
-  policy = policy.load(edit tx)
-
-  // The search tries these in order, so the songs that have rested longest get their turn.
-  edits = tx.all<EditRow>("""
-    select {edit_columns}, {credit_columns}
-    from {access.edits()} join {access.songs()} on song.id = edit.song_id
-    where not edit.is_withdrawn
-    order by
-      max((select max(play.starts_at) from {access.plays()}
-          where play.edit_id = edit.id and {is_not_among(ignored_plays)}))
-        over (partition by edit.song_id) nulls first,
-      edit.id
-    """)
-
-  times = times_that_matter(policy, starts_at, gap_seconds)
-  Station { policy, edits, plays: load_plays(edit tx, starts_between(times), ignored_plays) }
-}
-
-fn starts_between(times: (Moment, Moment)) -> sql.Fragment<PlayRow> {
-  "play.starts_at between {times.0} and {times.1}"
-}
-
-// If the id isn't mentioned, Postgres can find each edit's latest play from an index alone.
-fn is_not_among(play_ids: [Int]) -> sql.Fragment<Plays> {
-  if play_ids.is_empty() { "true" } else { "play.id <> all({play_ids})" }
-}
-
-fn load_plays(edit tx: Tx, wanted: sql.Fragment<PlayRow>, ignored_plays: [Int]) -> List<PlayRow> {
-  tx.all<PlayRow>("""
-    select play.starts_at, play.seconds, {credit_columns}
-    from {access.plays()}
-    join {access.edits()} on edit.id = play.edit_id
-    join {access.songs()} on song.id = edit.song_id
-    where {wanted} and {is_not_among(ignored_plays)}
-    """)
-}
-
-// Returns the earliest and the latest start of a play that could change the answer.
-fn times_that_matter(policy: Policy, starts_at: Moment, gap_seconds: Length) -> (Moment, Moment) {
-  claim every play: PlayRow {
-    if not (result.0 <= play.starts_at <= result.1) {
-      is_spaced(play, starts_at, gap_seconds, policy.artist_spacing_minutes)
-        and is_spaced(play, starts_at, gap_seconds, policy.song_spacing_minutes)
-        and not is_recent(play, starts_at, policy)
-    }
-  }
-
-  spacing = max(policy.artist_spacing_minutes, policy.song_spacing_minutes)
-  (from, to) = times_within(spacing, starts_at, gap_seconds)
-  (min(from, starts_at - 1m * policy.target_window_minutes), to)
-}
-
-// Returns the earliest and the latest start of a play that could be within this spacing of the gap.
-fn times_within(spacing: Minutes, starts_at: Moment, gap_seconds: Length) -> (Moment, Moment) {
-  claim every play: PlayRow {
-    if not (result.0 <= play.starts_at <= result.1) {
-      is_spaced(play, starts_at, gap_seconds, spacing)
-    }
-  }
-
-  // Spacing runs from the end of a play, so look further back by the longest that one can be.
-  (starts_at - (1m * spacing + 1s * max_length), starts_at + 1s * gap_seconds + 1m * spacing)
 }
 
 // ## The answer
@@ -242,8 +137,4 @@ fn counts_after(standing: Standing, suggestion: Suggestion) -> Counts {
   }
 
   counts
-}
-
-pub fn Station.edit_row(self, edit_id: Int) -> read EditRow {
-  @edits.first_where(row => row.edit_id == edit_id) else panic("the edit was loaded")
 }

@@ -6,6 +6,7 @@ import ./scenes {
   add_edit, add_song, admin, ask, at, book_songs, expect_conflict, hire, log_play, news_time,
   offered_cuts, offered_edits, policy_body, put_policy, with_jailer_and_essence, with_server,
 }
+import ./station { Credits, EditRow, PlayRow }
 
 with scenarios
 with Keys, keys.KeyChecks = scenes.fake_keys()
@@ -369,7 +370,7 @@ fn problem_with(songs: [(Int, Int)], seconds: Length, is_gap_taken: Bool) -> Pro
     songs: choices,
   }
 
-  station.judge(sequence, is_gap_taken).problem
+  verdict_on(station, sequence, is_gap_taken).problem
 }
 
 test problem_with {

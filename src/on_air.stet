@@ -1,10 +1,10 @@
 // The specification of a fill or a booking, in terms of the database's rows, the clock and the
 // songs that a reply shows. It calls none of the code that it judges.
-import ./fills { EditRow, PlayRow, Station }
 import ./names { key_of }
 import ./policy { Policy }
 import ./seconds { start_of_year_9000 }
 import ./song_views { SongView }
+import ./station { EditRow, PlayRow, Station }
 
 const micros_per_second = 1_000_000
 

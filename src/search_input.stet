@@ -2,12 +2,12 @@
 // `names.key`, and a time is a number of seconds from the start of the gap.
 part proofs/search_input
 
-import ./fills { Credits, EditRow, PlayRow, Station }
 import ./names { key_of }
 import ./on_air { is_recent, is_well_formed, micros_after }
 import ./policy { Policy }
 import ./rules { Gap, Play, Track }
 import ./seconds { Length, Overlap }
+import ./station { Credits, EditRow, PlayRow, Station }
 import ./stock { Item }
 import ./targets { Kind, Percent, Standing, Subject }
 

@@ -29,90 +29,79 @@ pub fn judge(
   ignored_plays: [Int],
   is_gap_taken: Bool,
 ) -> Verdict {
-  edit_ids = Set.of(sequence.songs.map(song => song.edit_id)).keys()
-  edits = tx.all<EditRow>("""
-    select {edit_columns}, {credit_columns}
-    from {access.edits()} join {access.songs()} on song.id = edit.song_id
-    where edit.id = any({edit_ids})
-    """)
-  if edits.size < edit_ids.size { fail error.not_found("there's no such edit") }
-
-  // Songs can be spaced by days, and a page has 100 bookings to judge, so only these songs' plays
-  // are loaded for that. The database can't match names, so it can't do the same for performers.
-  near_artists = starts_between(
-    times_within(policy.artist_spacing_minutes, sequence.starts_at, sequence.seconds)
+  edit_ids = Set.of(sequence.songs.map(song => song.edit_id))
+  station = Station.for_booking(
+    edit tx,
+    policy,
+    edit_ids,
+    sequence.starts_at,
+    sequence.seconds,
+    ignored_plays,
   )
-  near_songs =
-    starts_between(times_within(policy.song_spacing_minutes, sequence.starts_at, sequence.seconds))
-  song_ids = edits.map(row => row.credits.song_id)
-  plays = load_plays(edit tx, near_artists, ignored_plays)
-    + load_plays(edit tx, "{near_songs} and edit.song_id = any({song_ids})", ignored_plays)
-
-  station = Station { policy, edits, plays }
-  station.judge(sequence, is_gap_taken)
+  verdict_on(station, sequence, is_gap_taken)
 }
 
-fn Station.judge(self, sequence: Sequence, is_gap_taken: Bool) -> Verdict {
-  claim if is_well_formed(self, sequence.starts_at) {
-    are_as_chosen(result.songs, sequence) and is_right(result, self, sequence, is_gap_taken)
+fn verdict_on(station: Station, sequence: Sequence, is_gap_taken: Bool) -> Verdict {
+  claim if is_well_formed(station, sequence.starts_at) {
+    are_as_chosen(result.songs, sequence) and is_right(result, station, sequence, is_gap_taken)
   }
 
   // What's accepted keeps every rule of a fill.
-  claim if is_well_formed(self, sequence.starts_at) and result.problem is none {
-    not is_gap_taken and is_lawful(result.songs, self, sequence)
+  claim if is_well_formed(station, sequence.starts_at) and result.problem is none {
+    not is_gap_taken and is_lawful(result.songs, station, sequence)
   }
 
   // Whatever keeps those rules is accepted in a free gap, and shown in the same way.
   claim every offered: List<SongView> {
-    if is_well_formed(self, sequence.starts_at)
-        and is_lawful(offered, self, sequence)
+    if is_well_formed(station, sequence.starts_at)
+        and is_lawful(offered, station, sequence)
         and not is_gap_taken {
       result.problem is none and result.songs == offered
     }
   }
 
-  gap = search_input.gap_of(self, sequence.starts_at, sequence.seconds, sequence.overlap)
+  gap = search_input.gap_of(station, sequence.starts_at, sequence.seconds, sequence.overlap)
   cuts = sequence.songs.map(song => Cut {
-    track: search_input.track_of(@edit_row(song.edit_id)),
+    track: search_input.track_of(station.edit_row(song.edit_id)),
     seconds: song.seconds,
   })
 
   slots = rules.lay_out(cuts, gap.overlap)
   verdict = Verdict {
-    songs: slots.map(slot => song_views.of_slot(slot, self, sequence.starts_at)),
-    problem: @first_problem(slots, gap, is_gap_taken),
+    songs: slots.map(slot => song_views.of_slot(slot, station, sequence.starts_at)),
+    problem: first_problem(slots, station, gap, is_gap_taken),
   }
 
-  spec has_good_rows = is_well_formed(self, sequence.starts_at)
-  prove if has_good_rows { are_views_of(verdict.songs, slots, self, gap, sequence) }
+  spec has_good_rows = is_well_formed(station, sequence.starts_at)
+  prove if has_good_rows { are_views_of(verdict.songs, slots, station, gap, sequence) }
   prove if has_good_rows {
-    is_right(verdict, self, sequence, is_gap_taken)
+    is_right(verdict, station, sequence, is_gap_taken)
       and (verdict.problem is none)
-        == (not is_gap_taken and is_lawful(verdict.songs, self, sequence))
+        == (not is_gap_taken and is_lawful(verdict.songs, station, sequence))
   } by {
-    verdict_is_right(verdict, slots, self, gap, sequence, is_gap_taken)
-    accepts_just_the_lawful(verdict, self, sequence, is_gap_taken)
+    verdict_is_right(verdict, slots, station, gap, sequence, is_gap_taken)
+    accepts_just_the_lawful(verdict, station, sequence, is_gap_taken)
   }
 
   prove every offered: List<SongView> {
-    if has_good_rows and is_lawful(offered, self, sequence) {
-      verdict.songs == offered and is_lawful(verdict.songs, self, sequence)
+    if has_good_rows and is_lawful(offered, station, sequence) {
+      verdict.songs == offered and is_lawful(verdict.songs, station, sequence)
     }
   } by {
-    views_are_unique(offered, verdict.songs, slots, self, gap, sequence)
+    views_are_unique(offered, verdict.songs, slots, station, gap, sequence)
   }
 
   verdict
 }
 
-fn Station.first_problem(self, slots: [Slot], gap: Gap, is_gap_taken: Bool) -> Problem? {
+fn first_problem(slots: [Slot], station: Station, gap: Gap, is_gap_taken: Bool) -> Problem? {
   proved require 1 <= slots.size <= max_songs, rules.follows_cues(slots, gap.overlap)
-  claim if @edits.all_distinct(row => row.edit_id) {
-    is_first_problem(result, slots, self, gap, is_gap_taken)
+  claim if station.edits.all_distinct(row => row.edit_id) {
+    is_first_problem(result, slots, station, gap, is_gap_taken)
   }
 
   for at, slot in slots {
-    if @edit_row(slot.track.edit_id).is_withdrawn or not slot.is_playable() {
+    if station.edit_row(slot.track.edit_id).is_withdrawn or not slot.is_playable() {
       return :not_playable(at)
     }
   }

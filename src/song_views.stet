@@ -3,7 +3,6 @@ part proofs/song_views
 
 import server/row_ids { Id }
 import ./access { Songs }
-import ./fills { Station }
 import ./on_air {
   are_unrelated, can_go_on_air, describes, has_rested, is_permitted_cut, is_well_formed,
   micros_after,
@@ -11,6 +10,7 @@ import ./on_air {
 import ./rules { Gap, Slot }
 import ./search_input { are_keys_of, is_gap_of, is_track_of }
 import ./seconds { max_length }
+import ./station { Station }
 
 pub data SongView {
   song_id: Id<Songs>,

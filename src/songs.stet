@@ -44,6 +44,12 @@ pub data Song is Json, Row {
 
 pub fn Song.people(self) -> List<Text> { @artists + @featured }
 
+// Fails with 404 and this message if there's no such song.
+pub fn check_exists(edit tx: Tx, id: Int, take message: error.Sentence) {
+  found = tx.one<Int>("select id from {access.songs()} where id = {id}")
+  if found is none { fail error.not_found(message) }
+}
+
 // A song that was recorded twice would have two play histories. So a song has an `identity`, of its
 // title and artists, and a `people_identity`, of its title and everyone on it, and neither may be
 // another song's. They're hashes because the names can be too long for an index.
