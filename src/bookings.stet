@@ -10,11 +10,11 @@ import server/owned
 import server/row
 import server/verbs { Verbs }
 import ./access
-import ./fills { Choice, Choices, Problem, Sequence, Verdict }
 import ./inputs { Exact, NoBody, NoParameters }
 import ./plays
 import ./policy { Policy }
 import ./seconds { Length, Overlap, Time }
+import ./sequences { Choice, Choices, Problem, Sequence, Verdict }
 import ./song_views { SongView }
 
 pub fn add_routes(edit router: http.Router<Text>) {
@@ -91,7 +91,7 @@ fn judge_again(edit tx: Tx, policy: Policy, booking: Booking) -> BookingView {
 
   play_ids = booked.map(play => play.id)
   booking.view(
-    fills.judge(edit tx, policy, sequence, ignored_plays: play_ids, is_gap_taken: false),
+    sequences.judge(edit tx, policy, sequence, ignored_plays: play_ids, is_gap_taken: false),
     play_ids,
   )
 }
@@ -116,7 +116,7 @@ fn book(
   }
 
   is_taken = is_gap_taken(edit tx, sequence.starts_at, new.bulletin_at)
-  verdict = fills.judge(edit tx, policy, sequence, [], is_taken)
+  verdict = sequences.judge(edit tx, policy, sequence, [], is_taken)
   if verdict.problem is some(problem) { fail refusal(problem) }
 
   // Only a row that's being written at the same time can conflict with these. `on conflict` then

@@ -1,22 +1,16 @@
 // The producer's question: what fits the gap before the bulletin? Asking changes nothing.
-part sequences, proofs/sequences
-
+// station.stet loads the rows, search_input.stet converts them, and search.stet finds the fills.
 import json { Json }
 import server/db { Tx }
 import server/http { SignedIn }
 import server/verbs { Verbs }
 import ./inputs { Exact, NoBody }
-import ./on_air {
-  are_unrelated, can_go_on_air, has_rested, is_cued, is_heard_alone, is_permitted_cut,
-  is_well_formed, micros_after,
-}
+import ./on_air { can_go_on_air, is_well_formed, micros_after }
 import ./plays { unaired }
-import ./policy { Policy }
-import ./rules { Cut, Gap, Slot, max_songs }
 import ./search { Suggestion }
-import ./search_input { are_keys_of, is_gap_of, is_track_of }
-import ./seconds { Length, Overlap, Time, max_length }
-import ./song_views { SongView, shows, views_keep_the_rules }
+import ./search_input
+import ./seconds { Length, Overlap, Time }
+import ./song_views { SongView, views_keep_the_rules }
 import ./songs
 import ./station { Station }
 import ./targets { Standing }

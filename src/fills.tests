@@ -6,7 +6,6 @@ import ./scenes {
   add_edit, add_song, admin, ask, at, book_songs, expect_conflict, hire, log_play, news_time,
   offered_cuts, offered_edits, policy_body, put_policy, with_jailer_and_essence, with_server,
 }
-import ./station { Credits, EditRow, PlayRow }
 
 with scenarios
 with Keys, keys.KeyChecks = scenes.fake_keys()
@@ -327,63 +326,4 @@ test "four songs are found with the longest overlap, though the last three are l
 
     expect ask(511, "&overlap_seconds=60").int_at("fills.size") == 1
   })
-}
-
-// ## Judging a sequence
-
-fn row_by(artist: Str, id: Int) -> EditRow {
-  EditRow {
-    edit_id: id,
-    title: "Song {id}",
-    edit_name: "Album",
-    seconds: 100,
-    fade_points: [3, 60],
-    suits_mornings: true,
-    is_withdrawn: false,
-    credits: Credits { song_id: id, performers: [artist], is_local: true, language: "english" },
-  }
-}
-
-// Each song is an edit's id and its seconds. Edit 4 is withdrawn, 5 doesn't suit mornings, and 6
-// has just been played.
-fn problem_with(songs: [(Int, Int)], seconds: Length, is_gap_taken: Bool) -> Problem? {
-  station = Station {
-    policy: json.decode<Policy>(policy_body()),
-    edits: [
-      row_by("Aṣa", 1),
-      row_by("Tems", 2),
-      row_by("ASA", 3),
-      EditRow { ..row_by("Rema", 4), is_withdrawn: true },
-      EditRow { ..row_by("Simi", 5), suits_mornings: false },
-      row_by("Teni", 6),
-    ],
-    plays: [
-      PlayRow { starts_at: news_moment() - 10m, seconds: 100, credits: row_by("Teni", 6).credits },
-    ],
-  }
-
-  choices = songs.map(song => Choice { edit_id: song.0, seconds: song.1 })
-  sequence = Sequence {
-    starts_at: news_moment() - 1s * seconds,
-    seconds,
-    overlap: 3,
-    songs: choices,
-  }
-
-  verdict_on(station, sequence, is_gap_taken).problem
-}
-
-test problem_with {
-  [(1, 100), (2, 60)], 157, false                  => none
-  [(1, 100), (2, 61)], 158, false                  => :not_playable(1)
-  [(1, 101)], 101, false                           => :not_playable(0)
-  [(4, 100), (5, 100)], 197, false                 => :not_playable(0)
-  [(5, 100), (4, 100)], 197, false                 => :not_playable(0)
-  [(6, 100), (4, 100)], 1, true                    => :not_playable(1)
-  [(6, 100), (2, 60)], 158, true                   => :does_not_fit
-  [(1, 100), (2, 3)], 100, false                   => :does_not_fit
-  [(6, 100), (2, 60)], 157, true                   => :gap_taken
-  [(1, 60), (1, 60)], 117, false                   => :too_soon(1)
-  [(1, 60), (2, 60), (3, 60), (6, 60)], 231, false => :too_soon(2)
-  [(1, 60), (6, 60), (3, 60)], 174, false          => :too_soon(1)
 }

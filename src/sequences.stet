@@ -1,5 +1,17 @@
-// Judges a sequence that a producer has chosen, by the rules for a fill.
-part of fills
+// Judges a sequence that a producer has chosen to book, by the rules for a fill.
+part proofs/sequences
+
+import server/db { Tx }
+import ./on_air {
+  are_unrelated, can_go_on_air, has_rested, is_cued, is_heard_alone, is_permitted_cut,
+  is_well_formed, micros_after,
+}
+import ./policy { Policy }
+import ./rules { Cut, Gap, Slot, max_songs }
+import ./search_input { are_keys_of, is_gap_of, is_track_of }
+import ./seconds { Length, Overlap, max_length }
+import ./song_views { SongView, shows }
+import ./station { Station }
 
 pub data Choice { edit_id: Int, seconds: Length }
 pub type Choices = List<Choice> where 1 <= it.size <= max_songs
@@ -112,7 +124,7 @@ fn first_problem(slots: [Slot], station: Station, gap: Gap, is_gap_taken: Bool) 
 }
 
 // ## What's promised
-// These are in the terms that fills.stet uses for a fill, and call none of the code above.
+// These are in the terms that on_air.stet uses for a fill, and call none of the code above.
 
 spec fn are_as_chosen(songs: [SongView], sequence: Sequence) -> Bool {
   songs.size == sequence.songs.size and every at, song in songs {

@@ -1,5 +1,5 @@
 // Shows that a sequence's slots break a rule just when the songs that are shown for them do.
-part of fills
+part of sequences
 
 spec fn are_views_of(
   songs: [SongView],
