@@ -19,6 +19,7 @@ import ./fills
 import ./merges
 import ./plays
 import ./policy
+import ./song_keys
 import ./songs
 
 fn add_routes(edit router: http.Router<Text>) {
@@ -54,7 +55,7 @@ fn main() {
   // handler has checked is still true when it commits.
   var opened = db.open_from_settings(db.all_serializable())
   opened.migrate<database.Migrations>()
-  with Db = opened { songs.refresh_keys() }
+  with Db = opened { song_keys.refresh() }
 
   // Up to four cores serve requests. They share what's created above, and the database's
   // connections. Each has its own copy of anything that's created inside this call

@@ -4,7 +4,9 @@ import keys
 import sql
 import server/scenarios { Reply, anonymous, start }
 import server/test_db
-import ./scenes { admin, expect_conflict, song_body, titles_found, with_saved_rows }
+import ./scenes {
+  add_song, admin, expect_conflict, song_body, titles_found, with_saved_rows, with_server,
+}
 
 with scenarios
 with Keys, keys.KeyChecks = scenes.fake_keys()
@@ -87,5 +89,25 @@ test "titles that differ in a vowel sign aren't twins, even if one was recorded 
     expect record_by_sonu("Prelude in B").status() == 201
       and record_by_sonu("Prelude in B flat").status() == 201
     expect record_by_sonu("Prelude in B♭").status() == 409
+  })
+}
+
+test "a copy that's starting leaves a song alone if another has corrected or merged it meanwhile" {
+  (method, path, body) = each(
+    ("PATCH", "/songs/1", `{"title":"Bibanke"}`),
+    ("PATCH", "/songs/1", `{"artists":["Tems"]}`),
+    ("PATCH", "/songs/1", `{"featured":["Tems"]}`),
+    ("POST", "/songs/1/merge", `{"into":2}`),
+  )
+  with_server(() => {
+    _ = (add_song("Jailor", "Aṣa"), add_song("Jailer", "Aṣa"))
+    with db.Pool = db.new_pool(), db.Db = test_db.of_scene() {
+      read_earlier = db.all<KeyedSong>("select * from song order by id")
+      expect admin().call(method, path, body).status() == 200
+
+      corrected = db.all<KeyedSong>("select * from song order by id")
+      for song in read_earlier { db.transaction(tx => save_keys(edit tx, song)) }
+      expect db.all<KeyedSong>("select * from song order by id") == corrected
+    }
   })
 }

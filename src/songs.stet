@@ -1,7 +1,6 @@
 // The library's songs. What can be played is an edit of one.
 import error
 import json { Json }
-import sha256
 import sql { Row }
 import server/db { Page, Tx }
 import server/http { Created, SignedIn }
@@ -11,6 +10,7 @@ import server/row_ids { Id }
 import server/verbs { Verbs }
 import ./access { Librarian, Songs }
 import ./names { Language, Name }
+import ./song_keys { SongKeys }
 
 pub fn add_routes(edit router: http.Router<Text>) {
   router.read("GET /songs", list_songs)
@@ -33,6 +33,8 @@ data Details is Json, Row {
   language: Language,
 }
 
+fn Details.keys(self) -> SongKeys { SongKeys.of(@title, @artists, @featured) }
+
 pub data Song is Json, Row {
   id: Id<Songs>,
   title: Text,
@@ -48,96 +50,6 @@ pub fn Song.people(self) -> List<Text> { @artists + @featured }
 pub fn check_exists(edit tx: Tx, id: Int, take message: error.Sentence) {
   found = tx.one<Int>("select id from {access.songs()} where id = {id}")
   if found is none { fail error.not_found(message) }
-}
-
-// A song that was recorded twice would have two play histories. So a song has an `identity`, of its
-// title and artists, and a `people_identity`, of its title and everyone on it, and neither may be
-// another song's. They're hashes because the names can be too long for an index.
-fn identity_of(title: Str, people: [Text]) -> List<u8> {
-  people_keys = Set.of(people.map(name => names.key(name))).keys().sorted()
-  copy sha256.sha256("{names.key(title)}\n{people_keys.join("\n")}")[..]
-}
-
-fn Details.identity(self) -> List<u8> { identity_of(@title, @artists) }
-fn Details.people_identity(self) -> List<u8> { identity_of(@title, @artists + @featured) }
-
-data Identified is Row {
-  id: Int,
-  title: Text,
-  title_key: Text,
-  artists: List<Text>,
-  featured: List<Text>,
-  identity: List<u8>,
-  people_identity: List<u8>,
-}
-
-fn Identified.with_fresh_keys(self) -> Identified {
-  Identified {
-    ..copy self,
-    title_key: names.key(@title),
-    identity: identity_of(@title, @artists),
-    people_identity: identity_of(@title, @artists + @featured),
-  }
-}
-
-// A change to `names.key` leaves saved keys and identities out of date, and those songs could then
-// be missed or recorded again. The library can be any size, so this takes a few songs at a time. It
-// works out their keys outside any transaction, since the database ends one that's left idle.
-pub fn refresh_keys() {
-  var last_id = Int.min_value()
-  loop {
-    batch = db.all<Identified>(
-      "select * from {access.songs()} where id > {last_id} order by id limit 100"
-    )
-    last_id = batch.last()?.id else return
-    changed = batch.filter_map(saved => {
-      fresh = saved.with_fresh_keys()
-      if fresh == saved { none } else { fresh }
-    })
-
-    if changed.is_empty() { continue }
-    db.transaction(tx => {
-      for song in changed { save_keys(edit tx, song) }
-    })
-  }
-}
-
-// If two songs turn out to have the same `identity`, which is unique in the table, one of them gets
-// its id's digits added to the end.
-fn save_keys(edit tx: Tx, song: Identified) {
-  songs = access.songs_at_startup()
-  var identity = copy song.identity
-  twin = tx.one<Int>("select id from {songs} where identity = {identity} and id <> {song.id}")
-  if twin is some(other) {
-    tx.log_after_commit("song {song.id} is a duplicate of song {other}")
-    identity.extend("{song.id}")
-  }
-
-  // Another copy of the server may have corrected or merged the song since it was read.
-  tx.execute("""
-    update {songs}
-    set title_key = {song.title_key}, identity = {identity}, people_identity = {song.people_identity}
-    where id = {song.id} and title = {song.title}
-      and artists = {song.artists}::text[] and featured = {song.featured}::text[]
-    """)
-}
-
-fn already_recorded() -> error.Error {
-  error.conflict("these artists already have a song with that title", code: "song_exists")
-}
-
-// The range takes in an identity that `refresh_keys` has added digits to.
-fn check_artists_are_new(edit tx: Tx, identity: List<u8>) {
-  twin = tx.one<Int>("""
-    select id from {access.songs()} where identity between {identity} and {identity + [0xff]} limit 1
-    """)
-  if twin is not none { fail already_recorded() }
-}
-
-fn check_people_are_new(edit tx: Tx, people_identity: List<u8>) {
-  twin =
-    tx.one<Int>("select id from {access.songs()} where people_identity = {people_identity} limit 1")
-  if twin is not none { fail already_recorded() }
 }
 
 data Filter is http.Query { title: Name? = none }
@@ -157,38 +69,33 @@ fn list_songs(_: SignedIn<Text>, filter: Filter, paging: owned.Wanted<100>) -> P
 fn show_song(_: SignedIn<Text>, id: Int) -> Song { error.found(db.find<Song>(access.songs(), id)) }
 
 fn add_song(librarian: Librarian, edit tx: Tx, new: Details) -> Created<Song> {
-  (identity, people_identity) = (new.identity(), new.people_identity())
-  check_artists_are_new(edit tx, identity)
-  check_people_are_new(edit tx, people_identity)
+  keys = new.keys()
+  song_keys.check_are_new(edit tx, keys)
+
+  // Only a song that's being written at the same time can conflict with this one. `on conflict`
+  // then makes the transaction run again, so that it sees that song and gives the right refusal.
   Created(
     tx.execute_one<Song>("""
       insert into {access.songs_to_change(librarian)}
         (title, artists, featured, is_local, language, identity, people_identity, title_key)
       values ({new.title}, {new.artists}::text[], {new.featured}::text[], {new.is_local},
-        {new.language}, {identity}, {people_identity}, {names.key(new.title)})
+        {new.language}, {keys.identity}, {keys.people_identity}, {keys.title_key})
       on conflict (identity) do nothing returning *
       """)
-      else fail already_recorded()
+      else fail song_keys.already_recorded()
   )
 }
 
-// An identity is only checked if it changes, so a twin can still have its other details corrected.
 fn correct_song(librarian: Librarian, edit tx: Tx, id: Int, patch: http.Patch<Details>) -> Song {
   songs = access.songs_to_change(librarian)
   saved = error.found(tx.one<Details>("select * from {songs} where id = {id}"))
   new = patch.applied_to(saved)
-  (identity, people_identity) = (new.identity(), new.people_identity())
-  if people_identity != saved.people_identity() { check_people_are_new(edit tx, people_identity) }
-  if identity != saved.identity() {
-    check_artists_are_new(edit tx, identity)
-    tx.must_change("update {songs} set identity = {identity} where id = {id}")
-  }
-
+  (keys, before) = (new.keys(), saved.keys())
+  song_keys.check_are_new(edit tx, keys, before)
   row.required(tx.execute_one<Song>("""
     update {songs}
     set title = {new.title}, artists = {new.artists}::text[], featured = {new.featured}::text[],
-      is_local = {new.is_local}, language = {new.language}, people_identity = {people_identity},
-      title_key = {names.key(new.title)}
+      is_local = {new.is_local}, language = {new.language}, {keys.changes_from(before)}
     where id = {id} returning *
     """))
 }

@@ -2,7 +2,6 @@
 import keys
 import random
 import server/scenarios { anonymous }
-import server/test_db
 import ./scenes { admin, hire, song_body, titles_found, with_server }
 
 with scenarios
@@ -103,25 +102,5 @@ test "a correction changes only what it names, and can't make a duplicate" {
     saved = admin().get(path)
     expect saved.text_at("title") == "Jailer" and saved.text_at("featured.0") == "Cobhams"
     expect admin().post("/songs", song_body("Jailer", ["Asa"])).status() == 409
-  })
-}
-
-test "a copy that's starting leaves a song alone if another has corrected or merged it meanwhile" {
-  (method, path, body) = each(
-    ("PATCH", "/songs/1", `{"title":"Bibanke"}`),
-    ("PATCH", "/songs/1", `{"artists":["Tems"]}`),
-    ("PATCH", "/songs/1", `{"featured":["Tems"]}`),
-    ("POST", "/songs/1/merge", `{"into":2}`),
-  )
-  with_server(() => {
-    _ = (scenes.add_song("Jailor", "Aṣa"), scenes.add_song("Jailer", "Aṣa"))
-    with db.Pool = db.new_pool(), db.Db = test_db.of_scene() {
-      read_earlier = db.all<Identified>("select * from song order by id")
-      expect admin().call(method, path, body).status() == 200
-
-      corrected = db.all<Identified>("select * from song order by id")
-      for song in read_earlier { db.transaction(tx => save_keys(edit tx, song)) }
-      expect db.all<Identified>("select * from song order by id") == corrected
-    }
   })
 }
