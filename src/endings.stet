@@ -26,9 +26,10 @@ pub fn steps(stock: Stock, rest: Rest) -> List<Step> {
   for split in mix.splits {
     invariant every step in found { is_step(stock, rest, step) }
 
-    if rest.starts == 0 and not stock.shelves[split.shelf].can_open { continue }
+    shelf = stock.shelves[split.shelf]
+    if rest.starts == 0 and not shelf.label.position.can_open { continue }
     totals = stock.mixes[split.rest].totals
-    for seconds, items in stock.shelves[split.shelf].items_by_length {
+    for seconds, items in shelf.items_by_length {
       invariant every step in found { is_step(stock, rest, step) }
 
       if seconds > neighbors * gap.overlap and totals.has(total - seconds) {

@@ -1,6 +1,18 @@
-// Finds the best fills for a gap. It takes the mixes from best to worst, and lists each one's fills
-// until it has enough. It only takes a step that's known to lead to a fill, so it never wanders
-// through the billions of sequences that a real library has.
+// Finds the best fills for a gap. A real library has billions of sequences, so the search only
+// takes a step that's known to lead to a fill. It goes like this:
+//
+// 1. stock.stet puts the library on shelves. A shelf's items are all alike to the targets.
+// 2. mixes.stet lists each way to take up to four songs from those shelves. All of a mix's fills
+//    have the same shortfall, so this file ranks the mixes, and takes them from best to worst.
+// 3. lineups.stet cheaply rules out a mix that would need a song or a performer twice.
+// 4. endings.stet finds a way to play what's left of a mix until the bulletin. This file asks it
+//    before each step, and lists the mix's fills until it has enough.
+// 5. rules.stet approves each fill.
+//
+// A promised song enters in step 1, where promises.stet gives each item a position, and so gives
+// that song a shelf to itself. After that, a mix has to use that shelf once
+// (`Stock.has_opening_for`), no other shelf can start the gap (`endings.steps`), and only the songs
+// after it are varied (`Search.songs_to_vary`).
 import ./endings { Finder, OutOfEffort, Pick, Rest, is_beginning, is_fill }
 import ./lineups { Sieve }
 import ./rules { Cut, Fill, Gap, Slot }
@@ -74,7 +86,7 @@ pub spec fn begins_with(suggestion: Suggestion, song_id: Int) -> Bool {
 fn suggest(picks: [Pick], library: [Item], stock: Stock, standing: Standing) -> Suggestion {
   proved require stock.library == library, is_fill(stock, picks)
   claim is_right(result, library, stock.gap, standing)
-  claim if stock.opens_with is some(song_id) { begins_with(result, song_id) }
+  claim if stock.opening.song_id is some(song_id) { begins_with(result, song_id) }
 
   cuts = picks.map(pick => Cut { track: library[pick.item].track, seconds: pick.seconds })
   spec slots = picks.map(pick => Slot {
@@ -106,7 +118,7 @@ fn ranked_mixes(stock: Stock, standing: Standing) -> List<Size> {
   for index in 1..stock.mixes.size {
     mix = stock.mixes[index]
     if not stock.has_opening_for(mix) or not stock.has_artists_for(mix) { continue }
-    kinds = mix.shelves.map(shelf => stock.shelves[shelf].kind)
+    kinds = mix.shelves.map(shelf => stock.shelves[shelf].label.kind)
     ranked.push((standing.shortfall(kinds), index))
   }
 
@@ -151,10 +163,9 @@ fn Search.add_varied_fills(edit self, stock: Stock, mix: Size) {
 
 // Returns the songs that have been offered, apart from a promised one, which is in every fill.
 fn Search.songs_to_vary(self, stock: Stock) -> List<Mark> {
-  from = if stock.opens_with is none { 0 } else { 1 }
   var songs = List<Mark>()
   for _, picks in @found {
-    for pick in picks[from..] { songs.push(stock.song_mark(pick.item)) }
+    for pick in picks[stock.opening.fixed_songs()..] { songs.push(stock.song_mark(pick.item)) }
   }
 
   songs

@@ -2,6 +2,7 @@
 part proofs/stock
 
 import ./mixes { Mix, count_down }
+import ./promises { Opening, Position }
 import ./rules { Gap, Play, Slot, Track, max_songs }
 import ./seconds { Length }
 import ./targets { Kind }
@@ -12,10 +13,11 @@ pub data Item { track: Track, kind: Kind }
 pub type Mark = Size
 type Marked = song(Int) | performer(Text)
 
-// The items of one kind. A promised song has a shelf to itself, and then no other can open a fill.
+// What a shelf's items have in common.
+pub data Label { kind: Kind, position: Position }
+
 pub data Shelf {
-  kind: Kind,
-  can_open: Bool,
+  label: Label,
   items_by_length: Map<Length, List<Size>> = Map(),  // By each length that they can be played for.
   leads: List<Mark> = [],  // Their different first marks, up to as many as a fill could need.
 }
@@ -24,7 +26,7 @@ type Span { from: Int, to: Int }
 
 pub type Stock {
   pub readonly gap: Gap,
-  pub readonly opens_with: Int?,  // The id of the song that's been promised, if one has.
+  pub readonly opening: Opening,
   pub readonly shelves: List<Shelf>,
   pub readonly mixes: List<Mix>,
   pub readonly marks: List<List<Mark>>,  // For each item: its performers, and then its song.
@@ -34,7 +36,7 @@ pub type Stock {
 }
   claim count_down(@mixes)
   claim every shelf in @shelves { is_all_playable(shelf, @library) }
-  claim every shelf in @shelves { keeps_promise(shelf, @library, @opens_with) }
+  claim every shelf in @shelves { keeps_promise(shelf, @library, @opening.song_id) }
   claim @marks.size == @library.size
   claim every index, item in @library { has_every_mark(@marks[index], item.track, @numbers) }
   claim every play in @gap.log { has_every_span(@off_air, play, @numbers, @gap) }
@@ -49,11 +51,12 @@ pub fn Stock.of(library: [Item], gap: Gap, opens_with: Int? = none) -> Stock {
   }
 
   off_air = off_air_spans(numbers, gap)
-  shelves = shelve(library, marks, off_air, gap, opens_with)
+  opening = Opening.of(opens_with, library, marks)
+  shelves = shelve(library, marks, off_air, gap, opening)
   lengths = shelves.map(shelf => shelf.items_by_length.keys())
   Stock {
     gap,
-    opens_with,
+    opening,
     shelves,
     mixes: mixes.all(lengths, mixes.longest_total(gap)),
     marks,
@@ -87,48 +90,31 @@ fn marked_by(song_id: Int, performers: [Text]) -> List<Marked> {
   performers.map(name => Marked.performer(name)) + [Marked.song(song_id)]
 }
 
-// A length that can't be played anywhere in the gap is left out, or the search would spend its
-// effort on mixes that need it. So are a promised song's lengths that can't open the gap, and the
-// items that could never follow it.
+// An item or a length that can't be played in this gap is left out, or the search would spend its
+// effort on mixes that need it.
 fn shelve(
   library: [Item],
   marks: [List<Mark>],
   off_air: [List<Span>],
   gap: Gap,
-  opens_with: Int?,
+  opening: Opening,
 ) -> List<Shelf> {
   claim every shelf in result { is_all_playable(shelf, library) }
-  claim every shelf in result { keeps_promise(shelf, library, opens_with) }
+  claim every shelf in result { keeps_promise(shelf, library, opening.song_id) }
 
-  taken = promised_marks(library, marks, opens_with)
-  var shelves = Map<(Kind, Bool), Shelf>()
+  var shelves = Map<Label, Shelf>()
   for index, item in library {
-    invariant every _, each in shelves { is_all_playable(each, library) }
-    invariant every label, each in shelves {
-      each.can_open == label.1 and keeps_promise(each, library, opens_with)
-    }
+    invariant are_well_shelved(shelves, library, opening.song_id)
 
     if not item.track.suits_mornings { continue }
-    is_promised = opens_with == some(item.track.song_id)
-    can_open = is_promised or opens_with is none
-    if not can_open and marks[index].any(mark => taken.has(mark)) { continue }
-
-    key = (item.kind, can_open)
-    spans = marks[index].flat_map(mark => off_air[mark])
-    room = if is_promised {
-      clear_time_at_start(spans, gap)
-    } else {
-      longest_clear_time(spans, gap)
-    }
-
+    position = opening.position_of(item, marks[index]) else continue
+    label = Label { kind: item.kind, position }
+    room = room_at(position, marks[index].flat_map(mark => off_air[mark]), gap)
     for length in Set.of([item.track.seconds] + item.track.fade_points) {
-      invariant every _, each in shelves { is_all_playable(each, library) }
-      invariant every label, each in shelves {
-        each.can_open == label.1 and keeps_promise(each, library, opens_with)
-      }
+      invariant are_well_shelved(shelves, library, opening.song_id)
 
       if length > room { continue }
-      edit shelf = shelves.get_or_insert_by(key, () => Shelf { kind: item.kind, can_open })
+      edit shelf = shelves.get_or_insert_by(label, () => Shelf { label })
       shelf.items_by_length.get_or_insert(length, []).push(index)
       if shelf.leads.size < max_songs { shelf.leads.push_unique(marks[index][0]) }
     }
@@ -137,16 +123,12 @@ fn shelve(
   shelves.values()
 }
 
-// Returns the marks that the promised song has in every edit.
-fn promised_marks(library: [Item], marks: [List<Mark>], opens_with: Int?) -> Set<Mark> {
-  song_id = opens_with else return Set()
-  var common: List<Mark>? = none
-  for index, item in library {
-    if item.track.song_id != song_id { continue }
-    common = (common else marks[index]).filter(mark => marks[index].has(mark))
+// Returns the longest that an item can play in this position, if the spans keep it off the air.
+fn room_at(position: Position, spans: [Span], gap: Gap) -> Int {
+  match position {
+    :first => clear_time_at_start(spans, gap)
+    :anywhere | :later => longest_clear_time(spans, gap)
   }
-
-  Set.of(common else [])
 }
 
 // Returns the most seconds in a row that are in the gap and in none of the spans.
@@ -211,5 +193,5 @@ pub fn Stock.has_artists_for(self, mix: Mix) -> Bool {
 
 // Whether the mix has the promised song just once, if there is one.
 pub fn Stock.has_opening_for(self, mix: Mix) -> Bool {
-  @opens_with is none or mix.shelves.count(shelf => @shelves[shelf].can_open) == 1
+  mix.shelves.count(shelf => @shelves[shelf].label.position is :first) == @opening.fixed_songs()
 }

@@ -13,7 +13,7 @@ spec fn fits(stock: Stock, starts: Int, seconds: Int, is_last: Bool) -> Bool {
 }
 
 spec fn may_start_at(stock: Stock, item: Size, starts: Int) -> Bool {
-  starts != 0 or may_open(stock.library, item, stock.opens_with)
+  starts != 0 or may_open(stock.library, item, stock.opening.song_id)
 }
 
 pub spec fn is_step(stock: Stock, rest: Rest, step: Step) -> Bool {

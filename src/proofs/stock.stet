@@ -19,8 +19,16 @@ pub spec fn may_open(library: [Item], item: Int, opens_with: Int?) -> Bool {
 }
 
 pub spec fn keeps_promise(shelf: Shelf, library: [Item], opens_with: Int?) -> Bool {
-  not shelf.can_open or every _, items in shelf.items_by_length {
+  not shelf.label.position.can_open or every _, items in shelf.items_by_length {
     every item in items { may_open(library, item, opens_with) }
+  }
+}
+
+spec fn are_well_shelved(shelves: Map<Label, Shelf>, library: [Item], opens_with: Int?) -> Bool {
+  every label, shelf in shelves {
+    shelf.label == label
+      and is_all_playable(shelf, library)
+      and keeps_promise(shelf, library, opens_with)
   }
 }
 
