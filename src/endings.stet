@@ -4,7 +4,7 @@ part proofs/endings
 
 import ./rules { Slot }
 import ./seconds { Length }
-import ./stock { Mark, Stock, is_playable, marks_tell_tracks_apart, may_open, spans_keep_spacing }
+import ./stock { Tag, Stock, is_playable, tags_tell_tracks_apart, may_open, spans_keep_spacing }
 
 pub data Pick { item: Size, starts: Int, seconds: Length }
 
@@ -50,7 +50,7 @@ const effort_to_remember = 1000  // This is high in order to limit the memory to
 // Each Finder is for one Stock.
 pub type Finder {
   effort_left: Size,
-  endings: Map<(Rest, List<Mark>), List<Pick>?> = Map(),  // What `find_ending` has answered.
+  endings: Map<(Rest, List<Tag>), List<Pick>?> = Map(),  // What `find_ending` has answered.
 }
 
 pub fn Finder.new(effort: Size) -> Finder {
@@ -73,11 +73,11 @@ pub fn Finder.pay_to_visit(edit self, stock: Stock, rest: Rest) {
   }
 }
 
-// Returns a way to play `rest` without any of the `taken` marks, or none if there isn't one.
+// Returns a way to play `rest` without any of the `taken` tags, or none if there isn't one.
 //
 // There are too many values of `taken` to remember an answer for each. But an ending that was found
-// for a few of them seldom has the others, so this only rules out a mark once it gets in the way.
-pub fn Finder.ending(edit self, stock: Stock, rest: Rest, taken: [Mark]) -> List<Pick>? {
+// for a few of them seldom has the others, so this only rules out a tag once it gets in the way.
+pub fn Finder.ending(edit self, stock: Stock, rest: Rest, taken: [Tag]) -> List<Pick>? {
   proved require @is_for(stock)
   claim @is_for(stock)
   claim if succeeds and result is some(found) {
@@ -86,7 +86,7 @@ pub fn Finder.ending(edit self, stock: Stock, rest: Rest, taken: [Mark]) -> List
 
   if stock.mixes[rest.mix].shelves.is_empty() { return List<Pick>() }
 
-  var avoided = List<Mark>()
+  var avoided = List<Tag>()
   loop {
     invariant @is_for(stock)
 
@@ -105,19 +105,19 @@ pub fn Finder.ending(edit self, stock: Stock, rest: Rest, taken: [Mark]) -> List
   }
 }
 
-fn first_clash(stock: Stock, picks: [Pick], taken: [Mark]) -> Mark? {
+fn first_clash(stock: Stock, picks: [Pick], taken: [Tag]) -> Tag? {
   claim if result is none { avoids(stock, picks, taken) }
 
   for pick in picks {
-    for mark in stock.marks[pick.item] {
-      if taken.has(mark) { return mark }
+    for tag in stock.tags[pick.item] {
+      if taken.has(tag) { return tag }
     }
   }
 
   none
 }
 
-fn Finder.find_ending(edit self, stock: Stock, rest: Rest, taken: [Mark]) -> List<Pick>? {
+fn Finder.find_ending(edit self, stock: Stock, rest: Rest, taken: [Tag]) -> List<Pick>? {
   proved require @is_for(stock)
   claim @is_for(stock)
   claim if succeeds and result is some(found) {
@@ -144,7 +144,7 @@ pub fn Finder.ending_after(
   rest: Rest,
   step: Step,
   item: Size,
-  taken: [Mark],
+  taken: [Tag],
 ) -> List<Pick>? {
   proved require @is_for(stock)
   claim @is_for(stock)
@@ -153,12 +153,12 @@ pub fn Finder.ending_after(
       and stock.avoids_spans(item, rest.starts, rest.starts + step.seconds)
       and is_ending(stock, step.then, found)
       and avoids(stock, found, taken)
-      and avoids(stock, found, stock.marks[item])
+      and avoids(stock, found, stock.tags[item])
   }
 
   @spend(effort_to_look_up)
-  marks = stock.marks[item]
-  if marks.any(mark => taken.has(mark)) { return none }
+  tags = stock.tags[item]
+  if tags.any(tag => taken.has(tag)) { return none }
   if not stock.is_clear(item, rest.starts, rest.starts + step.seconds) { return none }
-  @ending(stock, step.then, taken + marks)
+  @ending(stock, step.then, taken + tags)
 }

@@ -4,27 +4,27 @@
 import bitset { BitSet }
 import ./mixes { Mix }
 import ./seconds { Length }
-import ./stock { Mark, Stock }
+import ./stock { Tag, Stock }
 
-// One song of a lineup: any item on the shelf that has none of these marks.
-type Place { shelf: Size, without: List<Mark> = [] }
+// One song of a lineup: any item on the shelf that has none of these tags.
+type Place { shelf: Size, without: List<Tag> = [] }
 
 // Effort is counted as a Finder's is. Once it's spent, no more mixes are ruled out.
 const effort_to_try = 300
-const effort_per_mark = 5
+const effort_per_tag = 5
 const effort_to_remember = 20_000  // This is high in order to limit the memory too.
 
 // Each Sieve is for one Stock.
 pub type Sieve {
   effort_left: Int,
-  items_with: Map<Mark, Int>,  // How many have each mark.
+  items_with: Map<Tag, Int>,  // How many have each tag.
   known_totals: Map<List<Place>, BitSet> = Map(),
 }
 
 pub fn Sieve.new(stock: Stock, effort: Size) -> Sieve {
-  var items_with = Map<Mark, Int>()
-  for marks in stock.marks {
-    for mark in marks { items_with.increment(mark) }
+  var items_with = Map<Tag, Int>()
+  for tags in stock.tags {
+    for tag in tags { items_with.increment(tag) }
   }
 
   Sieve { effort_left: effort, items_with }
@@ -40,40 +40,40 @@ pub fn Sieve.rules_out(edit self, stock: Stock, mix: Mix) -> Bool {
 
     items = @lineup(stock, places, total) else continue
 
-    // The commonest mark is the likeliest to spoil the other lineups too.
-    mark = repeated_marks(stock, items).max_by(each => @items_with[each]) else return false
+    // The commonest tag is the likeliest to spoil the other lineups too.
+    tag = repeated_tags(stock, items).max_by(each => @items_with[each]) else return false
 
     // In a fill, one place at most has it.
-    for keeper in 0..places.size { untried.push(reserve(places, mark, keeper)) }
+    for keeper in 0..places.size { untried.push(reserve(places, tag, keeper)) }
   }
 
   true
 }
 
-fn repeated_marks(stock: Stock, items: [Size]) -> List<Mark> {
-  var repeated = List<Mark>()
+fn repeated_tags(stock: Stock, items: [Size]) -> List<Tag> {
+  var repeated = List<Tag>()
   for at, item in items {
-    for mark in stock.marks[item] {
-      if items[..at].any(earlier => stock.marks[earlier].has(mark)) { repeated.push(mark) }
+    for tag in stock.tags[item] {
+      if items[..at].any(earlier => stock.tags[earlier].has(tag)) { repeated.push(tag) }
     }
   }
 
   repeated
 }
 
-// Denies the mark to each place but the keeper.
-fn reserve(places: [Place], mark: Mark, keeper: Size) -> List<Place> {
+// Denies the tag to each place but the keeper.
+fn reserve(places: [Place], tag: Tag, keeper: Size) -> List<Place> {
   List.filled_by(places.size, at => {
     place = places[at]
     if at == keeper {
       place
     } else {
-      Place { shelf: place.shelf, without: (place.without + [mark]).sorted() }
+      Place { shelf: place.shelf, without: (place.without + [tag]).sorted() }
     }
   })
 }
 
-// Returns an item for each place, with lengths that add up to `total`. They may share marks.
+// Returns an item for each place, with lengths that add up to `total`. They may share tags.
 fn Sieve.lineup(edit self, stock: Stock, places: [Place], total: Int) -> List<Size>? {
   if places is [place] {
     items = try stock.shelves[place.shelf].items_by_length.get(try Length.of(total))
@@ -97,8 +97,8 @@ fn Sieve.lineup(edit self, stock: Stock, places: [Place], total: Int) -> List<Si
 
 fn Sieve.first_for(edit self, stock: Stock, place: Place, items: [Size]) -> Size? {
   for item in items {
-    @effort_left -= effort_per_mark * stock.marks[item].size
-    if not stock.marks[item].any(mark => place.without.has(mark)) { return item }
+    @effort_left -= effort_per_tag * stock.tags[item].size
+    if not stock.tags[item].any(tag => place.without.has(tag)) { return item }
   }
 
   none

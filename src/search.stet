@@ -16,7 +16,7 @@
 import ./endings { Finder, OutOfEffort, Pick, Rest, is_beginning, is_fill }
 import ./lineups { Sieve }
 import ./rules { Cut, Fill, Gap, Slot }
-import ./stock { Item, Mark, Stock }
+import ./stock { Item, Tag, Stock }
 import ./targets { Kind, Standing }
 
 pub data Suggestion { fill: Fill, kinds: List<Kind>, shortfall: Int }
@@ -129,8 +129,8 @@ type Search {
   wanted: Size,
   finder: Finder,
   variety_finder: Finder = Finder(effort_for_variety),
-  found: Map<List<Mark>, List<Pick>> = Map(),  // By their songs' marks, in the order found.
-  listed: Set<(Rest, List<Mark>)> = Set(),
+  found: Map<List<Tag>, List<Pick>> = Map(),  // By their songs' tags, in the order found.
+  listed: Set<(Rest, List<Tag>)> = Set(),
 }
 
 spec fn Search.is_for(self, stock: Stock) -> Bool {
@@ -162,10 +162,10 @@ fn Search.add_varied_fills(edit self, stock: Stock, mix: Size) {
 }
 
 // Returns the songs that have been offered, apart from a promised one, which is in every fill.
-fn Search.songs_to_vary(self, stock: Stock) -> List<Mark> {
-  var songs = List<Mark>()
+fn Search.songs_to_vary(self, stock: Stock) -> List<Tag> {
+  var songs = List<Tag>()
   for _, picks in @found {
-    for pick in picks[stock.opening.fixed_songs()..] { songs.push(stock.song_mark(pick.item)) }
+    for pick in picks[stock.opening.fixed_songs()..] { songs.push(stock.song_tag(pick.item)) }
   }
 
   songs
@@ -179,9 +179,9 @@ fn Search.list_fills(edit self, stock: Stock, rest: Rest, picks: [Pick]) {
   if stock.mixes[rest.mix].shelves.is_empty() { return @add(stock, picks) }
 
   // Other orders and fades of the same songs often get to the same point.
-  taken = picks.flat_map(pick => stock.marks[pick.item]).sorted()
+  taken = picks.flat_map(pick => stock.tags[pick.item]).sorted()
   prove every earlier in picks {
-    every mark in stock.marks[earlier.item] { taken.has(mark) }
+    every tag in stock.tags[earlier.item] { taken.has(tag) }
   }
 
   if not @listed.add((rest, taken)) { return }
@@ -208,6 +208,6 @@ fn Search.add(edit self, stock: Stock, picks: [Pick]) {
   proved require @is_for(stock), is_fill(stock, picks)
   claim @is_for(stock)
 
-  songs = picks.map(pick => stock.song_mark(pick.item)).sorted()
+  songs = picks.map(pick => stock.song_tag(pick.item)).sorted()
   if not @found.has(songs) { @found[songs] = picks }
 }

@@ -9,9 +9,9 @@ import ./targets { Kind }
 
 pub data Item { track: Track, kind: Kind }
 
-// A number that stands for a song or a performer. A fill has each at most once.
-pub type Mark = Size
-type Marked = song(Int) | performer(Text)
+// A tag is a number that stands for a song or a performer. A fill has each at most once.
+pub type Tag = Size
+type Tagged = song(Int) | performer(Text)
 
 // What a shelf's items have in common.
 pub data Label { kind: Kind, position: Position }
@@ -19,7 +19,7 @@ pub data Label { kind: Kind, position: Position }
 pub data Shelf {
   label: Label,
   items_by_length: Map<Length, List<Size>> = Map(),  // By each length that they can be played for.
-  leads: List<Mark> = [],  // Their different first marks, up to as many as a fill could need.
+  leads: List<Tag> = [],  // Their different first tags, up to as many as a fill could need.
 }
 
 type Span { from: Int, to: Int }
@@ -29,72 +29,72 @@ pub type Stock {
   pub readonly opening: Opening,
   pub readonly shelves: List<Shelf>,
   pub readonly mixes: List<Mix>,
-  pub readonly marks: List<List<Mark>>,  // For each item: its performers, and then its song.
-  off_air: List<List<Span>>,             // For each mark: when the log rules it out.
+  pub readonly tags: List<List<Tag>>,  // For each item: its performers, and then its song.
+  off_air: List<List<Span>>,           // For each tag: when the log rules it out.
   pub readonly library: ProofOnly<List<Item>>,
-  numbers: ProofOnly<Map<Marked, Mark>>,
+  numbers: ProofOnly<Map<Tagged, Tag>>,
 }
   claim count_down(@mixes)
   claim every shelf in @shelves { is_all_playable(shelf, @library) }
   claim every shelf in @shelves { keeps_promise(shelf, @library, @opening.song_id) }
-  claim @marks.size == @library.size
-  claim every index, item in @library { has_every_mark(@marks[index], item.track, @numbers) }
+  claim @tags.size == @library.size
+  claim every index, item in @library { has_every_tag(@tags[index], item.track, @numbers) }
   claim every play in @gap.log { has_every_span(@off_air, play, @numbers, @gap) }
 
 // Items are known by their index in `library`, and the shelves keep them in that order.
 pub fn Stock.of(library: [Item], gap: Gap, opens_with: Int? = none) -> Stock {
-  var numbers = Map<Marked, Mark>(), marks = List<List<Mark>>()
+  var numbers = Map<Tagged, Tag>(), tags = List<List<Tag>>()
   for index, item in library {
-    invariant marks.size == index
+    invariant tags.size == index
 
-    marks.push(marks_of(item.track, edit numbers))
+    tags.push(tags_of(item.track, edit numbers))
   }
 
   off_air = off_air_spans(numbers, gap)
-  opening = Opening.of(opens_with, library, marks)
-  shelves = shelve(library, marks, off_air, gap, opening)
+  opening = Opening.of(opens_with, library, tags)
+  shelves = shelve(library, tags, off_air, gap, opening)
   lengths = shelves.map(shelf => shelf.items_by_length.keys())
   Stock {
     gap,
     opening,
     shelves,
     mixes: mixes.all(lengths, mixes.longest_total(gap)),
-    marks,
+    tags,
     off_air,
     library: proof_only(library),
     numbers: proof_only(numbers),
   }
 }
 
-// Gives a number to each of the track's marks that's new.
-fn marks_of(track: Track, edit numbers: Map<Marked, Mark>) -> List<Mark> {
-  claim has_every_mark(result, track, numbers)
-  claim every marked, mark in old numbers { numbers.get(marked) == some(mark) }
+// Gives a number to each of the track's tags that's new.
+fn tags_of(track: Track, edit numbers: Map<Tagged, Tag>) -> List<Tag> {
+  claim has_every_tag(result, track, numbers)
+  claim every tagged, tag in old numbers { numbers.get(tagged) == some(tag) }
 
-  var marks = List<Mark>()
-  all_marked = marked_by(track.song_id, track.performers)
-  for at, marked in all_marked {
-    invariant every done in all_marked[..at] { has_mark(marks, done, numbers) }
+  var tags = List<Tag>()
+  all_tagged = tagged_by(track.song_id, track.performers)
+  for at, tagged in all_tagged {
+    invariant every done in all_tagged[..at] { has_tag(tags, done, numbers) }
 
     unused = numbers.size
-    marks.push(numbers.get_or_insert(marked, unused))
+    tags.push(numbers.get_or_insert(tagged, unused))
   }
 
-  marks
+  tags
 }
 
-fn marked_by(song_id: Int, performers: [Text]) -> List<Marked> {
+fn tagged_by(song_id: Int, performers: [Text]) -> List<Tagged> {
   claim result.has(:song(song_id))
   claim every name in performers { result.has(:performer(name)) }
 
-  performers.map(name => Marked.performer(name)) + [Marked.song(song_id)]
+  performers.map(name => Tagged.performer(name)) + [Tagged.song(song_id)]
 }
 
 // An item or a length that can't be played in this gap is left out, or the search would spend its
 // effort on mixes that need it.
 fn shelve(
   library: [Item],
-  marks: [List<Mark>],
+  tags: [List<Tag>],
   off_air: [List<Span>],
   gap: Gap,
   opening: Opening,
@@ -107,16 +107,16 @@ fn shelve(
     invariant are_well_shelved(shelves, library, opening.song_id)
 
     if not item.track.suits_mornings { continue }
-    position = opening.position_of(item, marks[index]) else continue
+    position = opening.position_of(item, tags[index]) else continue
     label = Label { kind: item.kind, position }
-    room = room_at(position, marks[index].flat_map(mark => off_air[mark]), gap)
+    room = room_at(position, tags[index].flat_map(tag => off_air[tag]), gap)
     for length in Set.of([item.track.seconds] + item.track.fade_points) {
       invariant are_well_shelved(shelves, library, opening.song_id)
 
       if length > room { continue }
       edit shelf = shelves.get_or_insert_by(label, () => Shelf { label })
       shelf.items_by_length.get_or_insert(length, []).push(index)
-      if shelf.leads.size < max_songs { shelf.leads.push_unique(marks[index][0]) }
+      if shelf.leads.size < max_songs { shelf.leads.push_unique(tags[index][0]) }
     }
   }
 
@@ -147,7 +147,7 @@ fn clear_time_at_start(spans: [Span], gap: Gap) -> Int {
   spans.map(span => max(span.from, 0)).min() else gap.seconds
 }
 
-fn off_air_spans(numbers: Map<Marked, Mark>, gap: Gap) -> List<List<Span>> {
+fn off_air_spans(numbers: Map<Tagged, Tag>, gap: Gap) -> List<List<Span>> {
   claim every play in gap.log { has_every_span(result, play, numbers, gap) }
 
   var spans = List.filled(numbers.size, List<Span>())
@@ -156,22 +156,22 @@ fn off_air_spans(numbers: Map<Marked, Mark>, gap: Gap) -> List<List<Span>> {
   spans
 }
 
-fn add_spans(edit spans: List<List<Span>>, play: Play, numbers: Map<Marked, Mark>, gap: Gap) {
+fn add_spans(edit spans: List<List<Span>>, play: Play, numbers: Map<Tagged, Tag>, gap: Gap) {
   claim has_every_span(spans, play, numbers, gap)
   claim keeps_spans(spans, old spans)
 
-  all_marked = marked_by(play.song_id, play.performers)
-  for at, marked in all_marked {
-    invariant every done in all_marked[..at] { has_span(spans, play, done, numbers, gap) }
+  all_tagged = tagged_by(play.song_id, play.performers)
+  for at, tagged in all_tagged {
+    invariant every done in all_tagged[..at] { has_span(spans, play, done, numbers, gap) }
 
-    mark = numbers.get(marked) else continue
-    spacing = match marked {
+    tag = numbers.get(tagged) else continue
+    spacing = match tagged {
       :song(_) => gap.song_spacing
       :performer(_) => gap.artist_spacing
     }
 
     span = Span { from: play.starts - spacing, to: play.starts + play.seconds + spacing }
-    if span.from < gap.seconds and span.to > 0 { spans[mark].push(span) }
+    if span.from < gap.seconds and span.to > 0 { spans[tag].push(span) }
   }
 }
 
@@ -179,11 +179,11 @@ fn add_spans(edit spans: List<List<Span>>, play: Play, numbers: Map<Marked, Mark
 pub fn Stock.is_clear(self, item: Size, starts: Int, ends: Int) -> Bool {
   claim if result { @avoids_spans(item, starts, ends) }
 
-  @marks[item].all(mark => @off_air[mark].all(span => ends <= span.from or span.to <= starts))
+  @tags[item].all(tag => @off_air[tag].all(span => ends <= span.from or span.to <= starts))
 }
 
-pub fn Stock.song_mark(self, item: Size) -> Mark {
-  @marks[item].last() else panic("an item's marks end with its song")
+pub fn Stock.song_tag(self, item: Size) -> Tag {
+  @tags[item].last() else panic("an item's tags end with its song")
 }
 
 // Each song needs an artist of its own. The search would find that out too, but only slowly.

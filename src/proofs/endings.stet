@@ -24,11 +24,11 @@ pub spec fn is_step(stock: Stock, rest: Rest, step: Step) -> Bool {
     and every item in step.items { may_start_at(stock, item, rest.starts) }
 }
 
-pub spec fn is_free(stock: Stock, item: Size, taken: [Mark]) -> Bool {
-  item < stock.marks.size and every mark in stock.marks[item] { not taken.has(mark) }
+pub spec fn is_free(stock: Stock, item: Size, taken: [Tag]) -> Bool {
+  item < stock.tags.size and every tag in stock.tags[item] { not taken.has(tag) }
 }
 
-pub spec fn avoids(stock: Stock, picks: [Pick], taken: [Mark]) -> Bool {
+pub spec fn avoids(stock: Stock, picks: [Pick], taken: [Tag]) -> Bool {
   every pick in picks { is_free(stock, pick.item, taken) }
 }
 
@@ -46,7 +46,7 @@ pub spec fn is_run(stock: Stock, picks: [Pick], starts: Int, songs: Int) -> Bool
       and is_playable(stock.library, pick.item, pick.seconds)
       and may_start_at(stock, pick.item, pick.starts)
       and stock.avoids_spans(pick.item, pick.starts, pick.starts + pick.seconds)
-      and every earlier in 0..at { stock.share_no_mark(pick.item, picks[earlier].item) }
+      and every earlier in 0..at { stock.share_no_tag(pick.item, picks[earlier].item) }
   }
 }
 
@@ -80,7 +80,7 @@ pub proof fn append(stock: Stock, rest: Rest, step: Step, picks: [Pick], pick: P
     pick.seconds == step.seconds
   require stock.avoids_spans(pick.item, pick.starts, pick.starts + pick.seconds)
   require is_beginning(stock, picks, rest)
-  require every earlier in picks { stock.share_no_mark(pick.item, earlier.item) }
+  require every earlier in picks { stock.share_no_tag(pick.item, earlier.item) }
   claim is_beginning(stock, picks + [pick], step.then)
 }
 
@@ -110,8 +110,8 @@ pub proof fn a_fill_keeps_the_rules(stock: Stock, picks: [Pick], slots: [Slot]) 
         and every name in slot.track.performers { not slots[earlier].track.performers.has(name) }
     }
   } by {
-    // The search compares marks, where the rules compare songs and names.
-    marks_tell_tracks_apart(stock, picks[at].item, picks[earlier].item)
+    // The search compares tags, where the rules compare songs and names.
+    tags_tell_tracks_apart(stock, picks[at].item, picks[earlier].item)
   }
 
   prove every at, slot in slots {

@@ -1,4 +1,4 @@
-// Shows that a Stock's shelves, marks and spans rule out all that the rules do.
+// Shows that a Stock's shelves, tags and spans rule out all that the rules do.
 part of stock
 
 pub spec fn is_playable(library: [Item], item: Int, seconds: Length) -> Bool {
@@ -32,13 +32,13 @@ spec fn are_well_shelved(shelves: Map<Label, Shelf>, library: [Item], opens_with
   }
 }
 
-spec fn has_mark(marks: [Mark], marked: Marked, numbers: Map<Marked, Mark>) -> Bool {
-  numbers.get(marked) is some(mark) and marks.has(mark)
+spec fn has_tag(tags: [Tag], tagged: Tagged, numbers: Map<Tagged, Tag>) -> Bool {
+  numbers.get(tagged) is some(tag) and tags.has(tag)
 }
 
-spec fn has_every_mark(marks: [Mark], track: Track, numbers: Map<Marked, Mark>) -> Bool {
-  has_mark(marks, :song(track.song_id), numbers)
-    and every name in track.performers { has_mark(marks, :performer(name), numbers) }
+spec fn has_every_tag(tags: [Tag], track: Track, numbers: Map<Tagged, Tag>) -> Bool {
+  has_tag(tags, :song(track.song_id), numbers)
+    and every name in track.performers { has_tag(tags, :performer(name), numbers) }
 }
 
 // Whether the time that the play rules out for this song or performer is recorded, if it reaches
@@ -46,21 +46,21 @@ spec fn has_every_mark(marks: [Mark], track: Track, numbers: Map<Marked, Mark>) 
 spec fn has_span(
   spans: [List<Span>],
   play: Play,
-  marked: Marked,
-  numbers: Map<Marked, Mark>,
+  tagged: Tagged,
+  numbers: Map<Tagged, Tag>,
   gap: Gap,
 ) -> Bool {
-  mark = numbers.get(marked) else return true
-  spacing = if marked is :song(_) { gap.song_spacing } else { gap.artist_spacing }
+  tag = numbers.get(tagged) else return true
+  spacing = if tagged is :song(_) { gap.song_spacing } else { gap.artist_spacing }
   (from, to) = (play.starts - spacing, play.starts + play.seconds + spacing)
   if from >= gap.seconds or to <= 0 { return true }
-  mark < spans.size and any span in spans[mark] { span.from == from and span.to == to }
+  tag < spans.size and any span in spans[tag] { span.from == from and span.to == to }
 }
 
 spec fn has_every_span(
   spans: [List<Span>],
   play: Play,
-  numbers: Map<Marked, Mark>,
+  numbers: Map<Tagged, Tag>,
   gap: Gap,
 ) -> Bool {
   has_span(spans, play, :song(play.song_id), numbers, gap)
@@ -68,17 +68,17 @@ spec fn has_every_span(
 }
 
 spec fn keeps_spans(spans: [List<Span>], before: [List<Span>]) -> Bool {
-  spans.size == before.size and every mark, kept in before {
-    every span in kept { spans[mark].has(span) }
+  spans.size == before.size and every tag, kept in before {
+    every span in kept { spans[tag].has(span) }
   }
 }
 
-pub spec fn Stock.share_no_mark(self, a: Size, b: Size) -> Bool {
-  a < @marks.size and b < @marks.size and every mark in @marks[a] { not @marks[b].has(mark) }
+pub spec fn Stock.share_no_tag(self, a: Size, b: Size) -> Bool {
+  a < @tags.size and b < @tags.size and every tag in @tags[a] { not @tags[b].has(tag) }
 }
 
-pub proof fn marks_tell_tracks_apart(stock: Stock, a: Size, b: Size) {
-  require stock.share_no_mark(a, b)
+pub proof fn tags_tell_tracks_apart(stock: Stock, a: Size, b: Size) {
+  require stock.share_no_tag(a, b)
   claim stock.library[a].track.song_id != stock.library[b].track.song_id
   claim every name in stock.library[a].track.performers {
     not stock.library[b].track.performers.has(name)
@@ -86,8 +86,8 @@ pub proof fn marks_tell_tracks_apart(stock: Stock, a: Size, b: Size) {
 }
 
 pub spec fn Stock.avoids_spans(self, item: Size, starts: Int, ends: Int) -> Bool {
-  item < @marks.size and every mark in @marks[item] {
-    mark >= @off_air.size or every span in @off_air[mark] { ends <= span.from or span.to <= starts }
+  item < @tags.size and every tag in @tags[item] {
+    tag >= @off_air.size or every span in @off_air[tag] { ends <= span.from or span.to <= starts }
   }
 }
 
