@@ -4,7 +4,9 @@ part proofs/endings
 
 import ./rules { Slot }
 import ./seconds { Length }
-import ./stock { Tag, Stock, is_playable, tags_tell_tracks_apart, may_open, spans_keep_spacing }
+import ./stock {
+  Tag, Stock, has_permitted_cut, tags_tell_tracks_apart, may_open, spans_keep_spacing,
+}
 
 pub data Pick { item: Size, starts: Int, seconds: Length }
 

@@ -64,24 +64,24 @@ pub fn World.shortfall(self, picks: [Pick]) -> Int {
 }
 
 // Returns the shortfall of each set of songs that fits, by the songs' sorted ids.
-pub fn World.fits(self) -> Map<List<Int>, Int> {
-  var fits = Map<List<Int>, Int>()
-  @try_all([], edit fits)
-  fits
+pub fn World.fitting_sets(self) -> Map<List<Int>, Int> {
+  var sets = Map<List<Int>, Int>()
+  @try_all([], edit sets)
+  sets
 }
 
 // Adds the shortfall of each set of songs that fits, among the sequences that begin with `picks`.
-fn World.try_all(self, picks: [Pick], edit fits: Map<List<Int>, Int>) {
+fn World.try_all(self, picks: [Pick], edit sets: Map<List<Int>, Int>) {
   length = picks.sum(pick => pick.seconds) - max(picks.size - 1, 0) * @gap.overlap
   if length == @gap.seconds and @allows(picks) {
-    fits[picks.map(pick => @library[pick.item].track.song_id).sorted()] = @shortfall(picks)
+    sets[picks.map(pick => @library[pick.item].track.song_id).sorted()] = @shortfall(picks)
   }
 
   if picks.size == 4 or length >= @gap.seconds { return }
   for item, entry in @library {
     if picks.any(pick => pick.item == item) { continue }
     for seconds in entry.track.fade_points + [entry.track.seconds] {
-      @try_all(picks + [Pick { item, seconds }], edit fits)
+      @try_all(picks + [Pick { item, seconds }], edit sets)
     }
   }
 }

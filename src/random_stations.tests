@@ -345,14 +345,14 @@ fn Station.compare_with_model(
   answer = json.decode<Answer>(admin().get(path + more).body)
 
   world = World { ..@world(seconds, overlap), opens_with }
-  var fits = world.fits()
-  ranks = fits.map((songs, shortfall) => (shortfall, songs.size)).sorted()
+  var sets = world.fitting_sets()
+  ranks = sets.map((songs, shortfall) => (shortfall, songs.size)).sorted()
   expect answer.is_complete
   expect answer.fills.map(offer => (offer.shortfall.units, offer.songs.size))
     == ranks.first_items(limit)
   for offer in answer.fills {
     @check_offer(world, offer)
-    expect fits.swap_remove(offer.songs.map(cue => cue.song_id).sorted()) is not none
+    expect sets.swap_remove(offer.songs.map(cue => cue.song_id).sorted()) is not none
   }
 
   answer.fills.map(offer => offer.songs.size)

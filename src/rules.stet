@@ -58,7 +58,11 @@ pub fn approve(cuts: [Cut], gap: Gap) -> Fill? {
     cues_are_unique(lawful, slots, cuts, gap.overlap)
   }
 
-  if is_timed_right(slots, gap) and are_permitted(slots, gap) { Fill { slots } } else { none }
+  if is_timed_right(slots, gap) and are_permitted_and_spaced(slots, gap) {
+    Fill { slots }
+  } else {
+    none
+  }
 }
 
 pub fn lay_out(cuts: [Cut], overlap: Overlap) -> List<Slot> {
@@ -90,20 +94,23 @@ pub fn is_timed_right(slots: [Slot], gap: Gap) -> Bool {
   slots[slots.size - 1].ends() == gap.seconds
 }
 
-fn are_permitted(slots: [Slot], gap: Gap) -> Bool {
+fn are_permitted_and_spaced(slots: [Slot], gap: Gap) -> Bool {
   claim result
     == (fades_where_permitted(slots)
       and suits_mornings(slots)
       and spaces_artists(slots, gap)
       and spaces_songs(slots, gap))
 
-  slots.all(slot => slot.is_playable()) and find_too_soon(slots, gap) is none
+  slots.all(slot => slot.is_permitted_cut()) and find_too_soon(slots, gap) is none
 }
 
 // Returns the position of the first slot that's too near a play, or repeats an earlier slot.
 pub fn find_too_soon(slots: [Slot], gap: Gap) -> Size? {
-  claim if result is some(first) { first < slots.size and not is_clear(slots, first, gap) }
-  claim every at in 0..(result else slots.size) { is_clear(slots, at, gap) }
+  claim if result is some(first) {
+    first < slots.size and not is_well_spaced_slot(slots, first, gap)
+  }
+
+  claim every at in 0..(result else slots.size) { is_well_spaced_slot(slots, at, gap) }
 
   for at, slot in slots {
     if gap.log.any(play => slot.is_too_near(play, gap)) { return at }
@@ -115,7 +122,9 @@ pub fn find_too_soon(slots: [Slot], gap: Gap) -> Size? {
 
 fn Slot.ends(self) -> Int { @starts + @seconds }
 
-pub fn Slot.is_playable(self) -> Bool {
+// Whether the edit suits mornings, and may be stopped here. To be playable it also can't be
+// withdrawn, which a Track doesn't say.
+pub fn Slot.is_permitted_cut(self) -> Bool {
   @track.suits_mornings and (@seconds == @track.seconds or @track.fade_points.has(@seconds))
 }
 
@@ -135,7 +144,7 @@ fn Track.repeats(self, other: Track) -> Bool {
   @song_id == other.song_id or @performers.any(name => other.performers.has(name))
 }
 
-// ## What's promised
+// ## The specification
 // These are written from the listener's side, and call none of the code above.
 
 pub spec fn keeps_rules(slots: [Slot], gap: Gap) -> Bool {

@@ -40,7 +40,10 @@ pub fn best(
   opens_with: Int? = none,
   effort: Size = usual_effort,
 ) -> Outcome {
-  claim every suggestion in result.suggestions { is_right(suggestion, library, gap, standing) }
+  claim every suggestion in result.suggestions {
+    is_sound_suggestion(suggestion, library, gap, standing)
+  }
+
   claim if opens_with is some(song_id) {
     every suggestion in result.suggestions { begins_with(suggestion, song_id) }
   }
@@ -64,7 +67,7 @@ pub fn best(
 
 // Whether it keeps the rules with the library's own tracks, and has their kinds and their
 // shortfall.
-pub spec fn is_right(
+pub spec fn is_sound_suggestion(
   suggestion: Suggestion,
   library: [Item],
   gap: Gap,
@@ -85,7 +88,7 @@ pub spec fn begins_with(suggestion: Suggestion, song_id: Int) -> Bool {
 
 fn suggest(picks: [Pick], library: [Item], stock: Stock, standing: Standing) -> Suggestion {
   proved require stock.library == library, is_fill(stock, picks)
-  claim is_right(result, library, stock.gap, standing)
+  claim is_sound_suggestion(result, library, stock.gap, standing)
   claim if stock.opening.song_id is some(song_id) { begins_with(result, song_id) }
 
   cuts = picks.map(pick => Cut { track: library[pick.item].track, seconds: pick.seconds })

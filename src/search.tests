@@ -63,8 +63,8 @@ fn some_world(seed: u64) -> World {
 
 // Returns the number of songs in each suggestion.
 fn compare_with_model(world: World, wanted: Size) -> List<Size> {
-  var fits = world.fits()
-  ranks = fits.map((songs, shortfall) => (shortfall, songs.size)).sorted()
+  var sets = world.fitting_sets()
+  ranks = sets.map((songs, shortfall) => (shortfall, songs.size)).sorted()
 
   standing = Standing.of(world.wanted, world.recent)
   outcome = best(world.library, world.gap, standing, wanted, world.opens_with)
@@ -73,7 +73,7 @@ fn compare_with_model(world: World, wanted: Size) -> List<Size> {
   expect found.map(each => (each.shortfall, each.fill.slots.size)) == ranks.first_items(wanted)
   for suggestion in found {
     songs = suggestion.fill.slots.map(slot => slot.track.song_id).sorted()
-    expect fits.swap_remove(songs) == some(suggestion.shortfall)
+    expect sets.swap_remove(songs) == some(suggestion.shortfall)
     if world.opens_with is some(promised) {
       expect suggestion.fill.slots[0].track.song_id == promised
     }

@@ -55,7 +55,8 @@ pub fn judge(
 
 fn verdict_on(station: Station, sequence: Sequence, is_gap_taken: Bool) -> Verdict {
   claim if is_well_formed(station, sequence.starts_at) {
-    are_as_chosen(result.songs, sequence) and is_right(result, station, sequence, is_gap_taken)
+    are_as_chosen(result.songs, sequence)
+      and gives_first_problem(result, station, sequence, is_gap_taken)
   }
 
   // What's accepted keeps every rule of a fill.
@@ -87,11 +88,11 @@ fn verdict_on(station: Station, sequence: Sequence, is_gap_taken: Bool) -> Verdi
   spec has_good_rows = is_well_formed(station, sequence.starts_at)
   prove if has_good_rows { are_views_of(verdict.songs, slots, station, gap, sequence) }
   prove if has_good_rows {
-    is_right(verdict, station, sequence, is_gap_taken)
+    gives_first_problem(verdict, station, sequence, is_gap_taken)
       and (verdict.problem is none)
         == (not is_gap_taken and is_lawful(verdict.songs, station, sequence))
   } by {
-    verdict_is_right(verdict, slots, station, gap, sequence, is_gap_taken)
+    verdict_gives_first_problem(verdict, slots, station, gap, sequence, is_gap_taken)
     accepts_just_the_lawful(verdict, station, sequence, is_gap_taken)
   }
 
@@ -113,7 +114,7 @@ fn first_problem(slots: [Slot], station: Station, gap: Gap, is_gap_taken: Bool) 
   }
 
   for at, slot in slots {
-    if station.edit_row(slot.track.edit_id).is_withdrawn or not slot.is_playable() {
+    if station.edit_row(slot.track.edit_id).is_withdrawn or not slot.is_permitted_cut() {
       return :not_playable(at)
     }
   }
@@ -123,7 +124,7 @@ fn first_problem(slots: [Slot], station: Station, gap: Gap, is_gap_taken: Bool) 
   :too_soon(try rules.find_too_soon(slots, gap))
 }
 
-// ## What's promised
+// ## The specification
 // These are in the terms that on_air.stet uses for a fill, and call none of the code above.
 
 spec fn are_as_chosen(songs: [SongView], sequence: Sequence) -> Bool {
@@ -141,37 +142,37 @@ spec fn is_lawful(songs: [SongView], station: Station, sequence: Sequence) -> Bo
 }
 
 // Whether it gives the first problem that applies, and the first song that has it.
-spec fn is_right(
+spec fn gives_first_problem(
   verdict: Verdict,
   station: Station,
   sequence: Sequence,
   is_gap_taken: Bool,
 ) -> Bool {
   songs = verdict.songs
-  are_playable = every song in songs { can_be_played(song, station) }
-  has_room = are_playable and fits(songs, sequence) and not is_gap_taken
+  are_playable = every song in songs { is_playable_song(song, station) }
+  has_room = are_playable and fits_gap(songs, sequence) and not is_gap_taken
   match verdict.problem {
     some(:not_playable(first)) => first < songs.size
-      and every at in 0..=first { can_be_played(songs[at], station) == (at < first) }
-    some(:does_not_fit) => are_playable and not fits(songs, sequence)
-    some(:gap_taken) => are_playable and fits(songs, sequence) and is_gap_taken
+      and every at in 0..=first { is_playable_song(songs[at], station) == (at < first) }
+    some(:does_not_fit) => are_playable and not fits_gap(songs, sequence)
+    some(:gap_taken) => are_playable and fits_gap(songs, sequence) and is_gap_taken
     some(:too_soon(first)) => has_room
       and first < songs.size
-      and every at in 0..=first { is_well_spaced(songs, at, station) == (at < first) }
-    none => has_room and every at in 0..songs.size { is_well_spaced(songs, at, station) }
+      and every at in 0..=first { is_well_spaced_song(songs, at, station) == (at < first) }
+    none => has_room and every at in 0..songs.size { is_well_spaced_song(songs, at, station) }
   }
 }
 
-spec fn can_be_played(song: SongView, station: Station) -> Bool {
+spec fn is_playable_song(song: SongView, station: Station) -> Bool {
   any row in station.edits { is_permitted_cut(song, row) and not row.is_withdrawn }
 }
 
-spec fn fits(songs: [SongView], sequence: Sequence) -> Bool {
+spec fn fits_gap(songs: [SongView], sequence: Sequence) -> Bool {
   is_cued(songs, sequence.starts_at, sequence.seconds, sequence.overlap)
     and every at in 0..songs.size { is_heard_alone(songs, at) }
 }
 
-spec fn is_well_spaced(songs: [SongView], at: Int, station: Station) -> Bool {
+spec fn is_well_spaced_song(songs: [SongView], at: Int, station: Station) -> Bool {
   song = songs.get(at) else return false
   (every earlier in songs[..at] { are_unrelated(song, earlier) })
     and every play in station.plays { has_rested(song, play, station.policy) }

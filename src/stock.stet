@@ -35,7 +35,7 @@ pub type Stock {
   numbers: ProofOnly<Map<Tagged, Tag>>,
 }
   claim count_down(@mixes)
-  claim every shelf in @shelves { is_all_playable(shelf, @library) }
+  claim every shelf in @shelves { has_only_permitted_cuts(shelf, @library) }
   claim every shelf in @shelves { keeps_promise(shelf, @library, @opening.song_id) }
   claim @tags.size == @library.size
   claim every index, item in @library { has_every_tag(@tags[index], item.track, @numbers) }
@@ -99,7 +99,7 @@ fn shelve(
   gap: Gap,
   opening: Opening,
 ) -> List<Shelf> {
-  claim every shelf in result { is_all_playable(shelf, library) }
+  claim every shelf in result { has_only_permitted_cuts(shelf, library) }
   claim every shelf in result { keeps_promise(shelf, library, opening.song_id) }
 
   var shelves = Map<Label, Shelf>()

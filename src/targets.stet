@@ -55,7 +55,7 @@ pub fn Standing.shortfall(self, kinds: [Kind]) -> Int {
   (100 * missing).ceil_div(songs)
 }
 
-// ## What's promised
+// ## The specification
 // The spec functions call none of the code above.
 
 pub spec fn count_toward(subject: Subject, kinds: [Kind]) -> Int {

@@ -6,7 +6,7 @@ spec fn songs_left(stock: Stock, rest: Rest) -> Int {
 }
 
 // Whether a song that's played like this outlasts its overlaps, and ends on time if it's the last.
-spec fn fits(stock: Stock, starts: Int, seconds: Int, is_last: Bool) -> Bool {
+spec fn has_time_to_play(stock: Stock, starts: Int, seconds: Int, is_last: Bool) -> Bool {
   overlap = stock.gap.overlap
   seconds > (if starts > 0 { overlap } else { 0 }) + (if is_last { 0 } else { overlap })
     and (not is_last or starts + seconds == stock.gap.seconds)
@@ -19,8 +19,8 @@ spec fn may_start_at(stock: Stock, item: Size, starts: Int) -> Bool {
 pub spec fn is_step(stock: Stock, rest: Rest, step: Step) -> Bool {
   songs_left(stock, step.then) == songs_left(stock, rest) - 1
     and step.then.starts == rest.starts + step.seconds - stock.gap.overlap
-    and fits(stock, rest.starts, step.seconds, songs_left(stock, rest) == 1)
-    and every item in step.items { is_playable(stock.library, item, step.seconds) }
+    and has_time_to_play(stock, rest.starts, step.seconds, songs_left(stock, rest) == 1)
+    and every item in step.items { has_permitted_cut(stock.library, item, step.seconds) }
     and every item in step.items { may_start_at(stock, item, rest.starts) }
 }
 
@@ -42,8 +42,8 @@ spec fn cue(stock: Stock, picks: [Pick], starts: Int, at: Int) -> Int {
 pub spec fn is_run(stock: Stock, picks: [Pick], starts: Int, songs: Int) -> Bool {
   every at, pick in picks {
     pick.starts == cue(stock, picks, starts, at)
-      and fits(stock, pick.starts, pick.seconds, at == songs - 1)
-      and is_playable(stock.library, pick.item, pick.seconds)
+      and has_time_to_play(stock, pick.starts, pick.seconds, at == songs - 1)
+      and has_permitted_cut(stock.library, pick.item, pick.seconds)
       and may_start_at(stock, pick.item, pick.starts)
       and stock.avoids_spans(pick.item, pick.starts, pick.starts + pick.seconds)
       and every earlier in 0..at { stock.share_no_tag(pick.item, picks[earlier].item) }

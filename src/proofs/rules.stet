@@ -71,17 +71,17 @@ pub proof fn apart_by_their_ends(slot: Slot, play: Play, spacing: Int) {
 }
 
 // Whether this slot is spaced from the log, and repeats no earlier one.
-pub spec fn is_clear(slots: [Slot], at: Int, gap: Gap) -> Bool {
+pub spec fn is_well_spaced_slot(slots: [Slot], at: Int, gap: Gap) -> Bool {
   slot = slots.get(at) else return false
   (every earlier in slots[..at] { are_strangers(slot.track, earlier.track) })
-    and every play in gap.log { is_clear_of(slot, play, gap) }
+    and every play in gap.log { is_spaced_from(slot, play, gap) }
 }
 
 pub spec fn are_strangers(a: Track, b: Track) -> Bool {
   a.song_id != b.song_id and every name in a.performers { not b.performers.has(name) }
 }
 
-pub spec fn is_clear_of(slot: Slot, play: Play, gap: Gap) -> Bool {
+pub spec fn is_spaced_from(slot: Slot, play: Play, gap: Gap) -> Bool {
   (play.song_id != slot.track.song_id or keeps_apart(slot, play, gap.song_spacing))
     and every name in slot.track.performers {
       if play.performers.has(name) { keeps_apart(slot, play, gap.artist_spacing) }

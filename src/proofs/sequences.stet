@@ -28,10 +28,10 @@ spec fn agree(
   gap: Gap,
   sequence: Sequence,
 ) -> Bool {
-  fits(songs, sequence) == (rules.fits_exactly(slots, gap) and rules.each_is_heard_alone(slots))
-    and if fits(songs, sequence) {
+  fits_gap(songs, sequence) == (rules.fits_exactly(slots, gap) and rules.each_is_heard_alone(slots))
+    and if fits_gap(songs, sequence) {
       every at in 0..songs.size {
-        is_well_spaced(songs, at, station) == rules.is_clear(slots, at, gap)
+        is_well_spaced_song(songs, at, station) == rules.is_well_spaced_slot(slots, at, gap)
       }
     }
 }
@@ -48,7 +48,7 @@ proof fn views_agree_with_slots(
 
   rules.timing_is_needed(slots, gap)
 
-  if not fits(songs, sequence) { return }
+  if not fits_gap(songs, sequence) { return }
   slots_fit_too(songs, slots, gap, sequence)
   prove every at, song in songs {
     song.song_id.value == slots[at].track.song_id
@@ -63,7 +63,8 @@ proof fn views_agree_with_slots(
 
   prove every at, song in songs {
     every logged, play in station.plays {
-      has_rested(song, play, station.policy) == rules.is_clear_of(slots[at], gap.log[logged], gap)
+      has_rested(song, play, station.policy)
+        == rules.is_spaced_from(slots[at], gap.log[logged], gap)
     }
   } by {
     rules.apart_by_their_ends(slots[at], gap.log[logged], gap.song_spacing)
@@ -72,7 +73,9 @@ proof fn views_agree_with_slots(
 }
 
 proof fn slots_fit_too(songs: [SongView], slots: [Slot], gap: Gap, sequence: Sequence) {
-  require fits(songs, sequence), gap.seconds == sequence.seconds, gap.overlap == sequence.overlap
+  require fits_gap(songs, sequence),
+    gap.seconds == sequence.seconds,
+    gap.overlap == sequence.overlap
   require rules.follows_cues(slots, gap.overlap),
     songs.size == slots.size,
     every at, song in songs { song.seconds == slots[at].seconds }
@@ -100,13 +103,13 @@ proof fn views_are_unique(
   slots_fit_too(offered, slots, gap, sequence)
 }
 
-spec fn is_usable(slot: Slot, station: Station) -> Bool {
+spec fn is_playable_slot(slot: Slot, station: Station) -> Bool {
   slot.track.suits_mornings
     and (slot.seconds == slot.track.seconds or slot.track.fade_points.has(slot.seconds))
     and every row in station.edits { row.edit_id != slot.track.edit_id or not row.is_withdrawn }
 }
 
-// This is `is_right`, for slots.
+// This is `gives_first_problem`, for slots.
 spec fn is_first_problem(
   problem: Problem?,
   slots: [Slot],
@@ -114,22 +117,22 @@ spec fn is_first_problem(
   gap: Gap,
   is_gap_taken: Bool,
 ) -> Bool {
-  are_usable = every slot in slots { is_usable(slot, station) }
+  are_playable = every slot in slots { is_playable_slot(slot, station) }
   do_fit = rules.fits_exactly(slots, gap) and rules.each_is_heard_alone(slots)
-  has_room = are_usable and do_fit and not is_gap_taken
+  has_room = are_playable and do_fit and not is_gap_taken
   match problem {
     some(:not_playable(first)) => first < slots.size
-      and every at in 0..=first { is_usable(slots[at], station) == (at < first) }
-    some(:does_not_fit) => are_usable and not do_fit
-    some(:gap_taken) => are_usable and do_fit and is_gap_taken
+      and every at in 0..=first { is_playable_slot(slots[at], station) == (at < first) }
+    some(:does_not_fit) => are_playable and not do_fit
+    some(:gap_taken) => are_playable and do_fit and is_gap_taken
     some(:too_soon(first)) => has_room
       and first < slots.size
-      and every at in 0..=first { rules.is_clear(slots, at, gap) == (at < first) }
-    none => has_room and every at in 0..slots.size { rules.is_clear(slots, at, gap) }
+      and every at in 0..=first { rules.is_well_spaced_slot(slots, at, gap) == (at < first) }
+    none => has_room and every at in 0..slots.size { rules.is_well_spaced_slot(slots, at, gap) }
   }
 }
 
-proof fn verdict_is_right(
+proof fn verdict_gives_first_problem(
   verdict: Verdict,
   slots: [Slot],
   station: Station,
@@ -139,11 +142,11 @@ proof fn verdict_is_right(
 ) {
   require are_views_of(verdict.songs, slots, station, gap, sequence),
     is_first_problem(verdict.problem, slots, station, gap, is_gap_taken)
-  claim is_right(verdict, station, sequence, is_gap_taken)
+  claim gives_first_problem(verdict, station, sequence, is_gap_taken)
 
   views_agree_with_slots(verdict.songs, slots, station, gap, sequence)
   prove every at, song in verdict.songs {
-    can_be_played(song, station) == is_usable(slots[at], station)
+    is_playable_song(song, station) == is_playable_slot(slots[at], station)
   }
 }
 
@@ -155,7 +158,7 @@ proof fn accepts_just_the_lawful(
 ) {
   require is_well_formed(station, sequence.starts_at),
     are_as_chosen(verdict.songs, sequence),
-    is_right(verdict, station, sequence, is_gap_taken)
+    gives_first_problem(verdict, station, sequence, is_gap_taken)
   claim (verdict.problem is none)
     == (not is_gap_taken and is_lawful(verdict.songs, station, sequence))
 }

@@ -1,15 +1,15 @@
 // Shows that a Stock's shelves, tags and spans rule out all that the rules do.
 part of stock
 
-pub spec fn is_playable(library: [Item], item: Int, seconds: Length) -> Bool {
+pub spec fn has_permitted_cut(library: [Item], item: Int, seconds: Length) -> Bool {
   entry = library.get(item) else return false
   entry.track.suits_mornings
     and (seconds == entry.track.seconds or entry.track.fade_points.has(seconds))
 }
 
-pub spec fn is_all_playable(shelf: Shelf, library: [Item]) -> Bool {
+pub spec fn has_only_permitted_cuts(shelf: Shelf, library: [Item]) -> Bool {
   every seconds, items in shelf.items_by_length {
-    every item in items { is_playable(library, item, seconds) }
+    every item in items { has_permitted_cut(library, item, seconds) }
   }
 }
 
@@ -27,7 +27,7 @@ pub spec fn keeps_promise(shelf: Shelf, library: [Item], opens_with: Int?) -> Bo
 spec fn are_well_shelved(shelves: Map<Label, Shelf>, library: [Item], opens_with: Int?) -> Bool {
   every label, shelf in shelves {
     shelf.label == label
-      and is_all_playable(shelf, library)
+      and has_only_permitted_cuts(shelf, library)
       and keeps_promise(shelf, library, opens_with)
   }
 }
