@@ -1,7 +1,13 @@
 // Songs Before the News finds a few songs that fill the gap before a bulletin. Any number of copies
-// can share the database. database.stet has the tables, and access.stet says who may do what.
-// fills.stet answers the producer, with what search.stet proposes and rules.stet approves, and
-// bookings.stet logs the producer's choice. NOTES.md lists what must always hold.
+// can share the database. NOTES.md lists what must always hold.
+//
+// - database.stet has the tables, and access.stet says who may do what.
+// - The modules in `add_routes` have the routes. names.stet and song_keys.stet say when two names
+//   or two songs are the same.
+// - fills.stet answers the producer, with what search.stet proposes and rules.stet approves.
+//   search.stet begins by saying how its parts fit together.
+// - bookings.stet logs the producer's choice, if sequences.stet finds no problem with it.
+// - Both read their rows through station.stet, and are proved to keep the rules in on_air.stet.
 
 import cores
 import keys
