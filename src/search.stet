@@ -191,8 +191,6 @@ fn Search.list_fills(edit self, stock: Stock, rest: Rest, picks: [Pick]) {
 
   @finder.pay_to_visit(stock, rest)
   for step in endings.steps(stock, rest) {
-    invariant @is_for(stock)
-
     if @finder.ending(stock, step.then, taken) is none { continue }
     for item in step.items {
       if @has_enough() { return }
