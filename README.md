@@ -20,7 +20,7 @@ You need Stet, Postgres 14 or later, and curl 7.82 or later. From this folder, b
     kit/bin/with-database tmp/main &
     curl -fs --retry 60 --retry-delay 1 --retry-all-errors 127.0.0.1:8080/healthz > /dev/null
 
-That serves http://127.0.0.1:8080 on a development database, which is kept from one run to the next. The ids in these examples assume that it's new.
+That serves http://127.0.0.1:8080 on a development database, which is kept from one run to the next. The ids in these examples assume that it's new, and setting `DATA` to an empty folder gets you a new one.
 
 Record two songs with an edit each, and ask what fills a gap of 7:03, or 423 s, before the eight o'clock news in Lagos:
 
