@@ -5,7 +5,7 @@ part proofs/endings
 import ./rules { Slot }
 import ./seconds { Length }
 import ./stock {
-  Tag, Stock, has_permitted_cut, tags_tell_tracks_apart, may_open, spans_keep_spacing,
+  Stock, Tag, has_permitted_cut, tags_tell_tracks_apart, may_open, spans_keep_spacing,
 }
 
 pub data Pick { item: Size, starts: Int, seconds: Length }

@@ -4,7 +4,7 @@
 import bitset { BitSet }
 import ./mixes { Mix }
 import ./seconds { Length }
-import ./stock { Tag, Stock }
+import ./stock { Stock, Tag }
 
 // One song of a lineup: any item on the shelf that has none of these tags.
 type Place { shelf: Size, without: List<Tag> = [] }

@@ -16,7 +16,7 @@
 import ./endings { Finder, OutOfEffort, Pick, Rest, is_beginning, is_fill }
 import ./lineups { Sieve }
 import ./rules { Cut, Fill, Gap, Slot }
-import ./stock { Item, Tag, Stock }
+import ./stock { Item, Stock, Tag }
 import ./targets { Kind, Standing }
 
 pub data Suggestion { fill: Fill, kinds: List<Kind>, shortfall: Int }
